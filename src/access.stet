@@ -1,0 +1,66 @@
+// Who is calling, and which rows they may reach. A statement can only name a table through one of
+// these functions.
+import error
+import json { Json }
+import keys
+import sql { Row }
+import server/auth
+import server/db { Tx }
+import server/http { SignedIn }
+import server/row_ids { Id }
+import server/tables
+import server/verbs
+
+// ## Callers
+
+pub type Role = member | board | secretary
+pub Role is Json
+pub Role is Row
+
+// `is_member` is false for the admin, who has no vote, and for those who have left.
+pub data Account is Json, Row { id: Id<Accounts>, name: Text, role: Role, is_member: Bool }
+
+// The first migration adds this account, which is a secretary.
+const admin_id = 1
+
+data TokenOwner is Row { id: Int }
+
+// The admin's token is a setting. Every other is stored, as its hash. No role is given here, since
+// `Caller.admit` reads it in the request's own transaction, where it can't be out of date.
+pub fn sign_in(request: http.SignInRequest, admin_token: keys.Key) -> auth.SignIn<Text> {
+  proof = auth.verify_key("ADMIN_TOKEN", request.bearer(), admin_token) catch e {
+    return auth.key_unavailable(e)
+  }
+
+  if proof is not none {
+    return auth.by_proof_lookup(proof, _ => :found("{admin_id}", 0))
+  }
+
+  auth.by_hash(request.bearer(), hash => {
+    owner = Accounts.whole().find_by_token<TokenOwner>("token_hash", hash) else return :unknown
+    :found("{owner.id}", 0)
+  })
+}
+
+// A current member in any role, or the admin.
+pub check Caller { pub readonly id: Int, pub readonly account: Account }
+
+pub Caller is verbs.Caller<Text> {
+  checks = ["current"]
+  fn admit(take by: SignedIn<Text>, _given: (), edit tx: Tx) -> Caller {
+    id = by.id.to_int() else panic("sign_in only returns accounts' ids")
+    account = tx.find<Account>(Accounts.rows(), id) else panic("accounts are never deleted")
+    if not account.is_member and id != admin_id { fail error.new(401, code: "not_a_member") }
+    Caller { id, account }
+  }
+}
+
+// ## Tables
+
+pub type Accounts {}
+Accounts is tables.Shared { name = "account" }
+
+pub Accounts is row_ids.Table {
+  Key = Int
+  fn column() -> row_ids.Column { Accounts.whole().ids_in("id") }
+}

@@ -1,0 +1,27 @@
+// The tables, and the rules that the database keeps about their rows.
+import server/db
+import server/idempotency_sql
+
+pub type Migrations {}
+
+// At startup the server runs any of these that it hasn't run before. To change a table, add a step
+// at the end, and never edit one that has run.
+pub Migrations is db.Schema {
+  steps = [
+    db.app_id("82afa259107a6b85"),
+    idempotency_sql.create_table,
+    db.step(
+      "create_account",
+      """
+        create table account (
+          id bigserial primary key,
+          name text not null,
+          role text not null check (role in ('member', 'board', 'secretary')),
+          is_member boolean not null,
+          token_hash bytea unique,
+          constraint only_members_have_tokens check (is_member or token_hash is null));
+        insert into account (name, role, is_member) values ('admin', 'secretary', false)
+        """,
+    ),
+  ]
+}
