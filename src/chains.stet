@@ -1,0 +1,159 @@
+// Follows one member's vote from proxy to proxy, until it reaches a ballot.
+import json { Json }
+import sql { Row }
+
+pub type Choice = yes | no | abstain
+pub Choice is Json
+pub Choice is Row
+
+// One member on a motion's roll. Here a member is known by their position in the list of voters.
+// `proxies` has the best rank first, and a position past the list's end is nobody.
+pub data Voter { ballot: Choice? = none, is_recused: Bool = false, proxies: List<Size> = [] }
+
+// A vote may pass along these members: none is recused or comes twice, and each has cast no ballot
+// and has named the next.
+spec fn is_path(voters: [Voter], path: [Size]) -> Bool {
+  (every member in path { member < voters.size and not voters[member].is_recused })
+    and (every i in 0..path.size {
+      every j in 0..i { path[j] != path[i] }
+    })
+    and every i in 1..path.size {
+      voters[path[i - 1]].ballot is none and voters[path[i - 1]].proxies.has(path[i])
+    }
+}
+
+// A chain is a path that ends at a ballot.
+pub spec fn is_chain(voters: [Voter], start: Int, chain: [Size]) -> Bool {
+  chain.size > 0
+    and chain[0] == start
+    and is_path(voters, chain)
+    and voters[chain[chain.size - 1]].ballot is not none
+}
+
+// No chain leads from `start` to a ballot, unless it loops back to one of the members `passed`.
+pub spec fn is_cut_off(voters: [Voter], start: Int, passed: [Size]) -> Bool {
+  every chain: List<Size> {
+    if is_chain(voters, start, chain) {
+      any member in chain { passed.has(member) }
+    }
+  }
+}
+
+// The `count` best-ranked proxies of the last member on `path` are all cut off.
+spec fn has_ruled_out(voters: [Voter], path: [Size], count: Int) -> Bool {
+  path.size > 0
+    and path[path.size - 1] < voters.size
+    and 0 <= count <= voters[path[path.size - 1]].proxies.size
+    and every rank in 0..count {
+      is_cut_off(voters, voters[path[path.size - 1]].proxies[rank], path)
+    }
+}
+
+// The last member on `path` has named `next`, and every proxy whom they rank higher is cut off.
+spec fn is_best_step(voters: [Voter], path: [Size], next: Size) -> Bool {
+  any rank: Size {
+    has_ruled_out(voters, path, rank)
+      and voters[path[path.size - 1]].proxies.get(rank) == some(next)
+  }
+}
+
+// Returns the members whom `start`'s vote passes, from `start` to the one whose ballot takes it, or
+// none if it reaches no ballot. It's a depth-first search in rank order.
+pub fn follow(voters: [Voter], start: Size) -> List<Size>? {
+  require start < voters.size
+
+  claim if result is some(chain) { is_chain(voters, start, chain) }
+  claim if result is none { is_cut_off(voters, start, []) }
+  claim if result is some(chain) {
+    every i in 1..chain.size { is_best_step(voters, chain[..i], chain[i]) }
+  }
+
+  // Nobody who has voted loses their vote to a proxy, and no vote touches a recused member.
+  claim if voters[start].ballot is not none and not voters[start].is_recused {
+    result is some(chain) and chain == [start]
+  }
+
+  claim if result is some(chain) {
+    every member in chain { not voters[member].is_recused }
+  }
+
+  claim terminates
+
+  if voters[start].is_recused { return none }
+
+  // `ranks` has the rank of the proxy that each member on the path is trying. Someone who has been
+  // backed out of stays cut off, so they're never tried again.
+  var path: List<Size> = [start], ranks: List<Size> = [0]
+  var is_seen = List.filled(voters.size, false)
+  is_seen[start] = true
+
+  while not path.is_empty() {
+    invariant ranks.size == path.size and is_seen.size == voters.size and is_seen[start]
+    invariant path.is_empty() or path[0] == start
+    invariant is_path(voters, path)
+    invariant every member in path { is_seen[member] }
+    invariant every member in 0..voters.size {
+      if is_seen[member] { is_cut_off(voters, member, path) }
+    }
+
+    invariant every i in 0..path.size { has_ruled_out(voters, path[..i + 1], ranks[i]) }
+    invariant every i in 1..path.size { is_best_step(voters, path[..i], path[i]) }
+    decreases (
+      is_seen.count(seen => not seen),
+      path.size,
+      voters[path[path.size - 1]].proxies.size - ranks[path.size - 1],
+    )
+
+    top = path.size - 1
+    holder = voters[path[top]]
+    if holder.ballot is not none { return path }
+
+    if ranks[top] == holder.proxies.size {
+      proof backing_out(voters, path)
+      path.truncate(top)
+      ranks.truncate(top)
+      continue
+    }
+
+    proxy = holder.proxies[ranks[top]]
+    if proxy < voters.size and not is_seen[proxy] and not voters[proxy].is_recused {
+      is_seen[proxy] = true
+      path.push(proxy)
+      ranks.push(0)
+    } else {
+      ranks[top] += 1
+    }
+  }
+
+  none
+}
+
+// A chain through a member whose proxies are all cut off has to go on to someone earlier on the
+// path. So whoever was cut off still is, once that member is taken off the path.
+proof fn backing_out(voters: [Voter], path: [Size]) {
+  require path.size > 0, path[path.size - 1] < voters.size
+  require voters[path[path.size - 1]].ballot is none
+  require has_ruled_out(voters, path, voters[path[path.size - 1]].proxies.size)
+  claim every member: Int {
+    if is_cut_off(voters, member, path) { is_cut_off(voters, member, path[..path.size - 1]) }
+  }
+
+  spec last = path[path.size - 1]
+  spec earlier = path[..path.size - 1]
+  prove every chain: List<Size> {
+    every at in 0..chain.size {
+      if is_chain(voters, chain[0], chain) and chain[at] == last {
+        any member in chain { earlier.has(member) }
+      }
+    }
+  } by {
+    if is_chain(voters, chain[0], chain) and chain[at] == last {
+      prove at + 1 < chain.size
+      spec rest = chain[at + 1..]
+      prove is_chain(voters, chain[at + 1], rest)
+      prove is_cut_off(voters, chain[at + 1], path)
+      prove not rest.has(last)
+      prove any member in rest { path.has(member) }
+    }
+  }
+}
