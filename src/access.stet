@@ -55,6 +55,19 @@ pub Caller is verbs.Caller<Text> {
   }
 }
 
+pub check Secretary { pub readonly caller: Caller }
+
+pub Secretary is verbs.Caller<Text> {
+  checks = ["current", "member", "board"]
+  fn admit(take by: SignedIn<Text>, given: (), edit tx: Tx) -> Secretary {
+    caller = Caller.admit(by, given, edit tx)
+    if not caller.is_secretary() { fail error.forbidden("only a secretary may do that") }
+    Secretary { caller }
+  }
+}
+
+pub fn Caller.is_secretary(self) -> Bool { @account.role == :secretary }
+
 // ## Tables
 
 pub type Accounts {}
@@ -63,4 +76,19 @@ Accounts is tables.Shared { name = "account" }
 pub Accounts is row_ids.Table {
   Key = Int
   fn column() -> row_ids.Column { Accounts.whole().ids_in("id") }
+}
+
+pub fn accounts(_: Caller) -> sql.Rows<Accounts> { Accounts.rows().read_only() }
+
+pub fn accounts_for_secretary(_: Secretary) -> sql.Writable<Accounts, sql.Everyone> {
+  Accounts.rows()
+}
+
+// A secretary may replace any member's token, and others only their own.
+pub fn token_holder(caller: Caller, id: Int) -> sql.Writable<Accounts, sql.Everyone> {
+  if id != caller.id and not caller.is_secretary() {
+    fail error.forbidden("only a secretary may replace another member's token")
+  }
+
+  Accounts.rows().where("id = {id} and is_member")
 }

@@ -1,9 +1,68 @@
 // The membership: who belongs, in which role, and with which token.
-import server/db { Tx }
-import server/http
+import error
+import json { Json }
+import server/auth
+import server/db { Page, Tx }
+import server/http { Created }
+import server/owned
+import server/row
 import server/verbs { Verbs }
-import ./access { Account, Caller }
+import ./access { Account, Caller, Role, Secretary }
 
-pub fn add_routes(edit router: http.Router<Text>) { router.query("GET /me", show_self) }
+pub fn add_routes(edit router: http.Router<Text>) {
+  router.query("GET /me", show_self)
+  router.query("GET /members", list_members)
+  router.query("GET /members/:id", show_member)
+  router.change("POST /members", add_member)
+  router.change("PUT /members/:id/role", set_role)
+
+  // A token is never stored, so a retry can't be sent the same one. It gets a new one.
+  router.change("POST /members/:id/token", replace_token, key: :ignored)
+}
+
+// A count's time can grow with the square of the membership.
+const max_members = 10_000
 
 fn show_self(caller: Caller, edit _tx: Tx) -> Account { caller.account }
+
+fn list_members(caller: Caller, edit tx: Tx, paging: owned.Wanted<1_000>) -> Page<Account> {
+  tx.page<Account>(access.accounts(caller).where("is_member"), "id", paging.page())
+}
+
+fn show_member(caller: Caller, edit tx: Tx, id: Int) -> Account {
+  error.found(tx.find<Account>(access.accounts(caller), id))
+}
+
+type Name = Text where 1 <= it.char_count() <= 200
+data NewMember is Json { name: Name, role: Role = :member }
+
+fn add_member(secretary: Secretary, edit tx: Tx, new: NewMember) -> Created<Account> {
+  accounts = access.accounts_for_secretary(secretary)
+  if row.required(tx.one<Int>("select count(*) from {accounts} where is_member")) >= max_members {
+    fail error.conflict("there's no room for another member", code: "too_many_members")
+  }
+
+  Created(row.required(tx.execute_one<Account>("""
+    insert into {accounts} (name, role, is_member) values ({new.name}, {new.role}, true)
+    returning *
+    """)))
+}
+
+data NewRole is Json { role: Role }
+
+// The admin isn't a member, so there's always a secretary.
+fn set_role(secretary: Secretary, edit tx: Tx, id: Int, new: NewRole) -> Account {
+  error.found(tx.execute_one<Account>("""
+    update {access.accounts_for_secretary(secretary)} set role = {new.role}
+    where id = {id} and is_member returning *
+    """))
+}
+
+// The member's last token stops working.
+fn replace_token(caller: Caller, edit tx: Tx, id: Int) -> http.Response {
+  token = auth.new_token()
+  tx.must_change(
+    "update {access.token_holder(caller, id)} set token_hash = {token.hash} where id = {id}"
+  )
+  http.json_with_token(201, "token", token)
+}

@@ -1,0 +1,56 @@
+import keys
+import sql
+import server/db { Schema }
+import server/scenarios { anonymous }
+import server/test_db
+import ./database
+import ./main
+import ./scenes { enroll, admin, with_server, with_token }
+
+with scenarios
+with Keys, keys.KeyChecks = scenes.test_keys()
+
+test "the admin is a secretary with no vote, and strangers are refused" {
+  with_server(() => {
+    expect admin().get("/me").body == `{"id":1,"name":"admin","role":"secretary","is_member":false}`
+    expect admin().put("/members/1/role", `{"role":"member"}`).status() == 404
+    expect admin().post("/members/1/token", "").status() == 404
+    expect anonymous().get("/me").status() == 401
+    expect with_token("eve", "a token that was never issued").get("/me").status() == 401
+  })
+}
+
+test "members see each other, and only a secretary adds them or changes their roles" {
+  with_server(() => {
+    (ann, bo) = (enroll("ann"), enroll("bo", "board"))
+    expect ann.client.get("/members").int_at("items.size") == 2
+    expect ann.client.get("/members/{bo.id}").text_at("role") == "board"
+    expect bo.client.post("/members", `{"name":"cy"}`).status() == 403
+    expect bo.client.put("/members/{bo.id}/role", `{"role":"secretary"}`).status() == 403
+
+    expect admin().put("/members/{bo.id}/role", `{"role":"secretary"}`).status() == 200
+    expect bo.client.post("/members", `{"name":"cy"}`).status() == 201
+    expect bo.client.post("/members", `{"name":""}`).status() == 400
+  })
+}
+
+test "a member replaces only their own token, and that ends the last one" {
+  with_server(() => {
+    (ann, bo) = (enroll("ann"), enroll("bo"))
+    expect ann.client.post("/members/{bo.id}/token", "").status() == 403
+    token = ann.client.post("/members/{ann.id}/token", "").text_at("token")
+    expect ann.client.get("/me").status() == 401
+    expect with_token("ann", token).get("/me").int_at("id") == ann.id
+  })
+}
+
+test "there's room for 10,000 members" {
+  others: Sql = """
+    insert into account (name, role, is_member)
+    select 'other', 'member', true from generate_series(1, 9999)
+    """
+  test_db.run(main.main, database.Migrations.steps, inserts: [others], () => {
+    expect admin().post("/members", `{"name":"ann"}`).status() == 201
+    expect admin().post("/members", `{"name":"bo"}`).status() == 409
+  })
+}
