@@ -55,6 +55,20 @@ pub Caller is verbs.Caller<Text> {
   }
 }
 
+// A member of the board, or a secretary who acts for it.
+pub check Board { pub readonly caller: Caller }
+
+pub Board is verbs.Caller<Text> {
+  checks = ["current", "member"]
+  fn admit(take by: SignedIn<Text>, given: (), edit tx: Tx) -> Board {
+    caller = Caller.admit(by, given, edit tx)
+    match caller.account.role {
+      :board | :secretary => Board { caller }
+      :member => fail error.forbidden("only the board or a secretary may do that")
+    }
+  }
+}
+
 pub check Secretary { pub readonly caller: Caller }
 
 pub Secretary is verbs.Caller<Text> {
@@ -91,4 +105,23 @@ pub fn token_holder(caller: Caller, id: Int) -> sql.Writable<Accounts, sql.Every
   }
 
   Accounts.rows().where("id = {id} and is_member")
+}
+
+pub type Topics {}
+Topics is tables.Shared { name = "topic" }
+
+pub Topics is row_ids.Table {
+  Key = Int
+  fn column() -> row_ids.Column { Topics.whole().ids_in("id") }
+}
+
+pub fn topics(_: Caller) -> sql.Rows<Topics> { Topics.rows().read_only() }
+
+pub fn topics_for_board(_: Board) -> sql.Writable<Topics, sql.Everyone> { Topics.rows() }
+
+pub type Proxies {}
+Proxies is tables.Shared { name = "proxy" }
+
+pub fn own_proxies(caller: Caller) -> sql.Writable<Proxies, sql.Everyone> {
+  Proxies.rows().restrict_to("member_id = {caller.id}")
 }

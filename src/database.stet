@@ -23,5 +23,19 @@ pub Migrations is db.Schema {
         insert into account (name, role, is_member) values ('admin', 'secretary', false)
         """,
     ),
+    db.step(
+      "create_topic_and_proxy",
+      """
+        create table topic (id bigserial primary key, name text not null unique);
+        create table proxy (
+          member_id bigint not null references account,
+          topic_id bigint not null references topic,
+          rank integer not null,
+          proxy_id bigint not null references account,
+          primary key (topic_id, member_id, rank),
+          constraint named_once unique (member_id, topic_id, proxy_id),
+          constraint not_own_proxy check (proxy_id <> member_id))
+        """,
+    ),
   ]
 }

@@ -11,9 +11,11 @@ import server/http
 import ./access
 import ./database
 import ./members
+import ./topics
 
 fn add_routes(edit router: http.Router<Text>) {
   members.add_routes(edit router)
+  topics.add_routes(edit router)
   router.health("/healthz", () => true)
 }
 

@@ -3,7 +3,7 @@
 import json
 import keys { FakeKeys }
 import server/db { Schema }
-import server/scenarios { TestClient, as_user }
+import server/scenarios { Reply, TestClient, as_user }
 import server/test_db
 import ./database
 import ./main
@@ -29,4 +29,12 @@ pub fn enroll(name: Str, role: Str = "member") -> Person {
   body = json.object().put("name", name).put("role", role).finish()
   id = admin().post("/members", body).int_at("id")
   Person { id, client: with_token(name, admin().post("/members/{id}/token", "").text_at("token")) }
+}
+
+pub fn new_topic(name: Str) -> Int {
+  admin().post("/topics", json.object().put("name", name).finish()).int_at("id")
+}
+
+pub fn Person.names(self, topic: Int, proxies: [Int]) -> Reply {
+  @client.put("/topics/{topic}/proxies", json.object().put("proxies", proxies).finish())
 }

@@ -1,0 +1,74 @@
+// Topics, and the ranked proxies that each member names for each.
+import error
+import json { Json }
+import sql { Row }
+import server/db { Page, Tx }
+import server/http { Created }
+import server/owned
+import server/row
+import server/row_ids { Id }
+import server/verbs { Verbs }
+import ./access { Board, Caller, Topics }
+
+pub fn add_routes(edit router: http.Router<Text>) {
+  router.query("GET /topics", list_topics)
+  router.change("POST /topics", add_topic)
+  router.query("GET /topics/:id/proxies", show_proxies)
+  router.change("PUT /topics/:id/proxies", set_proxies)
+}
+
+data Topic is Json, Row { id: Id<Topics>, name: Text }
+
+fn list_topics(caller: Caller, edit tx: Tx, paging: owned.Wanted<1_000>) -> Page<Topic> {
+  tx.page<Topic>(access.topics(caller), "id", paging.page())
+}
+
+type Name = Text where 1 <= it.char_count() <= 200
+data NewTopic is Json { name: Name }
+
+fn add_topic(board: Board, edit tx: Tx, new: NewTopic) -> Created<Topic> {
+  Created(
+    tx.execute_one<Topic>("""
+      insert into {access.topics_for_board(board)} (name) values ({new.name})
+      on conflict (name) do nothing returning *
+      """)
+      else fail error.conflict("there's a topic of that name already", code: "name_taken")
+  )
+}
+
+// Members' ids, with the first choice first.
+type Ranking = List<Int> where it.size <= 10
+data Named is Json { proxies: Ranking }
+
+fn show_proxies(caller: Caller, edit tx: Tx, id: Int) -> Named {
+  _ = error.found(tx.find<Topic>(access.topics(caller), id))
+  proxies = tx.all<Int>(
+    "select proxy_id from {access.own_proxies(caller)} where topic_id = {id} order by rank"
+  )
+  Named { proxies }
+}
+
+data Proxy is Row { member_id: Int, topic_id: Int, rank: Int, proxy_id: Int }
+
+// Replaces the caller's whole list, so an empty one withdraws their proxies.
+fn set_proxies(caller: Caller, edit tx: Tx, id: Int, named: Named) -> Named {
+  _ = error.found(tx.find<Topic>(access.topics(caller), id))
+  if not caller.account.is_member { fail error.forbidden("only a member has a vote to pass on") }
+
+  // An id that's repeated is only found once, so this refuses that too.
+  found = row.required(tx.one<Int>("""
+    select count(*) from {access.accounts(caller)}
+    where id = any({named.proxies}) and id <> {caller.id} and is_member
+    """))
+  if found != named.proxies.size {
+    fail error.bad_request("each proxy has to be another member, named once", code: "bad_proxy")
+  }
+
+  own = access.own_proxies(caller)
+  tx.execute("delete from {own} where topic_id = {id}")
+  _ = tx.insert_all(own, List.filled_by(named.proxies.size, at => {
+    Proxy { member_id: caller.id, topic_id: id, rank: at + 1, proxy_id: named.proxies[at] }
+  }))
+
+  named
+}
