@@ -125,3 +125,39 @@ Proxies is tables.Shared { name = "proxy" }
 pub fn own_proxies(caller: Caller) -> sql.Writable<Proxies, sql.Everyone> {
   Proxies.rows().restrict_to("member_id = {caller.id}")
 }
+
+// Everyone's, to copy onto a new motion's roll.
+pub fn proxies_for_board(_: Board) -> sql.Rows<Proxies> { Proxies.rows().read_only() }
+
+pub type Motions {}
+Motions is tables.Shared { name = "motion" }
+
+pub Motions is row_ids.Table {
+  Key = Int
+  fn column() -> row_ids.Column { Motions.whole().ids_in("id") }
+}
+
+pub fn motions(_: Caller) -> sql.Rows<Motions> { Motions.rows().read_only() }
+
+pub fn motions_for_board(_: Board) -> sql.Writable<Motions, sql.Everyone> { Motions.rows() }
+
+pub type Seats {}
+
+Seats is tables.Shared {
+  name = "seat"
+  fixed = ["motion_id", "member_id"]
+}
+
+pub fn seats_for_board(_: Board) -> sql.Writable<Seats, sql.Everyone> { Seats.rows() }
+
+// The caller's seats on the motions that are still open.
+pub fn own_open_seats(caller: Caller) -> sql.Writable<Seats, sql.Everyone> {
+  open_seats().where("member_id = {caller.id}")
+}
+
+fn open_seats() -> sql.Writable<Seats, sql.Everyone> {
+  Seats.rows().where("""
+    motion_id in (
+      select motion.id from {Motions.rows()} where motion.stage = 'open' and motion.closes_at > now())
+    """)
+}

@@ -37,5 +37,28 @@ pub Migrations is db.Schema {
           constraint not_own_proxy check (proxy_id <> member_id))
         """,
     ),
+
+    // A motion's seats are its roll. They hold all that its count depends on, including a copy of
+    // each member's proxies, so that later changes elsewhere can't reach its result.
+    db.step(
+      "create_motion_and_seat",
+      """
+        create table motion (
+          id bigserial primary key,
+          topic_id bigint not null references topic,
+          title text not null,
+          text text not null,
+          put_by bigint not null references account,
+          quorum_percent integer not null check (quorum_percent between 0 and 100),
+          closes_at timestamptz not null,
+          stage text not null default 'open' check (stage in ('open', 'closed', 'counted')));
+        create index motion_to_count on motion (closes_at, id) where stage <> 'counted';
+        create table seat (
+          motion_id bigint not null references motion,
+          member_id bigint not null references account,
+          proxies bigint[] not null,
+          primary key (motion_id, member_id))
+        """,
+    ),
   ]
 }

@@ -11,11 +11,13 @@ import server/http
 import ./access
 import ./database
 import ./members
+import ./motions
 import ./topics
 
 fn add_routes(edit router: http.Router<Text>) {
   members.add_routes(edit router)
   topics.add_routes(edit router)
+  motions.add_routes(edit router)
   router.health("/healthz", () => true)
 }
 

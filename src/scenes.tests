@@ -38,3 +38,16 @@ pub fn new_topic(name: Str) -> Int {
 pub fn Person.names(self, topic: Int, proxies: [Int]) -> Reply {
   @client.put("/topics/{topic}/proxies", json.object().put("proxies", proxies).finish())
 }
+
+pub fn motion_json(topic: Int, quorum_percent: Int = 50, open_for: Duration = 1h) -> Text {
+  json.object()
+    .put("topic_id", topic)
+    .put("title", "Adopt the budget")
+    .put("quorum_percent", quorum_percent)
+    .put("closes_at", Clock.now() + open_for)
+    .finish()
+}
+
+pub fn new_motion(topic: Int, quorum_percent: Int = 50, open_for: Duration = 1h) -> Int {
+  admin().post("/motions", motion_json(topic, quorum_percent, open_for)).int_at("id")
+}

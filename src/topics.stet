@@ -70,5 +70,11 @@ fn set_proxies(caller: Caller, edit tx: Tx, id: Int, named: Named) -> Named {
     Proxy { member_id: caller.id, topic_id: id, rank: at + 1, proxy_id: named.proxies[at] }
   }))
 
+  // Open motions follow the change, and closed ones keep the list that they closed with.
+  tx.execute("""
+    update {access.own_open_seats(caller)} set proxies = {named.proxies}::bigint[]
+    where motion_id in (select motion.id from {access.motions(caller)} where motion.topic_id = {id})
+    """)
+
   named
 }

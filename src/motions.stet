@@ -1,0 +1,90 @@
+// The board puts motions. Each gets a roll of those who are members at that moment.
+import error
+import json { Json }
+import sql { Row }
+import server/db { Page, Tx }
+import server/http { Created }
+import server/owned
+import server/row
+import server/row_ids { Id }
+import server/verbs { Verbs }
+import ./access { Board, Caller, Motions }
+import ./tally { Percent }
+
+pub fn add_routes(edit router: http.Router<Text>) {
+  router.query("GET /motions", list_motions)
+  router.query("GET /motions/:id", show_motion)
+  router.change("POST /motions", put_motion)
+}
+
+pub type Stage = open | closed | counted
+pub Stage is Json
+pub Stage is Row
+
+pub data Motion is Json, Row {
+  id: Id<Motions>,
+  topic_id: Int,
+  title: Text,
+  text: Text,
+  put_by: Int,
+  quorum_percent: Percent,
+  closes_at: Moment,
+  stage: Stage,
+}
+
+// A motion is closed from its deadline, even before its row says so.
+fn as_of_now(caller: Caller) -> sql.Rows<Motion> {
+  """
+    select id, topic_id, title, text, put_by, quorum_percent, closes_at,
+      case when stage = 'open' and closes_at <= now() then 'closed' else stage end as stage
+    from {access.motions(caller)}
+    """
+}
+
+fn list_motions(caller: Caller, edit tx: Tx, paging: owned.Wanted<100>) -> Page<Motion> {
+  tx.page<Motion>(as_of_now(caller), "id desc", paging.page())
+}
+
+pub fn show_motion(caller: Caller, edit tx: Tx, id: Int) -> Motion {
+  error.found(tx.find<Motion>(as_of_now(caller), id))
+}
+
+type Title = Text where 1 <= it.char_count() <= 200
+
+data NewMotion is Json {
+  topic_id: Int,
+  title: Title,
+  text: Text = "",
+  quorum_percent: Percent,
+  closes_at: Moment,
+}
+
+fn put_motion(board: Board, edit tx: Tx, new: NewMotion) -> Created<Motion> {
+  if tx.one<Int>("select id from {access.topics(board.caller)} where id = {new.topic_id}") is none {
+    fail error.bad_request("there's no such topic", code: "bad_topic")
+  }
+
+  // The database's clock judges every deadline, so that all copies of the server agree.
+  if new.closes_at <= row.required(tx.one<Moment>("select now()")) {
+    fail error.bad_request("closes_at has to be in the future", code: "bad_deadline")
+  }
+
+  motion = row.required(tx.execute_one<Motion>("""
+    insert into {access.motions_for_board(board)}
+      (topic_id, title, text, put_by, quorum_percent, closes_at)
+    values
+      ({new.topic_id}, {new.title}, {new.text}, {board.caller.id}, {new.quorum_percent},
+        {new.closes_at})
+    returning *
+    """))
+
+  tx.execute("""
+    insert into {access.seats_for_board(board)} (motion_id, member_id, proxies)
+    select {motion.id}, account.id, array(
+      select proxy.proxy_id from {access.proxies_for_board(board)}
+      where proxy.topic_id = {new.topic_id} and proxy.member_id = account.id order by proxy.rank)
+    from {access.accounts(board.caller)} where account.is_member
+    """)
+
+  Created(motion)
+}
