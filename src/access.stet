@@ -150,6 +150,10 @@ Seats is tables.Shared {
 
 pub fn seats_for_board(_: Board) -> sql.Writable<Seats, sql.Everyone> { Seats.rows() }
 
+pub fn own_seats(caller: Caller) -> sql.Rows<Seats> {
+  Seats.rows().where("member_id = {caller.id}").read_only()
+}
+
 // The caller's seats on the motions that are still open.
 pub fn own_open_seats(caller: Caller) -> sql.Writable<Seats, sql.Everyone> {
   open_seats().where("member_id = {caller.id}")

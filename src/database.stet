@@ -60,5 +60,9 @@ pub Migrations is db.Schema {
           primary key (motion_id, member_id))
         """,
     ),
+    db.step(
+      "add_ballot",
+      "alter table seat add ballot text check (ballot in ('yes', 'no', 'abstain'))",
+    ),
   ]
 }

@@ -9,6 +9,7 @@ import server/config
 import server/db { Db }
 import server/http
 import ./access
+import ./ballots
 import ./database
 import ./members
 import ./motions
@@ -18,6 +19,7 @@ fn add_routes(edit router: http.Router<Text>) {
   members.add_routes(edit router)
   topics.add_routes(edit router)
   motions.add_routes(edit router)
+  ballots.add_routes(edit router)
   router.health("/healthz", () => true)
 }
 

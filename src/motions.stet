@@ -49,6 +49,12 @@ pub fn show_motion(caller: Caller, edit tx: Tx, id: Int) -> Motion {
   error.found(tx.find<Motion>(as_of_now(caller), id))
 }
 
+pub fn must_be_open(caller: Caller, edit tx: Tx, id: Int) {
+  if show_motion(caller, edit tx, id).stage != :open {
+    fail error.conflict("the motion has closed", code: "closed")
+  }
+}
+
 type Title = Text where 1 <= it.char_count() <= 200
 
 data NewMotion is Json {

@@ -51,3 +51,7 @@ pub fn motion_json(topic: Int, quorum_percent: Int = 50, open_for: Duration = 1h
 pub fn new_motion(topic: Int, quorum_percent: Int = 50, open_for: Duration = 1h) -> Int {
   admin().post("/motions", motion_json(topic, quorum_percent, open_for)).int_at("id")
 }
+
+pub fn Person.votes(self, motion: Int, choice: Str) -> Reply {
+  @client.put("/motions/{motion}/ballot", json.object().put("choice", choice).finish())
+}
