@@ -159,6 +159,30 @@ pub fn own_open_seats(caller: Caller) -> sql.Writable<Seats, sql.Everyone> {
   open_seats().where("member_id = {caller.id}")
 }
 
+// A secretary may recuse anyone, and others only themselves.
+pub fn seats_to_recuse(caller: Caller, member_id: Int) -> sql.Writable<Seats, sql.Everyone> {
+  if member_id != caller.id and not caller.is_secretary() {
+    fail error.forbidden("only a secretary may recuse another member")
+  }
+
+  open_seats().where("member_id = {member_id}")
+}
+
+pub fn seats_to_restore(secretary: Secretary, member_id: Int) -> sql.Writable<Seats, sql.Everyone> {
+  if member_id == secretary.caller.id { fail error.forbidden("nobody may lift their own recusal") }
+  open_seats().where("member_id = {member_id}")
+}
+
+pub data Recusal is Json, Row { member_id: Int, reason: Text }
+
+// Every member may see these, since they change where votes go.
+pub fn recusals(_: Caller, motion_id: Int) -> sql.Rows<Recusal> {
+  """
+    select member_id, recusal as reason from {Seats.rows()}
+    where motion_id = {motion_id} and recusal is not null
+    """
+}
+
 fn open_seats() -> sql.Writable<Seats, sql.Everyone> {
   Seats.rows().where("""
     motion_id in (

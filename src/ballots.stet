@@ -16,7 +16,7 @@ pub fn add_routes(edit router: http.Router<Text>) {
 }
 
 data Ballot is Json { choice: Choice }
-data OwnSeat is Row { ballot: Choice? }
+data OwnSeat is Row { ballot: Choice?, recusal: Text? }
 
 fn own_seat(caller: Caller, edit tx: Tx, motion_id: Int) -> OwnSeat {
   tx.one<OwnSeat>("select * from {access.own_seats(caller)} where motion_id = {motion_id}")
@@ -38,7 +38,11 @@ fn withdraw(caller: Caller, edit tx: Tx, id: Int) { set_ballot(caller, edit tx, 
 
 fn set_ballot(caller: Caller, edit tx: Tx, motion_id: Int, choice: Choice?) {
   motions.must_be_open(caller, edit tx, motion_id)
-  _ = own_seat(caller, edit tx, motion_id)
+  seat = own_seat(caller, edit tx, motion_id)
+  if seat.recusal is not none and choice is not none {
+    fail error.forbidden("you're recused from this motion", code: "recused")
+  }
+
   tx.must_change(
     "update {access.own_open_seats(caller)} set ballot = {choice} where motion_id = {motion_id}"
   )

@@ -64,5 +64,8 @@ pub Migrations is db.Schema {
       "add_ballot",
       "alter table seat add ballot text check (ballot in ('yes', 'no', 'abstain'))",
     ),
+
+    // A member is recused from a motion while their seat has a reason for it.
+    db.step("add_recusal", "alter table seat add recusal text"),
   ]
 }

@@ -13,6 +13,7 @@ import ./ballots
 import ./database
 import ./members
 import ./motions
+import ./recusals
 import ./topics
 
 fn add_routes(edit router: http.Router<Text>) {
@@ -20,6 +21,7 @@ fn add_routes(edit router: http.Router<Text>) {
   topics.add_routes(edit router)
   motions.add_routes(edit router)
   ballots.add_routes(edit router)
+  recusals.add_routes(edit router)
   router.health("/healthz", () => true)
 }
 

@@ -55,3 +55,7 @@ pub fn new_motion(topic: Int, quorum_percent: Int = 50, open_for: Duration = 1h)
 pub fn Person.votes(self, motion: Int, choice: Str) -> Reply {
   @client.put("/motions/{motion}/ballot", json.object().put("choice", choice).finish())
 }
+
+pub fn recuse(client: TestClient, motion: Int, member: Int) -> Reply {
+  client.put("/motions/{motion}/recusals/{member}", `{"reason":"Works for the bidder"}`)
+}
