@@ -141,6 +141,8 @@ pub fn motions(_: Caller) -> sql.Rows<Motions> { Motions.rows().read_only() }
 
 pub fn motions_for_board(_: Board) -> sql.Writable<Motions, sql.Everyone> { Motions.rows() }
 
+pub fn motions_for_secretary(_: Secretary) -> sql.Writable<Motions, sql.Everyone> { Motions.rows() }
+
 pub type Seats {}
 
 Seats is tables.Shared {

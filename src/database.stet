@@ -1,5 +1,6 @@
 // The tables, and the rules that the database keeps about their rows.
 import server/db
+import server/db_rules
 import server/idempotency_sql
 
 pub type Migrations {}
@@ -67,5 +68,35 @@ pub Migrations is db.Schema {
 
     // A member is recused from a motion while their seat has a reason for it.
     db.step("add_recusal", "alter table seat add recusal text"),
+
+    // Once a motion's row says that it has closed, neither it nor its roll can change.
+    db_rules.on_update(
+      "closed_motion_is_final",
+      "motion",
+      """
+        old.stage = 'open'
+          or (old.stage = 'closed' and new.stage = 'counted' and new.closes_at = old.closes_at
+            and new.topic_id = old.topic_id and new.title = old.title and new.text = old.text
+            and new.put_by = old.put_by and new.quorum_percent = old.quorum_percent)
+        """,
+    ),
+    db_rules.on_insert(
+      "seat_added_while_open",
+      "seat",
+      "exists (select 1 from motion where motion.id = new.motion_id and motion.stage = 'open')",
+    ),
+    db_rules.on_update(
+      "seat_changed_while_open",
+      "seat",
+      """
+        new.motion_id = old.motion_id
+          and exists (select 1 from motion where motion.id = old.motion_id and motion.stage = 'open')
+        """,
+    ),
+    db_rules.on_delete(
+      "seat_removed_while_open",
+      "seat",
+      "exists (select 1 from motion where motion.id = old.motion_id and motion.stage = 'open')",
+    ),
   ]
 }

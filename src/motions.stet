@@ -8,13 +8,14 @@ import server/owned
 import server/row
 import server/row_ids { Id }
 import server/verbs { Verbs }
-import ./access { Board, Caller, Motions }
+import ./access { Board, Caller, Motions, Secretary }
 import ./tally { Percent }
 
 pub fn add_routes(edit router: http.Router<Text>) {
   router.query("GET /motions", list_motions)
   router.query("GET /motions/:id", show_motion)
   router.change("POST /motions", put_motion)
+  router.change("POST /motions/:id/close", close_early)
 }
 
 pub type Stage = open | closed | counted
@@ -93,4 +94,12 @@ fn put_motion(board: Board, edit tx: Tx, new: NewMotion) -> Created<Motion> {
     """)
 
   Created(motion)
+}
+
+fn close_early(secretary: Secretary, edit tx: Tx, id: Int) -> Motion {
+  must_be_open(secretary.caller, edit tx, id)
+  row.required(tx.execute_one<Motion>("""
+    update {access.motions_for_secretary(secretary)} set stage = 'closed', closes_at = now()
+    where id = {id} returning *
+    """))
 }

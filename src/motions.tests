@@ -1,7 +1,7 @@
 import keys
 import server/scenarios { wait }
 import server/test_db
-import ./scenes { admin, enroll, motion_json, new_motion, new_topic, with_server }
+import ./scenes { admin, breaks, enroll, motion_json, new_motion, new_topic, with_server }
 
 with scenarios
 with Keys, keys.KeyChecks = scenes.test_keys()
@@ -53,5 +53,34 @@ test "a roll has the members of its day, and follows their proxies for its topic
     wait(10s)
     expect ann.names(budget, []).status() == 200
     expect roll_of(motion) == "2:4,3 3:2 4:"
+  })
+}
+
+test "only a secretary closes a motion early, and only once" {
+  with_server(() => {
+    bo = enroll("bo", "board")
+    motion = new_motion(new_topic("Budget"))
+    expect bo.client.post("/motions/{motion}/close", "").status() == 403
+    expect admin().post("/motions/{motion}/close", "").text_at("stage") == "closed"
+    expect admin().post("/motions/{motion}/close", "").status() == 409
+    expect bo.votes(motion, "yes").status() == 409
+  })
+}
+
+test "the database refuses any change to a closed motion or its roll" {
+  with_server(() => {
+    _ = enroll("ann")
+    _ = admin().post("/motions/{new_motion(new_topic("Budget"))}/close", "")
+    expect breaks("closed_motion_is_final", "update motion set stage = 'open'")
+    expect breaks(
+      "closed_motion_is_final",
+      "update motion set stage = 'counted', quorum_percent = 1",
+    )
+    expect breaks(
+      "seat_added_while_open",
+      "insert into seat (motion_id, member_id, proxies) values (1, 1, array[2])",
+    )
+    expect breaks("seat_changed_while_open", "update seat set ballot = 'yes'")
+    expect breaks("seat_removed_while_open", "delete from seat")
   })
 }

@@ -2,6 +2,7 @@
 // clock.
 import json
 import keys { FakeKeys }
+import sql
 import server/db { Schema }
 import server/scenarios { Reply, TestClient, as_user }
 import server/test_db
@@ -58,4 +59,13 @@ pub fn Person.votes(self, motion: Int, choice: Str) -> Reply {
 
 pub fn recuse(client: TestClient, motion: Int, member: Int) -> Reply {
   client.put("/motions/{motion}/recusals/{member}", `{"reason":"Works for the bidder"}`)
+}
+
+// Sends a statement that no route would, and says whether the database's rule `name` stopped it.
+pub fn breaks(name: Str, statement: sql.Sql) -> Bool {
+  with db.Pool = db.new_pool(), db.Db = test_db.of_scene() {
+    _ = db.execute(db.unchecked(statement)) catch e { return "{e}".contains(name) }
+  }
+
+  false
 }
