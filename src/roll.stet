@@ -1,0 +1,41 @@
+// A motion's roll as it's stored, where members are known by their ids.
+import sql { Row }
+import ./chains { Choice, Voter }
+
+pub data Seat is Row { member_id: Int, proxies: List<Int>, ballot: Choice?, is_recused: Bool }
+
+// `position` is that of the member `id`'s seat, or is just past the end if they have none.
+spec fn is_position_of(seats: [Seat], id: Int, position: Size) -> Bool {
+  if position < seats.size {
+    seats[position].member_id == id
+  } else {
+    position == seats.size and every seat in seats { seat.member_id != id }
+  }
+}
+
+spec fn stands_for(seats: [Seat], seat: Seat, voter: Voter) -> Bool {
+  voter.ballot == seat.ballot
+    and voter.is_recused == seat.is_recused
+    and voter.proxies.size == seat.proxies.size
+    and every rank, id in seat.proxies { is_position_of(seats, id, voter.proxies[rank]) }
+}
+
+// Returns a voter for each seat, in the same order. A proxy who isn't on the roll keeps their rank.
+pub fn voters_of(seats: [Seat]) -> List<Voter> {
+  claim result.size == seats.size
+  claim every at, seat in seats { stands_for(seats, seat, result[at]) }
+
+  var positions = Map<Int, Size>()
+  for at, seat in seats {
+    invariant every id, position in positions { position < at and seats[position].member_id == id }
+    invariant every done in seats[..at] { positions.has(done.member_id) }
+
+    positions[seat.member_id] = at
+  }
+
+  seats.map(seat => Voter {
+    ballot: seat.ballot,
+    is_recused: seat.is_recused,
+    proxies: seat.proxies.map(id => positions.get(id) else seats.size),
+  })
+}

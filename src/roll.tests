@@ -1,0 +1,10 @@
+test "ids become positions, in a roll of any order" {
+  seats = [
+    Seat { member_id: 70, proxies: [99, 5], ballot: none, is_recused: false },
+    Seat { member_id: 5, proxies: [70], ballot: :no, is_recused: true },
+  ]
+
+  voters = voters_of(seats)
+  expect voters[0] == Voter { proxies: [2, 1] }
+  expect voters[1] == Voter { ballot: :no, is_recused: true, proxies: [0] }
+}
