@@ -10,6 +10,7 @@ import server/http { SignedIn }
 import server/row_ids { Id }
 import server/tables
 import server/verbs
+import ./roll { Seat }
 
 // ## Callers
 
@@ -189,5 +190,32 @@ fn open_seats() -> sql.Writable<Seats, sql.Everyone> {
   Seats.rows().where("""
     motion_id in (
       select motion.id from {Motions.rows()} where motion.stage = 'open' and motion.closes_at > now())
+    """)
+}
+
+pub type Results {}
+Results is tables.Shared { name = "result" }
+
+pub type Votes {}
+Votes is tables.Shared { name = "vote" }
+
+pub fn results(_: Secretary) -> sql.Rows<Results> { Results.rows().read_only() }
+
+pub fn votes(_: Secretary) -> sql.Rows<Votes> { Votes.rows().read_only() }
+
+// ## The count
+// It has no caller, so package.stet says which modules may use these.
+
+pub fn motions_for_count() -> sql.Writable<Motions, sql.Everyone> { Motions.rows() }
+
+pub fn results_for_count() -> sql.Writable<Results, sql.Everyone> { Results.rows() }
+
+pub fn votes_for_count() -> sql.Writable<Votes, sql.Everyone> { Votes.rows() }
+
+// This has everyone's ballots.
+pub fn whole_roll(edit tx: Tx, motion_id: Int) -> List<Seat> {
+  tx.all<Seat>("""
+    select member_id, proxies, ballot, recusal is not null as is_recused from {Seats.rows()}
+    where motion_id = {motion_id} order by member_id
     """)
 }

@@ -2,6 +2,7 @@
 import server/db
 import server/db_rules
 import server/idempotency_sql
+import server/jobs_sql
 
 pub type Migrations {}
 
@@ -98,5 +99,38 @@ pub Migrations is db.Schema {
       "seat",
       "exists (select 1 from motion where motion.id = old.motion_id and motion.stage = 'open')",
     ),
+    jobs_sql.create_calls_table,
+
+    // A count saves one result, and a vote for each seat.
+    db.step(
+      "create_result_and_vote",
+      """
+        create table result (
+          motion_id bigint primary key references motion,
+          eligible integer not null,
+          counted integer not null check (counted = yes + no),
+          yes integer not null,
+          no integer not null,
+          abstaining integer not null,
+          unused integer not null,
+          recused integer not null,
+          quorum_needed integer not null,
+          has_quorum boolean not null,
+          constraint adds_up check (counted + abstaining + unused = eligible));
+        create table vote (
+          motion_id bigint not null references result,
+          member_id bigint not null,
+          fate text not null check (fate in ('yes', 'no', 'abstain', 'unused', 'recused')),
+          cast_by bigint check ((cast_by is null) = (fate in ('unused', 'recused'))),
+          primary key (motion_id, member_id),
+          foreign key (motion_id, member_id) references seat,
+          foreign key (motion_id, cast_by) references seat);
+        create index vote_by_caster on vote (motion_id, cast_by)
+        """,
+    ),
+    db_rules.on_update("result_never_changes", "result", "false"),
+    db_rules.on_delete("result_is_kept", "result", "false"),
+    db_rules.on_update("vote_never_changes", "vote", "false"),
+    db_rules.on_delete("vote_is_kept", "vote", "false"),
   ]
 }

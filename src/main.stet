@@ -10,10 +10,12 @@ import server/db { Db }
 import server/http
 import ./access
 import ./ballots
+import ./counting
 import ./database
 import ./members
 import ./motions
 import ./recusals
+import ./results
 import ./topics
 
 fn add_routes(edit router: http.Router<Text>) {
@@ -22,6 +24,8 @@ fn add_routes(edit router: http.Router<Text>) {
   motions.add_routes(edit router)
   ballots.add_routes(edit router)
   recusals.add_routes(edit router)
+  results.add_routes(edit router)
+  router.background(counting.run)
   router.health("/healthz", () => true)
 }
 

@@ -4,7 +4,7 @@ import json
 import keys { FakeKeys }
 import sql
 import server/db { Schema }
-import server/scenarios { Reply, TestClient, as_user }
+import server/scenarios { Reply, TestClient, as_user, becomes_true }
 import server/test_db
 import ./database
 import ./main
@@ -61,11 +61,24 @@ pub fn recuse(client: TestClient, motion: Int, member: Int) -> Reply {
   client.put("/motions/{motion}/recusals/{member}", `{"reason":"Works for the bidder"}`)
 }
 
-// Sends a statement that no route would, and says whether the database's rule `name` stopped it.
+// Sends a statement that no route would, and says whether the rule or constraint `name` stopped it.
 pub fn breaks(name: Str, statement: sql.Sql) -> Bool {
   with db.Pool = db.new_pool(), db.Db = test_db.of_scene() {
-    _ = db.execute(db.unchecked(statement)) catch e { return "{e}".contains(name) }
+    _ = db.execute(db.unchecked(statement)) catch e {
+      return if e.cause is :constraint(broken) { broken == name } else { "{e}".contains(name) }
+    }
   }
 
   false
+}
+
+// Waits for a motion that has closed to be counted, and returns its result.
+pub fn result_of(motion: Int) -> Reply {
+  expect becomes_true(2m, () => admin().get("/motions/{motion}/result").status() == 200)
+  admin().get("/motions/{motion}/result")
+}
+
+pub fn close(motion: Int) -> Reply {
+  expect admin().post("/motions/{motion}/close", "").status() == 200
+  result_of(motion)
 }
