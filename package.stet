@@ -8,5 +8,5 @@ limits src/main.stet
   // One file says which rows a statement can reach. Plain SQL can reach any (stet doc POSTGRES).
   only src/access may use server/tables
   only src/counting may use src/access.motions_for_count, src/access.results_for_count, src/access.votes_for_count
-  only src/counting may use src/access.whole_roll
+  only src/counting, src/traces may use src/access.whole_roll
   nobody may use db.unchecked

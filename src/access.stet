@@ -212,7 +212,7 @@ pub fn results_for_count() -> sql.Writable<Results, sql.Everyone> { Results.rows
 
 pub fn votes_for_count() -> sql.Writable<Votes, sql.Everyone> { Votes.rows() }
 
-// This has everyone's ballots.
+// This has everyone's ballots. A trace needs them too, and shows only what its reader may know.
 pub fn whole_roll(edit tx: Tx, motion_id: Int) -> List<Seat> {
   tx.all<Seat>("""
     select member_id, proxies, ballot, recusal is not null as is_recused from {Seats.rows()}

@@ -17,6 +17,7 @@ import ./motions
 import ./recusals
 import ./results
 import ./topics
+import ./traces
 
 fn add_routes(edit router: http.Router<Text>) {
   members.add_routes(edit router)
@@ -26,6 +27,7 @@ fn add_routes(edit router: http.Router<Text>) {
   recusals.add_routes(edit router)
   results.add_routes(edit router)
   router.background(counting.run)
+  traces.add_routes(edit router)
   router.health("/healthz", () => true)
 }
 

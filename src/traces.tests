@@ -1,0 +1,61 @@
+import keys
+import server/scenarios
+import ./scenes { admin, close, enroll, new_motion, new_topic, recuse, with_server }
+
+with scenarios
+with Keys, keys.KeyChecks = scenes.test_keys()
+
+test "a trace gives the chain, and the reason for each proxy who was passed over" {
+  with_server(() => {
+    (ann, bo, cy, dee, eve) =
+      (enroll("ann"), enroll("bo"), enroll("cy"), enroll("dee"), enroll("eve"))
+    budget = new_topic("Budget")
+    motion = new_motion(budget)
+    late = enroll("late")
+    _ = ann.names(budget, [late.id, bo.id, eve.id])
+    _ = bo.names(budget, [ann.id, cy.id, dee.id, eve.id])
+    _ = cy.names(budget, [eve.id])
+    _ = dee.names(budget, [cy.id])
+    _ = eve.names(budget, [ann.id])
+    _ = eve.votes(motion, "no")
+    _ = recuse(admin(), motion, cy.id)
+    _ = close(motion)
+
+    path = "/motions/{motion}/trace"
+    traced = ann.client.get(path)
+    expect traced.text_at("fate") == "no" and traced.int_at("cast_by") == eve.id
+    expect traced.json_at("chain")
+      == `[{"member_id":2,"passed_over":[{"member_id":7,"reason":"not_on_roll"}]},`
+        + `{"member_id":3,"passed_over":[{"member_id":2,"reason":"loops_back"},`
+        + `{"member_id":4,"reason":"recused"},{"member_id":5,"reason":"dead_end"}]},`
+        + `{"member_id":6,"passed_over":[]}]`
+
+    expect cy.client.get(path).body
+      == `{"is_final":true,"fate":"recused","cast_by":null,"chain":[{"member_id":4,"passed_over":[]}]}`
+    expect dee.client.get(path).text_at("fate") == "unused"
+    expect dee.client.get(path).text_at("chain.0.passed_over.0.reason") == "recused"
+    expect late.client.get(path).status() == 403
+    expect admin().get("/motions/{motion}/votes/{ann.id}").body == traced.body
+  })
+}
+
+test "until the count, a member sees who holds their vote, but only their own ballot" {
+  with_server(() => {
+    (ann, bo, budget) = (enroll("ann"), enroll("bo"), new_topic("Budget"))
+    motion = new_motion(budget)
+    (path, anns) = ("/motions/{motion}/trace", "/motions/{motion}/votes/{ann.id}")
+    _ = ann.names(budget, [bo.id])
+    _ = bo.votes(motion, "yes")
+    sealed = ann.client.get(path)
+    expect sealed.text_at("fate") == "sealed" and sealed.int_at("cast_by") == bo.id
+    expect bo.client.get(path).text_at("fate") == "yes"
+    expect admin().get(anns).status() == 409
+
+    _ = bo.votes(motion, "no")
+    expect ann.client.get(path).body == sealed.body
+
+    _ = close(motion)
+    expect ann.client.get(path).text_at("fate") == "no"
+    expect bo.client.get(anns).status() == 403
+  })
+}
