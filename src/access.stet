@@ -162,6 +162,8 @@ pub fn own_open_seats(caller: Caller) -> sql.Writable<Seats, sql.Everyone> {
   open_seats().where("member_id = {caller.id}")
 }
 
+pub fn open_seats_for_secretary(_: Secretary) -> sql.Writable<Seats, sql.Everyone> { open_seats() }
+
 // A secretary may recuse anyone, and others only themselves.
 pub fn seats_to_recuse(caller: Caller, member_id: Int) -> sql.Writable<Seats, sql.Everyone> {
   if member_id != caller.id and not caller.is_secretary() {

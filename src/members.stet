@@ -15,6 +15,7 @@ pub fn add_routes(edit router: http.Router<Text>) {
   router.query("GET /members/:id", show_member)
   router.change("POST /members", add_member)
   router.change("PUT /members/:id/role", set_role)
+  router.change("DELETE /members/:id", end_membership)
 
   // A token is never stored, so a retry can't be sent the same one. It gets a new one.
   router.change("POST /members/:id/token", replace_token, key: :ignored)
@@ -56,6 +57,16 @@ fn set_role(secretary: Secretary, edit tx: Tx, id: Int, new: NewRole) -> Account
     update {access.accounts_for_secretary(secretary)} set role = {new.role}
     where id = {id} and is_member returning *
     """))
+}
+
+// The account stays, since closed motions refer to it. Others' lists of proxies may still name it,
+// and a count passes over it.
+fn end_membership(secretary: Secretary, edit tx: Tx, id: Int) {
+  tx.must_change("""
+    update {access.accounts_for_secretary(secretary)} set is_member = false, token_hash = null
+    where id = {id} and is_member
+    """)
+  tx.execute("delete from {access.open_seats_for_secretary(secretary)} where member_id = {id}")
 }
 
 // The member's last token stops working.

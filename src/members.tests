@@ -5,7 +5,7 @@ import server/scenarios { anonymous }
 import server/test_db
 import ./database
 import ./main
-import ./scenes { enroll, admin, with_server, with_token }
+import ./scenes { close, enroll, new_motion, new_topic, admin, with_server, with_token }
 
 with scenarios
 with Keys, keys.KeyChecks = scenes.test_keys()
@@ -52,5 +52,32 @@ test "there's room for 10,000 members" {
   test_db.run(main.main, database.Migrations.steps, inserts: [others], () => {
     expect admin().post("/members", `{"name":"ann"}`).status() == 201
     expect admin().post("/members", `{"name":"bo"}`).status() == 409
+  })
+}
+
+test "someone who leaves drops off open motions' rolls, and stays on closed ones" {
+  with_server(() => {
+    (ann, bo, cy, budget) = (enroll("ann"), enroll("bo"), enroll("cy"), new_topic("Budget"))
+    (past, current) = (new_motion(budget), new_motion(budget))
+    _ = ann.names(budget, [bo.id, cy.id])
+    for motion in [past, current] {
+      _ = bo.votes(motion, "yes")
+      _ = cy.votes(motion, "no")
+    }
+
+    _ = close(past)
+    expect ann.client.delete("/members/{bo.id}").status() == 403
+    expect admin().delete("/members/{bo.id}").status() == 204
+    expect admin().delete("/members/{bo.id}").status() == 404
+    expect admin().delete("/members/1").status() == 404
+    expect bo.client.get("/me").status() == 401
+    expect admin().post("/members/{bo.id}/token", "").status() == 404
+    expect cy.names(budget, [bo.id]).status() == 400
+    expect ann.client.get("/members").int_at("items.size") == 2
+
+    result = close(current)
+    expect result.int_at("eligible") == 2 and result.int_at("no") == 2
+    expect ann.client.get("/motions/{past}/trace").int_at("cast_by") == bo.id
+    expect close(new_motion(budget)).int_at("eligible") == 2
   })
 }
