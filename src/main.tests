@@ -1,0 +1,128 @@
+// Tests of the whole server: callers who act at once, faults, and who may use which route.
+import keys
+import tasks
+import time
+import server/access_test { Customer }
+import server/scenarios { wait }
+import server/test_db
+import ./scenes {
+  Person, admin, enroll, motion_json, new_motion, new_topic, recuse, result_of, with_server,
+}
+
+with scenarios
+with Keys, keys.KeyChecks = scenes.test_keys()
+
+test "a ballot that races the closing is counted exactly if it was accepted" {
+  set_time_limit(5m)
+  with_server(() => {
+    people = List.filled_by(4, i => enroll("member{i}"))
+    motion = new_motion(new_topic("Budget"), open_for: 2s)
+    (is_closed_early, gap) = (each(true, false), each(0ms, 2ms, 10ms))
+    closes_at =
+      time.parse(admin().get("/motions/{motion}").text_at("closes_at")) else panic("not a time")
+    if not is_closed_early { wait(closes_at - Clock.now() - 20ms) }
+
+    statuses = tasks.map_index(5, i => {
+      wait(gap * i)
+      if i < 4 { return people[i].votes(motion, "yes").status() }
+      if is_closed_early { admin().post("/motions/{motion}/close", "").status() } else { 200 }
+    })
+
+    expect statuses[4] == 200 and statuses.all(status => status is 200 | 409)
+    expect result_of(motion).int_at("yes") == statuses[..4].count(status => status == 200)
+  })
+}
+
+test "proxies who are named as a motion is put are on its roll" {
+  with_server(() => {
+    (ann, bo, budget) = (enroll("ann"), enroll("bo"), new_topic("Budget"))
+    head_start = each(0ms, 2ms, 5ms, 10ms)
+    (named, motion) = tasks.all(
+      () => ann.names(budget, [bo.id]).status(),
+      () => {
+        wait(head_start)
+        new_motion(budget)
+      },
+    )
+
+    _ = bo.votes(motion, "yes")
+    expect named == 200 and scenes.close(motion).int_at("yes") == 2
+  })
+}
+
+test "whatever fails as a motion closes, it's counted once and rightly" {
+  set_time_limit(5m)
+  with_server(() => {
+    (ann, bo, budget) = (enroll("ann"), enroll("bo"), new_topic("Budget"))
+    motion = new_motion(budget)
+    _ = ann.names(budget, [bo.id])
+    _ = bo.votes(motion, "yes")
+    simulate(() => {
+      _ = admin().post("/motions/{motion}/close", "")
+      wait(1s)
+    })
+
+    expect admin().post("/motions/{motion}/close", "").status() is 200 | 409
+    expect result_of(motion).int_at("yes") == 2
+    expect admin().get("/motions/{motion}/votes").int_at("items.size") == 2
+  })
+}
+
+test "a retry doesn't put a motion twice, even if a reply is lost" {
+  with_server(() => {
+    (board, body) = (admin().with_header("idempotency-key", "k"), motion_json(new_topic("Budget")))
+    _ = simulate(only: [:lost_reply], () => board.post("/motions", body))
+    expect board.post("/motions", body).status() == 201
+    expect board.get("/motions").int_at("items.size") == 1
+  })
+}
+
+fn set_up_foundation(name: Str) -> Customer {
+  secretary = enroll("{name} secretary", "secretary")
+  (board, member) = (enroll("{name} board", "board"), enroll("{name} member"))
+  (other, topic) = (enroll("{name} other"), new_topic(name))
+  (past, current) = (new_motion(topic), new_motion(topic))
+  _ = board.client.post("/motions", motion_json(topic))
+  _ = secretary.names(topic, [board.id])
+  _ = member.names(topic, [board.id])
+  for person in [secretary, board, member] { _ = person.votes(current, "yes") }
+  for person in [secretary, other, board] { _ = recuse(secretary.client, current, person.id) }
+  recusals = "/motions/{current}/recusals"
+  _ = member.client.get(
+    "{recusals}?after={member.client.get("{recusals}?limit=1").text_at("next")}"
+  )
+  for person in [secretary, board] { _ = admin().delete("{recusals}/{person.id}") }
+  _ = recuse(secretary.client, current, member.id)
+  _ = secretary.client.delete("{recusals}/{member.id}")
+  _ = scenes.close(past)
+  _ = secretary.client.get("/motions/{past}/votes/{member.id}")
+
+  Customer {
+    people: [secretary.client, board.client, member.client],
+    never_changes: [
+      ([member.client], "select seat::text from seat where member_id <> {member.id}"),
+      ([member.client], "select account::text from account where id <> {member.id}"),
+      ([member.client], "select motion::text from motion"),
+      ([secretary.client, board.client], "select * from proxy where member_id = {member.id}"),
+      (
+        [board.client],
+        "select seat::text from seat where member_id = {member.id} and motion_id = {current}",
+      ),
+      (
+        [secretary.client, board.client, member.client],
+        "select seat::text from seat where motion_id = {past}",
+      ),
+    ],
+    refused: [
+      (member.client, "POST /motions /topics /members"),
+      (board.client, "GET /motions/:id/result /motions/:id/votes"),
+    ],
+  }
+}
+
+// This finds each route by itself, including any that's added later. There's one foundation, so
+// it only tests the roles.
+test "no route lets anyone overstep their role" {
+  set_time_limit(10m)
+  access_test.run(with_server, set_up_foundation, [:shared("/*")], read_rows: test_db.rows)
+}
