@@ -1,0 +1,67 @@
+#!/usr/bin/env python3
+"""The largest roll: 10,000 members with ten proxies each, in one tangle with one way out."""
+import contextlib
+import os
+import random
+import subprocess
+import sys
+import time
+
+sys.dont_write_bytecode = True
+sys.path.insert(0, os.path.join(os.path.dirname(__file__), "support"))
+from service import ADMIN, all_votes, call, put_motion, result_of, send, server
+
+MEMBERS = range(2, 10_002)
+VOTER, TANGLE = MEMBERS[0], MEMBERS[1:]
+
+
+def psql(statement, rows=""):
+    command = ["psql", "-qX", os.environ["DATABASE_URL"], "-c", statement]
+    subprocess.run(command, input=rows, text=True, check=True)
+
+
+def proxies_of(member, rng):
+    """A ring joins everyone, and only the last backup of its first member has a ballot."""
+    successor = TANGLE[(member - TANGLE[0] + 1) % len(TANGLE)]
+    others = [other for other in rng.sample(TANGLE, 11) if other not in (member, successor)]
+    return others[:8] + [successor, VOTER if member == TANGLE[0] else others[8]]
+
+
+@contextlib.contextmanager
+def timed(what):
+    began = time.monotonic()
+    yield
+    print(f"{what}: {time.monotonic() - began:.2f} s")
+
+
+with server():
+    topic = call(ADMIN, "POST", "/topics", {"name": "Budget"})["id"]
+    psql("""insert into account (name, role, is_member)
+            select 'member ' || n, 'member', true from generate_series(1, 10000) n""")
+    rng = random.Random(1)
+    named = {member: proxies_of(member, rng) for member in TANGLE}
+    psql("copy proxy (member_id, topic_id, rank, proxy_id) from stdin", "".join(
+        f"{member}\t{topic}\t{rank}\t{proxy}\n"
+        for member in TANGLE for rank, proxy in enumerate(named[member], 1)))
+    assert send(ADMIN, "POST", "/members", {"name": "one too many"})[0] == 409
+    voter = call(ADMIN, "POST", f"/members/{VOTER}/token")["token"]
+    last = call(ADMIN, "POST", f"/members/{TANGLE[-1]}/token")["token"]
+
+    with timed("put the motion"):
+        motion = put_motion(topic, 3600)
+    with timed("cast a ballot"):
+        call(voter, "PUT", f"/motions/{motion}/ballot", {"choice": "yes"})
+    with timed("name proxies"):
+        call(last, "PUT", f"/topics/{topic}/proxies", {"proxies": named[TANGLE[-1]]})
+    with timed("trace a vote"):
+        chain = [link["member_id"] for link in call(last, "GET", f"/motions/{motion}/trace")["chain"]]
+    assert chain[0] == TANGLE[-1] and chain[-1] == VOTER and len(set(chain)) == len(chain)
+    assert all(proxy in named[member] for member, proxy in zip(chain, chain[1:]))
+
+    with timed("close and count"):
+        call(ADMIN, "POST", f"/motions/{motion}/close")
+        result = result_of(motion)
+    assert result["yes"] == result["eligible"] == 10_000 and result["has_quorum"], result
+    with timed("list the votes"):
+        votes = all_votes(motion)
+    assert votes == [{"member_id": member, "fate": "yes", "cast_by": VOTER} for member in MEMBERS]
