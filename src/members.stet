@@ -69,11 +69,13 @@ fn end_membership(secretary: Secretary, edit tx: Tx, id: Int) {
   tx.execute("delete from {access.open_seats_for_secretary(secretary)} where member_id = {id}")
 }
 
-// The member's last token stops working.
+// The member's last token stops working. A secretary could use this to take over an account, so
+// it's logged.
 fn replace_token(caller: Caller, edit tx: Tx, id: Int) -> http.Response {
   token = auth.new_token()
   tx.must_change(
     "update {access.token_holder(caller, id)} set token_hash = {token.hash} where id = {id}"
   )
+  tx.log_after_commit("account {caller.id} replaced the token of account {id}")
   http.json_with_token(201, "token", token)
 }

@@ -38,7 +38,9 @@ test "a member replaces only their own token, and that ends the last one" {
   with_server(() => {
     (ann, bo) = (enroll("ann"), enroll("bo"))
     expect ann.client.post("/members/{bo.id}/token", "").status() == 403
+    since = scenarios.checkpoint()
     token = ann.client.post("/members/{ann.id}/token", "").text_at("token")
+    expect since.was_logged("account 2 replaced the token of account 2")
     expect ann.client.get("/me").status() == 401
     expect with_token("ann", token).get("/me").int_at("id") == ann.id
   })
