@@ -58,6 +58,9 @@ pub fn must_be_open(caller: Caller, edit tx: Tx, id: Int) {
 
 type Title = Text where 1 <= it.char_count() <= 200
 
+// The end of the year 9999. A time zone's offset can give a later time, which RFC 3339 can't write.
+const last_deadline = Moment.from_seconds(253_402_300_799)
+
 data NewMotion is Json {
   topic_id: Int,
   title: Title,
@@ -72,8 +75,12 @@ fn put_motion(board: Board, edit tx: Tx, new: NewMotion) -> Created<Motion> {
   }
 
   // The database's clock judges every deadline, so that all copies of the server agree.
-  if new.closes_at <= row.required(tx.one<Moment>("select now()")) {
-    fail error.bad_request("closes_at has to be in the future", code: "bad_deadline")
+  now = row.required(tx.one<Moment>("select now()"))
+  if new.closes_at <= now or new.closes_at > last_deadline {
+    fail error.bad_request(
+      "closes_at has to be between now and the year 9999",
+      code: "bad_deadline",
+    )
   }
 
   motion = row.required(tx.execute_one<Motion>("""

@@ -29,6 +29,15 @@ test "a motion needs a topic, a percentage and a deadline that's still to come" 
   })
 }
 
+test "a deadline may be as late as the year 9999" {
+  with_server(() => {
+    _ = new_topic("Budget")
+    body = `{"topic_id":1,"title":"Later","quorum_percent":50,"closes_at":"9999-12-31T23:59:59Z"}`
+    expect admin().post("/motions", body).text_at("closes_at") == "9999-12-31T23:59:59.000Z"
+    expect admin().post("/motions", body.replace("59Z", "59-01:00")).status() == 400
+  })
+}
+
 // Each seat as member:proxies.
 fn roll_of(motion: Int) -> Text? {
   test_db.rows("""
