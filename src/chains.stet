@@ -90,13 +90,15 @@ pub fn follow(voters: [Voter], start: Size) -> List<Size>? {
   while not path.is_empty() {
     invariant ranks.size == path.size and is_seen.size == voters.size and is_seen[start]
     invariant path.is_empty() or path[0] == start
-    invariant is_path(voters, path)
+    invariant is_path(voters, path)  // So the path is a chain as soon as it meets a ballot.
     invariant every member in path { is_seen[member] }
     invariant every member in 0..voters.size {
       if is_seen[member] { is_cut_off(voters, member, path) }
     }
 
     invariant every i in 0..path.size { has_ruled_out(voters, path[..i + 1], ranks[i]) }
+
+    // The path is the best one that's left.
     invariant every i in 1..path.size { is_best_step(voters, path[..i], path[i]) }
     decreases (
       is_seen.count(seen => not seen),
@@ -148,12 +150,9 @@ proof fn backing_out(voters: [Voter], path: [Size]) {
     }
   } by {
     if is_chain(voters, chain[0], chain) and chain[at] == last {
-      prove at + 1 < chain.size
       spec rest = chain[at + 1..]
       prove is_chain(voters, chain[at + 1], rest)
       prove is_cut_off(voters, chain[at + 1], path)
-      prove not rest.has(last)
-      prove any member in rest { path.has(member) }
     }
   }
 }
