@@ -17,6 +17,9 @@
 - **How secret is a ballot?** Until the count, only its caster sees it. Otherwise a member could
   read every ballot, by naming each colleague as proxy in turn. After the count, a member sees the
   ballot that took their vote, and secretaries see them all.
+- **How far is a secretary trusted?** Secretaries hand out tokens, so one could take over a member's
+  account. The member would notice, since their own token would stop working, and the server's log
+  says who asked for each token.
 
 ## Rules that must always hold
 
@@ -26,4 +29,19 @@
 4. Nothing that's changed after a motion closes alters its result.
 5. My vote only goes to proxies whom I named, and on to those whom they named, best rank first. It's
    unused only if no such chain reaches a ballot.
-6. Nobody else casts my ballot or names my proxies, and only a secretary gets the tally.
+6. Nobody without my token casts my ballot or names my proxies, and only a secretary gets the tally.
+
+## Other rules
+
+- A change of proxies applies to the topic's open motions as well as to later ones.
+- A proxy is another current member, named once in a list, and needn't agree to it.
+- A proxy's abstention is a ballot, so no backup is tried after it.
+- Someone who joins after a motion is put neither votes on it nor carries votes.
+- A recused member's earlier ballot is set aside, and counts again if the recusal is lifted.
+- Recusing someone again keeps the first reason.
+- Someone who leaves loses their token, and their place and ballot on open motions. It can't be
+  undone. They stay in others' lists, where they're passed over, and can't be named again.
+- A motion can't be edited or withdrawn. Closing it early sets its `closes_at` to that moment.
+- A write that began before the closing may finish just after it, and counts if it's accepted.
+- Topics' names are unique. A name or a title has up to 200 characters, a recusal's reason up to
+  1,000, and a request's body up to 64 KiB.

@@ -1,4 +1,105 @@
 # Proxy Vote Chains
 
-A voting service for a software foundation, whose members pass proxies onward by topic. It's an
-HTTP API on Postgres. SPEC.md has the brief, and NOTES.md the rules.
+A voting service for a software foundation. The board puts motions, and each member either casts a
+ballot or leaves their vote to ranked proxies for the motion's topic, who may pass it onward. Each
+vote is followed to a ballot, with backups tried around loops and recused members. Secretaries get
+the tally and the quorum result, and members can trace their own votes.
+
+It's an HTTP API on Postgres 14 or later, and any number of copies can share the database. SPEC.md
+has the brief, and NOTES.md the decisions that it left open.
+
+## Running it
+
+    stet build
+    export ADMIN_TOKEN=$(openssl rand -hex 16)
+    kit/bin/with-database tmp/main &
+
+That serves http://127.0.0.1:8080, on a development database. For production, build with
+`stet release`, and run the program in out/ with `DATABASE_URL`, `ADMIN_TOKEN` (16 bytes or more)
+and, as needed, `HOST`, `PORT` and `HOSTS` (the names that it answers to). The admin is a secretary
+who has no vote.
+
+Once it's listening, Ann (member 2) leaves her vote to Bo (member 3):
+
+    call() { curl -s -H "Authorization: Bearer $1" -X "$2" "127.0.0.1:8080$3" ${4:+--json} ${4:+"$4"}; echo; }
+    call $ADMIN_TOKEN POST /members '{"name": "Ann"}'
+    call $ADMIN_TOKEN POST /members '{"name": "Bo", "role": "board"}'
+    ann=$(call $ADMIN_TOKEN POST /members/2/token | cut -d'"' -f4)
+    bo=$(call $ADMIN_TOKEN POST /members/3/token | cut -d'"' -f4)
+    call $bo POST /topics '{"name": "Budget"}'
+    call $ann PUT /topics/1/proxies '{"proxies": [3]}'
+    call $bo POST /motions '{"topic_id": 1, "title": "Adopt the budget", "quorum_percent": 50, "closes_at": "2099-01-01T00:00:00Z"}'
+    call $bo PUT /motions/1/ballot '{"choice": "yes"}'
+    call $ADMIN_TOKEN POST /motions/1/close
+    sleep 2
+    call $ADMIN_TOKEN GET /motions/1/result
+    call $ann GET /motions/1/trace
+
+The last two print:
+
+    {"eligible":2,"counted":2,"yes":2,"no":0,"abstaining":0,"unused":0,"recused":0,"quorum_needed":1,"has_quorum":true}
+    {"is_final":true,"fate":"yes","cast_by":3,"chain":[{"member_id":2,"passed_over":[]},{"member_id":3,"passed_over":[]}]}
+
+## Routes
+
+A member's role is `member`, `board` or `secretary`. A secretary may also do what the board does.
+
+| Route | Who | Body, or what it gives |
+|-|-|-|
+| `GET /me`, `/members`, `/members/:id` | Anyone signed in | |
+| `POST /members` | Secretary | `name`, and optionally `role` |
+| `PUT /members/:id/role` | Secretary | `role` |
+| `POST /members/:id/token` | That member, or a secretary | A new token, which ends the last |
+| `DELETE /members/:id` | Secretary | Ends the membership |
+| `GET /topics`, `/motions`, `/motions/:id` | Anyone signed in | |
+| `POST /topics` | Board | `name` |
+| `GET`, `PUT /topics/:id/proxies` | A member, for themselves | `proxies`: members' ids, best first. `[]` withdraws them |
+| `POST /motions` | Board | `topic_id`, `title`, `quorum_percent`, `closes_at`, and optionally `text` |
+| `GET`, `PUT`, `DELETE /motions/:id/ballot` | A member, for themselves | `choice`: `yes`, `no` or `abstain` |
+| `GET /motions/:id/recusals` | Anyone signed in | |
+| `PUT /motions/:id/recusals/:member_id` | That member, or a secretary | `reason` |
+| `DELETE /motions/:id/recusals/:member_id` | Another who is a secretary | |
+| `POST /motions/:id/close` | Secretary | Closes it before its deadline |
+| `GET /motions/:id/result` | Secretary | The totals and the quorum |
+| `GET /motions/:id/votes` | Secretary | Each member's vote, and whose ballot took it |
+| `GET /motions/:id/votes/:member_id` | Secretary | That member's trace |
+| `GET /motions/:id/trace` | A member, for themselves | Their trace |
+
+A motion's `stage` goes from `open` to `closed`, and then to `counted`, usually within a second.
+Until then, the result and the votes get 409. A list has `items`, takes `?limit=`, and goes on with
+`?after=` and the last page's `next`. To retry a write safely, send an `Idempotency-Key` header.
+`GET /healthz` needs no token.
+
+A trace's `fate` is `yes`, `no`, `abstain`, `unused` or `recused`, or `sealed` if a proxy's ballot
+has the vote and the motion hasn't been counted. Each link in its `chain` lists the better-ranked
+proxies who were `passed_over`, as `recused`, `not_on_roll`, `loops_back` (they're on the chain
+already) or `dead_end` (every way from them stops short of a ballot, or leads back to the chain).
+
+There may be 10,000 members, each with 10 proxies for a topic. The most tangled such roll that we
+tried took about five seconds to count.
+
+## What's proved, and what's tested
+
+Proved of the count, for every roll that it's given:
+
+- Counted, abstaining and unused votes add up exactly to the members who aren't recused.
+- The vote of a member who has a ballot, and isn't recused, counts as that ballot says.
+- No vote passes through a recused member, or is cast by one.
+- A vote only goes to named proxies, and stops at the first ballot. A backup gets it only if no
+  better-ranked proxy can reach a ballot without looping back, and it's unused only if no chain
+  reaches a ballot. Following it always ends.
+- There's a quorum exactly when the counted and abstaining votes reach the motion's percentage of
+  the eligible members, and there's at least one.
+
+Checked by the database on every write: a saved result adds up and is never changed or deleted, and
+a motion that's marked as closed keeps its terms and its roll, with all of the roll's ballots,
+proxies and recusals.
+
+Only tested:
+
+- That the right roll reaches the count, and that its answer is saved and shown rightly. Generated
+  histories are compared with a plain model.
+- That nothing changes a result after closing, including between the deadline and the count, and
+  that an accepted ballot is never lost to a race with the closing. The tests include crashes, and
+  two real copies of the server.
+- Who may use each route, that ballots stay sealed until the count, and the reasons in a trace.
