@@ -132,5 +132,51 @@ pub Migrations is db.Schema {
     db_rules.on_delete("result_is_kept", "result", "false"),
     db_rules.on_update("vote_never_changes", "vote", "false"),
     db_rules.on_delete("vote_is_kept", "vote", "false"),
+
+    // A motion closes at its deadline, which can be long before its row says so, as when no server
+    // is running. These take over from the three rules on seats above, which only read its stage.
+    db_rules.on_insert(
+      "seat_added_before_closing",
+      "seat",
+      """
+        exists (select 1 from motion
+          where motion.id = new.motion_id and motion.stage = 'open' and motion.closes_at > now())
+        """,
+    ),
+    db_rules.on_update(
+      "seat_changed_before_closing",
+      "seat",
+      """
+        new.motion_id = old.motion_id and new.member_id = old.member_id
+          and exists (select 1 from motion
+            where motion.id = old.motion_id and motion.stage = 'open' and motion.closes_at > now())
+        """,
+    ),
+    db_rules.on_delete(
+      "seat_removed_before_closing",
+      "seat",
+      """
+        exists (select 1 from motion
+          where motion.id = old.motion_id and motion.stage = 'open' and motion.closes_at > now())
+        """,
+    ),
+    db_rules.drop("seat_added_while_open"),
+    db_rules.drop("seat_changed_while_open"),
+    db_rules.drop("seat_removed_while_open"),
+
+    // Otherwise a later deadline would reopen a motion, and another quorum would alter its result.
+    // Only an early closing moves the deadline.
+    db_rules.on_update(
+      "motion_keeps_its_terms",
+      "motion",
+      """
+        new.id = old.id and new.topic_id = old.topic_id and new.title = old.title
+          and new.text = old.text and new.put_by = old.put_by
+          and new.quorum_percent = old.quorum_percent
+          and (new.closes_at = old.closes_at
+            or (new.stage = 'closed' and new.closes_at = now() and old.closes_at > now()))
+        """,
+    ),
+    db_rules.on_delete("motion_is_kept", "motion", "false"),
   ]
 }

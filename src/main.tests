@@ -33,6 +33,45 @@ test "a ballot that races the closing is counted exactly if it was accepted" {
   })
 }
 
+test "other changes that race the closing never fail, and leave the roll as it was counted" {
+  set_time_limit(5m)
+  with_server(() => {
+    (ann, bo, cy, dee) = (enroll("ann"), enroll("bo"), enroll("cy"), enroll("dee"))
+    (eve, flo, budget) = (enroll("eve"), enroll("flo"), new_topic("Budget"))
+    motion = new_motion(budget, open_for: 2s)
+    for person in [ann, flo] { _ = person.votes(motion, "yes") }
+    _ = recuse(admin(), motion, cy.id)
+    (is_closed_early, lead) = (each(true, false), each(0ms, 3ms, 6ms, 12ms, 50ms))
+    closes_at =
+      time.parse(admin().get("/motions/{motion}").text_at("closes_at")) else panic("not a time")
+    if not is_closed_early { wait(closes_at - Clock.now() - lead) }
+
+    statuses = tasks.map_index(6, i => match i {
+      0 => ann.client.delete("/motions/{motion}/ballot").status()
+      1 => recuse(bo.client, motion, bo.id).status()
+      2 => admin().delete("/motions/{motion}/recusals/{cy.id}").status()
+      3 => dee.names(budget, [flo.id]).status()
+      4 => admin().delete("/members/{eve.id}").status()
+      else => {
+        wait(lead)
+        if is_closed_early { admin().post("/motions/{motion}/close", "").status() } else { 200 }
+      }
+    })
+
+    expect statuses[..3].all(status => status is 204 | 409) and statuses[3..] == [200, 204, 200]
+    result = result_of(motion)
+    fate_of_ann = if statuses[0] == 204 { "unused" } else { "yes" }
+    expect ann.client.get("/motions/{motion}/trace").text_at("fate") == fate_of_ann
+    expect result.int_at("recused")
+      == [statuses[1] == 204, statuses[2] == 409].count(stands => stands)
+
+    // Dee and Eve aren't told whether they were in time, but the result has to match their seats.
+    seats = test_db.rows("select count(*), sum(cardinality(proxies)) + count(ballot) from seat")[0]
+    expect seats[0] == "{result.int_at("eligible") + result.int_at("recused")}"
+    expect seats[1] == "{result.int_at("yes")}"
+  })
+}
+
 test "proxies who are named as a motion is put are on its roll" {
   with_server(() => {
     (ann, bo, budget) = (enroll("ann"), enroll("bo"), new_topic("Budget"))

@@ -1,5 +1,5 @@
 import keys
-import server/scenarios { wait }
+import server/scenarios { kill, start, wait }
 import server/test_db
 import ./scenes { admin, breaks, enroll, motion_json, new_motion, new_topic, with_server }
 
@@ -76,6 +76,17 @@ test "only a secretary closes a motion early, and only once" {
   })
 }
 
+fn expect_roll_is_frozen() {
+  expect breaks(
+    "seat_added_before_closing",
+    "insert into seat (motion_id, member_id, proxies) values (1, 1, array[2])",
+  )
+  expect breaks("seat_changed_before_closing", "update seat set ballot = 'yes'")
+  expect breaks("seat_changed_before_closing", "update seat set proxies = array[1]")
+  expect breaks("seat_changed_before_closing", "update seat set recusal = 'Too late'")
+  expect breaks("seat_removed_before_closing", "delete from seat")
+}
+
 test "the database refuses any change to a closed motion or its roll" {
   with_server(() => {
     _ = enroll("ann")
@@ -85,11 +96,52 @@ test "the database refuses any change to a closed motion or its roll" {
       "closed_motion_is_final",
       "update motion set stage = 'counted', quorum_percent = 1",
     )
+    expect_roll_is_frozen()
+  })
+}
+
+test "the database freezes a roll at the deadline, before any server has marked it as closed" {
+  with_server(() => {
+    _ = enroll("ann")
+    motion = new_motion(new_topic("Budget"), open_for: 10s)
+    kill()
+    scenes.write("update seat set ballot = 'no'")
+
+    wait(10s)
+    expect test_db.rows("select stage from motion")[0][0] == "open"
+    expect_roll_is_frozen()
+    expect breaks("motion_keeps_its_terms", "update motion set closes_at = now() + interval '1h'")
+    expect breaks("motion_keeps_its_terms", "update motion set stage = 'closed', closes_at = now()")
+    expect breaks("motion_keeps_its_terms", "update motion set quorum_percent = 1")
+
+    start([])
+    expect scenes.result_of(motion).int_at("no") == 1
+  })
+}
+
+test "the database refuses to edit or withdraw an open motion, or to hand a seat to someone else" {
+  with_server(() => {
+    (budget, licenses) = (new_topic("Budget"), new_topic("Licenses"))
+    empty = new_motion(budget)
+    ann = enroll("ann")
+    other = new_motion(budget)
+    edits: List<Sql> = [
+      "update motion set id = 99 where id = {empty}",
+      "update motion set topic_id = {licenses}",
+      "update motion set title = 'Another'",
+      "update motion set text = 'Another'",
+      "update motion set put_by = {ann.id}",
+      "update motion set quorum_percent = 1",
+      "update motion set closes_at = closes_at + interval '1s'",
+      "update motion set stage = 'closed', closes_at = now() - interval '1s'",
+    ]
+
+    for statement in edits { expect breaks("motion_keeps_its_terms", statement) }
+    expect breaks("motion_is_kept", "delete from motion where id = {empty}")
+    expect breaks("seat_changed_before_closing", "update seat set member_id = 1")
     expect breaks(
-      "seat_added_while_open",
-      "insert into seat (motion_id, member_id, proxies) values (1, 1, array[2])",
+      "seat_changed_before_closing",
+      "update seat set motion_id = {empty} where motion_id = {other}",
     )
-    expect breaks("seat_changed_while_open", "update seat set ballot = 'yes'")
-    expect breaks("seat_removed_while_open", "delete from seat")
   })
 }

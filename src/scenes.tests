@@ -61,12 +61,17 @@ pub fn recuse(client: TestClient, motion: Int, member: Int) -> Reply {
   client.put("/motions/{motion}/recusals/{member}", `{"reason":"Works for the bidder"}`)
 }
 
+// Sends a statement straight to the database, as another program might.
+pub fn write(statement: sql.Sql) {
+  with db.Pool = db.new_pool(), db.Db = test_db.of_scene() {
+    _ = db.execute(db.unchecked(statement))
+  }
+}
+
 // Sends a statement that no route would, and says whether the rule or constraint `name` stopped it.
 pub fn breaks(name: Str, statement: sql.Sql) -> Bool {
-  with db.Pool = db.new_pool(), db.Db = test_db.of_scene() {
-    _ = db.execute(db.unchecked(statement)) catch e {
-      return if e.cause is :constraint(broken) { broken == name } else { "{e}".contains(name) }
-    }
+  write(statement) catch e {
+    return if e.cause is :constraint(broken) { broken == name } else { "{e}".contains(name) }
   }
 
   false
