@@ -178,5 +178,64 @@ pub Migrations is db.Schema {
         """,
     ),
     db_rules.on_delete("motion_is_kept", "motion", "false"),
+
+    // A result is saved whole, in the transaction that marks its motion as counted. It has a vote
+    // for every seat, so none can be added later, and these only have to be checked once.
+    db_rules.on_update(
+      "counted_motion_has_result",
+      "motion",
+      "new.stage <> 'counted' or exists (select 1 from result where result.motion_id = new.id)",
+    ),
+    db_rules.on_insert(
+      "result_follows_its_motion",
+      "result",
+      """
+        exists (select 1 from motion
+          where motion.id = new.motion_id and motion.stage = 'counted'
+            and new.quorum_needed = greatest((new.eligible * motion.quorum_percent + 99) / 100, 1))
+          and new.has_quorum = (new.counted + new.abstaining >= new.quorum_needed)
+        """,
+    ),
+    db_rules.on_insert(
+      "result_totals_its_votes",
+      "result",
+      """
+        (select new.yes = count(*) filter (where vote.fate = 'yes')
+            and new.no = count(*) filter (where vote.fate = 'no')
+            and new.abstaining = count(*) filter (where vote.fate = 'abstain')
+            and new.unused = count(*) filter (where vote.fate = 'unused')
+            and new.recused = count(*) filter (where vote.fate = 'recused')
+          from vote where vote.motion_id = new.motion_id)
+        """,
+    ),
+
+    // Each seat has a vote that respects its recusal and its own ballot, and that counts as its
+    // caster's ballot says. The chain in between is left to the count's proofs. A rule from
+    // db_rules would slow every write to a seat, to watch for changes that a closed roll can't
+    // have.
+    db.step(
+      "votes_agree_with_the_roll",
+      """
+        create function votes_agree_with_the_roll() returns trigger language plpgsql as $$
+        begin
+          if (select count(*) from seat where seat.motion_id = new.motion_id) <> (
+            select count(*) from vote
+            where vote.motion_id = new.motion_id
+              and (
+                select (seat.recusal is not null) = (vote.fate = 'recused')
+                  and (vote.fate = 'recused' or seat.ballot is null or vote.cast_by = seat.member_id)
+                from seat where seat.motion_id = new.motion_id and seat.member_id = vote.member_id)
+              and (vote.cast_by is null or (
+                select seat.recusal is null and seat.ballot = vote.fate
+                from seat where seat.motion_id = new.motion_id and seat.member_id = vote.cast_by)))
+          then
+            raise check_violation using constraint = 'votes_agree_with_the_roll';
+          end if;
+          return null;
+        end $$;
+        create constraint trigger votes_agree_with_the_roll after insert on result
+          deferrable initially deferred for each row execute function votes_agree_with_the_roll()
+        """,
+    ),
   ]
 }

@@ -105,7 +105,7 @@ test "the database freezes a roll at the deadline, before any server has marked 
     _ = enroll("ann")
     motion = new_motion(new_topic("Budget"), open_for: 10s)
     kill()
-    scenes.write("update seat set ballot = 'no'")
+    scenes.write(["update seat set ballot = 'no'"])
 
     wait(10s)
     expect test_db.rows("select stage from motion")[0][0] == "open"

@@ -1,7 +1,8 @@
 import keys
 import server/scenarios { kill, start, wait }
 import ./scenes {
-  admin, breaks, close, enroll, new_motion, new_topic, recuse, result_of, with_server,
+  admin, break_together, breaks, close, enroll, new_motion, new_topic, recuse, result_of,
+  with_server,
 }
 
 with scenarios
@@ -72,5 +73,95 @@ test "the database refuses any change to a result, and one that doesn't add up" 
     expect breaks("vote_never_changes", "update vote set fate = 'recused'")
     expect breaks("vote_is_kept", "delete from vote")
     expect breaks("adds_up", "insert into result values (2, 1, 0, 0, 0, 0, 0, 0, 1, false)")
+  })
+}
+
+// A count that's written by hand. As it stands, it's the right one for `with_uncounted_motion`.
+data Forged {
+  totals: Sql = "4, 3, 2, 1, 0, 1, 1, 2, true",
+  ann: Sql = "'yes', 2",
+  bo: Sql = "'yes', 2",
+  cy: Sql = "'no', 4",
+  dee: Sql = "'recused', null",
+  eve: Sql = "'unused', null",
+}
+
+fn Forged.statements(self) -> List<Sql> {
+  [
+    "insert into result values (1, {@totals})",
+    "insert into vote values (1, 2, {@ann}), (1, 3, {@bo}), (1, 4, {@cy}), (1, 5, {@dee})",
+    "insert into vote values (1, 6, {@eve})",
+    "update motion set stage = 'counted'",
+  ]
+}
+
+// Ann votes yes, Bo names Ann, Cy votes no, Dee votes yes and is recused, and Eve does nothing.
+// Then the deadline passes while the server is off.
+fn with_uncounted_motion(scene: fn()) {
+  with_server(() => {
+    (ann, bo, cy, dee, _) =
+      (enroll("ann"), enroll("bo"), enroll("cy"), enroll("dee"), enroll("eve"))
+    budget = new_topic("Budget")
+    motion = new_motion(budget)
+    _ = ann.votes(motion, "yes")
+    _ = bo.names(budget, [ann.id])
+    _ = cy.votes(motion, "no")
+    _ = dee.votes(motion, "yes")
+    _ = recuse(admin(), motion, dee.id)
+    kill()
+    wait(1h)
+    scene()
+  })
+}
+
+fn is_refused(rule: Str, forged: Forged) -> Bool { break_together(rule, forged.statements()) }
+
+test "the database refuses totals that aren't those of the saved votes, or a wrong quorum" {
+  with_uncounted_motion(() => {
+    wrong_totals: List<Sql> = [
+      "4, 3, 1, 2, 0, 1, 1, 2, true",
+      "4, 2, 2, 0, 1, 1, 1, 2, true",
+      "4, 3, 2, 1, 1, 0, 1, 2, true",
+      "3, 3, 2, 1, 0, 0, 2, 2, true",
+    ]
+
+    for totals in wrong_totals {
+      expect is_refused("result_totals_its_votes", Forged { totals })
+    }
+
+    expect is_refused("result_follows_its_motion", Forged {
+      totals: "4, 3, 2, 1, 0, 1, 1, 3, true",
+    })
+
+    expect is_refused("result_follows_its_motion", Forged {
+      totals: "4, 3, 2, 1, 0, 1, 1, 2, false",
+    })
+
+    scenes.write(Forged {}.statements())
+  })
+}
+
+test "the database refuses a count that's only partly saved" {
+  with_uncounted_motion(() => {
+    whole = Forged {}.statements()
+    expect break_together("counted_motion_has_result", whole[3..])
+    expect break_together("result_follows_its_motion", whole[..3])
+
+    var without_eve = Forged { totals: "3, 3, 2, 1, 0, 0, 1, 2, true" }.statements()
+    without_eve.remove(2)
+    expect break_together("votes_agree_with_the_roll", without_eve)
+  })
+}
+
+// Each of these has totals that agree with its votes.
+test "the database refuses a vote that overrules a ballot or a recusal, or invents one" {
+  with_uncounted_motion(() => {
+    rule = "votes_agree_with_the_roll"
+    expect is_refused(rule, Forged { ann: "'no', 4", cy: "'yes', 2" })
+    expect is_refused(rule, Forged { cy: "'unused', null", eve: "'no', 4" })
+    expect is_refused(rule, Forged { dee: "'unused', null", eve: "'recused', null" })
+    expect is_refused(rule, Forged { bo: "'yes', 5" })
+    expect is_refused(rule, Forged { bo: "'yes', 4" })
+    expect is_refused(rule, Forged { bo: "'yes', 3" })
   })
 }

@@ -61,21 +61,26 @@ pub fn recuse(client: TestClient, motion: Int, member: Int) -> Reply {
   client.put("/motions/{motion}/recusals/{member}", `{"reason":"Works for the bidder"}`)
 }
 
-// Sends a statement straight to the database, as another program might.
-pub fn write(statement: sql.Sql) {
+// Sends statements straight to the database, in one transaction, as another program might.
+pub fn write(statements: [sql.Sql]) {
   with db.Pool = db.new_pool(), db.Db = test_db.of_scene() {
-    _ = db.execute(db.unchecked(statement))
+    db.transaction(tx => {
+      for statement in statements { tx.execute(db.unchecked(statement)) }
+    })
   }
 }
 
-// Sends a statement that no route would, and says whether the rule or constraint `name` stopped it.
-pub fn breaks(name: Str, statement: sql.Sql) -> Bool {
-  write(statement) catch e {
+// Sends statements that no route would, and says whether the rule or constraint `name` stopped
+// them.
+pub fn break_together(name: Str, statements: [sql.Sql]) -> Bool {
+  write(statements) catch e {
     return if e.cause is :constraint(broken) { broken == name } else { "{e}".contains(name) }
   }
 
   false
 }
+
+pub fn breaks(name: Str, take statement: sql.Sql) -> Bool { break_together(name, [statement]) }
 
 // Waits for a motion that has closed to be counted, and returns its result.
 pub fn result_of(motion: Int) -> Reply {
