@@ -1,15 +1,14 @@
 // Counts each motion once it has closed, whether at its deadline or early, and saves the result.
 import cores
 import error
-import sql { Row }
+import sql
 import tasks
 import server/db { Tx }
 import server/jobs
 import server/jobs_sql
 import ./access
 import ./motions { Motion }
-import ./roll { Seat }
-import ./tally { Fate, Percent, Totals }
+import ./outcomes { Outcome, ResultRow, Sealed, VoteRow }
 
 pub fn run() {
   jobs_sql.run_due(
@@ -24,12 +23,19 @@ pub fn run() {
   )
 }
 
-data Sealed { motion_id: Int, quorum: Percent, seats: List<Seat> }
-
 // The roll is read in the transaction that marks the motion as closed. So a ballot that's on its
 // way at the deadline is either in this roll, or is refused. A count that was cut short starts
 // again.
 fn seal(edit tx: Tx, motion: Motion, _was_cut_short: Bool) -> Sealed? {
+  claim if succeeds {
+    result is some(sealed)
+      and sealed.motion_id == motion.id.value
+      and sealed.quorum == motion.quorum_percent
+      and any access.whole_roll(_, id) returned seats {
+        id == motion.id.value and sealed.seats == seats
+      }
+  }
+
   tx.execute("""
     update {access.motions_for_count()} set stage = 'closed'
     where id = {motion.id} and stage = 'open'
@@ -38,29 +44,25 @@ fn seal(edit tx: Tx, motion: Motion, _was_cut_short: Bool) -> Sealed? {
   Sealed { motion_id, quorum: motion.quorum_percent, seats: access.whole_roll(edit tx, motion_id) }
 }
 
-data ResultRow is Row { motion_id: Int, totals: Totals }
-data VoteRow is Row { motion_id: Int, member_id: Int, fate: Fate, cast_by: Int? }
-data Outcome { result: ResultRow, votes: List<VoteRow> }
-
 // A large roll with long loops can take seconds, so this doesn't hold up the core's requests.
 fn count_aside(sealed: Sealed) -> Outcome {
-  cores.compute(() => outcome_of(sealed)) else fail error.unavailable("the count was interrupted")
-}
+  claim if succeeds { result == outcomes.outcome_of(sealed) }
 
-fn outcome_of(sealed: Sealed) -> Outcome {
-  (motion_id, seats) = (sealed.motion_id, sealed.seats)
-  counted = tally.count(roll.voters_of(seats), sealed.quorum)
-  votes = List.filled_by(seats.size, at => VoteRow {
-    motion_id,
-    member_id: seats[at].member_id,
-    fate: counted.destinations[at].fate,
-    cast_by: counted.destinations[at].cast_by.map(caster => seats[caster].member_id),
-  })
-
-  Outcome { result: ResultRow { motion_id, totals: counted.totals }, votes }
+  cores.compute(() => outcomes.outcome_of(sealed))
+    else fail error.unavailable("the count was interrupted")
 }
 
 fn save(edit tx: Tx, _motion: Motion?, outcome: Outcome) {
+  claim before Tx.insert<access.Results, sql.Everyone, ResultRow>(_, _, row) {
+    row == outcome.result
+  }
+
+  claim before Tx.insert_all<access.Votes, sql.Everyone, VoteRow>(_, _, items, _) {
+    items == outcome.votes
+  }
+
+  claim if succeeds { Tx.insert called and Tx.insert_all returned _ }
+
   tx.insert(access.results_for_count(), outcome.result)
   _ = tx.insert_all(access.votes_for_count(), outcome.votes)
   tx.must_change("""

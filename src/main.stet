@@ -19,6 +19,10 @@ import ./results
 import ./topics
 import ./traces
 
+// Nothing else is given the tables of results and votes to write to.
+claim never uses access.results_for_count except [counting.save]
+claim never uses access.votes_for_count except [counting.save]
+
 fn add_routes(edit router: http.Router<Text>) {
   members.add_routes(edit router)
   topics.add_routes(edit router)
