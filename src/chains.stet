@@ -50,7 +50,7 @@ spec fn has_ruled_out(voters: [Voter], path: [Size], count: Int) -> Bool {
 }
 
 // The last member on `path` has named `next`, and every proxy whom they rank higher is cut off.
-spec fn is_best_step(voters: [Voter], path: [Size], next: Size) -> Bool {
+pub spec fn is_best_step(voters: [Voter], path: [Size], next: Size) -> Bool {
   any rank: Size {
     has_ruled_out(voters, path, rank)
       and voters[path[path.size - 1]].proxies.get(rank) == some(next)
@@ -64,6 +64,10 @@ pub fn follow(voters: [Voter], start: Size) -> List<Size>? {
 
   claim if result is some(chain) { is_chain(voters, start, chain) }
   claim if result is none { is_cut_off(voters, start, []) }
+  claim if result is none and not voters[start].is_recused {
+    has_ruled_out(voters, [start], voters[start].proxies.size)
+  }
+
   claim if result is some(chain) {
     every i in 1..chain.size { is_best_step(voters, chain[..i], chain[i]) }
   }
@@ -97,6 +101,7 @@ pub fn follow(voters: [Voter], start: Size) -> List<Size>? {
     }
 
     invariant every i in 0..path.size { has_ruled_out(voters, path[..i + 1], ranks[i]) }
+    invariant if path.is_empty() { has_ruled_out(voters, [start], voters[start].proxies.size) }
 
     // The path is the best one that's left.
     invariant every i in 1..path.size { is_best_step(voters, path[..i], path[i]) }

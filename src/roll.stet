@@ -4,6 +4,13 @@ import ./chains { Choice, Voter }
 
 pub data Seat is Row { member_id: Int, proxies: List<Int>, ballot: Choice?, is_recused: Bool }
 
+// The table's primary key makes this true of every stored roll.
+pub spec fn has_one_seat_each(seats: [Seat]) -> Bool {
+  every i in 0..seats.size {
+    every j in 0..i { seats[j].member_id != seats[i].member_id }
+  }
+}
+
 // `position` is that of the member `id`'s seat, or is just past the end if they have none.
 spec fn is_position_of(seats: [Seat], id: Int, position: Size) -> Bool {
   if position < seats.size {

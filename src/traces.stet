@@ -7,9 +7,10 @@ import server/verbs { Verbs }
 import ./access { Caller, Secretary }
 import ./chains { Voter }
 import ./motions
+import ./outcomes { Sealed }
 import ./results
 import ./roll { Seat }
-import ./tally { Destination }
+import ./tally { Destination, Fate }
 
 pub fn add_routes(edit router: http.Router<Text>) {
   router.query("GET /motions/:id/trace", trace_own_vote)
@@ -42,22 +43,116 @@ data Link { member_id: Int, passed_over: List<PassedOver> }
 data Trace { is_final: Bool, fate: ShownFate, cast_by: Int?, chain: List<Link> }
 Trace is Json { writes_null = true }
 
+// Seen from the end of `path`, this is why the proxy at position `proxy` can't take a vote.
+spec fn is_true_reason(voters: [Voter], path: [Size], proxy: Size, reason: Reason) -> Bool {
+  is_able = proxy < voters.size and not voters[proxy].is_recused
+  match reason {
+    :not_on_roll => proxy >= voters.size
+    :recused => proxy < voters.size and voters[proxy].is_recused
+    :loops_back => is_able and path.has(proxy)
+    :dead_end => is_able and not path.has(proxy) and chains.is_cut_off(voters, proxy, path)
+  }
+}
+
+// `link` names the member at `path[at]`, and gives a true reason for each of their proxies who
+// ranks above the next on the path. If there's no next, and nothing else stops the vote, that's
+// them all.
+spec fn is_true_link(seats: [Seat], voters: [Voter], path: [Size], at: Int, link: Link) -> Bool {
+  0 <= at < path.size and path[at] < seats.size and path[at] < voters.size and {
+    (seat, proxies, tried) = (seats[path[at]], voters[path[at]].proxies, link.passed_over.size)
+    link.member_id == seat.member_id
+      and tried <= seat.proxies.size
+      and tried <= proxies.size
+      and (if at + 1 < path.size {
+        proxies.find(path[at + 1]) == some(tried)
+      } else {
+        tried == if seat.ballot is none and not seat.is_recused { seat.proxies.size } else { 0 }
+      })
+      and every rank, passed in link.passed_over {
+        passed.member_id == seat.proxies[rank]
+          and is_true_reason(voters, path[..at + 1], proxies[rank], passed.reason)
+      }
+  }
+}
+
+spec fn may_pass(seat: Seat, from: Link, to: Link) -> Bool {
+  seat.member_id == from.member_id
+    and seat.ballot is none
+    and not seat.is_recused
+    and seat.proxies.has(to.member_id)
+}
+
 fn trace_of(seats: [Seat], member_id: Int, is_final: Bool) -> Trace? {
+  spec own = seats.find_where(seat => seat.member_id == member_id)
+  claim (result is none) == (own is none)
+
   // Before the count, a trace's fate is no ballot but the member's own.
   claim if result is some(shown) and shown.fate is :yes | :no | :abstain {
     is_final or shown.cast_by == some(member_id)
   }
 
+  // The chain is the one that the count follows, and its reasons are true.
+  claim if result is some(shown) and own is some(owner) {
+    path = chains.follow(roll.voters_of(seats), owner) else [owner]
+    shown.chain.size == path.size and every at, link in shown.chain {
+      is_true_link(seats, roll.voters_of(seats), path, at, link)
+    }
+  }
+
+  // Nobody is told that their vote went a way that it couldn't have. The chain runs from the member
+  // to the caster, and each on it but the last had no ballot, wasn't recused, and named the next.
+  claim if result is some(shown) {
+    shown.chain.first()?.member_id == some(member_id)
+      and shown.chain.last()?.member_id == some(shown.cast_by else member_id)
+  }
+
+  claim if result is some(shown) {
+    every at in 1..shown.chain.size {
+      any seat in seats { may_pass(seat, shown.chain[at - 1], shown.chain[at]) }
+    }
+  }
+
   member = try seats.find_where(seat => seat.member_id == member_id)
   voters = roll.voters_of(seats)
   destination = tally.destination(voters, member)
+  chain = links(seats, voters, member)
+
+  spec followed = chains.follow(voters, member) else [member]
+  prove every at in 1..chain.size {
+    may_pass(seats[followed[at - 1]], chain[at - 1], chain[at])
+  } by {
+    prove is_true_link(seats, voters, followed, at - 1, chain[at - 1])
+    prove is_true_link(seats, voters, followed, at, chain[at])
+    spec rank = chain[at - 1].passed_over.size
+    prove voters[followed[at - 1]].proxies[rank] == followed[at]
+    prove seats[followed[at - 1]].proxies[rank] == chain[at].member_id
+  }
 
   Trace {
     is_final,
     fate: shown_fate(destination, is_final or destination.cast_by == some(member)),
     cast_by: destination.cast_by.map(caster => seats[caster].member_id),
-    chain: links(seats, voters, chains.follow(voters, member) else [member]),
+    chain,
   }
+}
+
+// A trace is worked out afresh, but after the count it says just what was saved for that member.
+pub proof fn final_trace_is_the_saved_vote(sealed: Sealed) {
+  require roll.has_one_seat_each(sealed.seats)
+  claim every saved in outcomes.outcome_of(sealed).votes {
+    trace_of(sealed.seats, saved.member_id, is_final: true) is some(shown)
+      and shown.is_final
+      and shown.cast_by == saved.cast_by
+      and shows(shown.fate, saved.fate)
+  }
+}
+
+spec fn shows(shown: ShownFate, fate: Fate) -> Bool {
+  (shown, fate) is (:yes, :yes)
+    | (:no, :no)
+    | (:abstain, :abstain)
+    | (:unused, :unused)
+    | (:recused, :recused)
 }
 
 fn shown_fate(destination: Destination, may_see_ballot: Bool) -> ShownFate {
@@ -71,21 +166,38 @@ fn shown_fate(destination: Destination, may_see_ballot: Bool) -> ShownFate {
   }
 }
 
-fn links(seats: [Seat], voters: [Voter], chain: [Size]) -> List<Link> {
+// Returns a link for each member whom the vote passes, or for its owner alone if it goes nowhere.
+fn links(seats: [Seat], voters: [Voter], owner: Size) -> List<Link> {
+  require owner < voters.size
+  proved require voters == roll.voters_of(seats)
+
+  spec path = chains.follow(voters, owner) else [owner]
+  claim result.size == path.size
+  claim every at, link in result { is_true_link(seats, voters, path, at, link) }
+
+  chain = chains.follow(voters, owner) else [owner]
   var found = List<Link>(), passed = Set<Size>()
   for at, member in chain {
+    invariant found.size == at
+    invariant every earlier: Size { passed.has(earlier) == chain[..at].has(earlier) }
+    invariant every i, link in found { is_true_link(seats, voters, chain, i, link) }
+
     passed.add(member)
     (seat, proxies) = (seats[member], voters[member].proxies)
 
     // A vote that's unused never left its owner, whose proxies were all tried.
     tried = if chain.get(at + 1) is some(next) {
+      prove chains.is_best_step(voters, chain[..at + 1], next)
       proxies.find(next) else panic("a chain only goes to named proxies")
     } else if seat.ballot is none and not seat.is_recused {
+      prove chain == [owner]
       proxies.size
     } else {
       0
     }
 
+    prove every rank in 0..tried { chains.is_cut_off(voters, proxies[rank], chain[..at + 1]) }
+    prove every earlier: Size { passed.has(earlier) == chain[..at + 1].has(earlier) }
     passed_over = List.filled_by(tried, rank => {
       PassedOver {
         member_id: seat.proxies[rank],
@@ -93,6 +205,7 @@ fn links(seats: [Seat], voters: [Voter], chain: [Size]) -> List<Link> {
       }
     })
 
+    prove is_true_link(seats, voters, chain, at, Link { member_id: seat.member_id, passed_over })
     found.push(Link { member_id: seat.member_id, passed_over })
   }
 
