@@ -205,6 +205,10 @@ pub fn results(_: Secretary) -> sql.Rows<Results> { Results.rows().read_only() }
 
 pub fn votes(_: Secretary) -> sql.Rows<Votes> { Votes.rows().read_only() }
 
+pub fn own_votes(caller: Caller) -> sql.Rows<Votes> {
+  Votes.rows().where("member_id = {caller.id}").read_only()
+}
+
 // ## The count
 // It has no caller, so package.stet says which modules may use these.
 

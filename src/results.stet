@@ -30,7 +30,7 @@ fn show_result(secretary: Secretary, edit tx: Tx, id: Int) -> Totals {
 }
 
 // `cast_by` is the member whose ballot took the vote.
-data Vote is Row { member_id: Int, fate: Fate, cast_by: Int? }
+pub data Vote is Row { member_id: Int, fate: Fate, cast_by: Int? }
 Vote is Json { writes_null = true }
 
 fn list_votes(

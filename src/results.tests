@@ -165,3 +165,15 @@ test "the database refuses a vote that overrules a ballot or a recusal, or inven
     expect is_refused(rule, Forged { bo: "'yes', 3" })
   })
 }
+
+test "no trace contradicts a saved vote, even one that this build would have sent elsewhere" {
+  with_uncounted_motion(() => {
+    scenes.write(Forged { bo: "'unused', null", eve: "'yes', 2" }.statements())
+    start([])
+    bo = scenes.with_token("bo", admin().post("/members/3/token", "").text_at("token"))
+    expect admin().get("/motions/1/votes").text_at("items.1.fate") == "unused"
+    expect admin().get("/motions/1/votes/2").text_at("fate") == "yes"
+    expect admin().get("/motions/1/votes/3").status() == 500
+    expect bo.get("/motions/1/trace").status() == 500
+  })
+}

@@ -1,8 +1,10 @@
 // Shows the way that one member's vote went, and why each better-ranked proxy was passed over.
 import error
 import json { Json }
+import sql
 import server/db { Tx }
 import server/http
+import server/row
 import server/verbs { Verbs }
 import ./access { Caller, Secretary }
 import ./chains { Voter }
@@ -20,13 +22,39 @@ pub fn add_routes(edit router: http.Router<Text>) {
 // Before the count, this is where the vote would go if the motion closed now.
 fn trace_own_vote(caller: Caller, edit tx: Tx, id: Int) -> Trace {
   is_final = motions.show_motion(caller, edit tx, id).stage == :counted
-  trace_of(access.whole_roll(edit tx, id), caller.id, is_final)
+  traced = trace_of(access.whole_roll(edit tx, id), caller.id, is_final)
     else fail error.forbidden("you aren't on this motion's roll", code: "not_on_roll")
+  if is_final {
+    must_be_as_saved(edit tx, access.own_votes(caller), id, caller.id, traced)
+  }
+
+  traced
 }
 
 fn trace_any_vote(secretary: Secretary, edit tx: Tx, id: Int, member_id: Int) -> Trace {
   results.must_be_counted(secretary, edit tx, id)
-  error.found(trace_of(access.whole_roll(edit tx, id), member_id, is_final: true))
+  traced = error.found(trace_of(access.whole_roll(edit tx, id), member_id, is_final: true))
+  must_be_as_saved(edit tx, access.votes(secretary), id, member_id, traced)
+  traced
+}
+
+// The proofs only compare a trace with this build's count. If an earlier build followed chains
+// another way, its result still stands, and no trace may contradict it.
+fn must_be_as_saved(
+  edit tx: Tx,
+  votes: sql.Rows<access.Votes>,
+  motion_id: Int,
+  member_id: Int,
+  traced: Trace,
+) {
+  saved = row.required(
+    tx.one<results.Vote>(
+      "select * from {votes} where motion_id = {motion_id} and member_id = {member_id}"
+    )
+  )
+  if saved.cast_by != traced.cast_by {
+    fail error.other("the trace of member {member_id} on motion {motion_id} isn't their saved vote")
+  }
 }
 
 // A vote's fate, or `sealed` if that would give away another member's ballot before the count.
