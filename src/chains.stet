@@ -161,3 +161,67 @@ proof fn backing_out(voters: [Voter], path: [Size]) {
     }
   }
 }
+
+// ## A vote's way doesn't depend on which way anyone voted
+
+// The rolls are the same, except perhaps for what their ballots say.
+pub spec fn are_alike(a: [Voter], b: [Voter]) -> Bool {
+  a.size == b.size and every i in 0..a.size {
+    (a[i].ballot is none) == (b[i].ballot is none)
+      and a[i].is_recused == b[i].is_recused
+      and a[i].proxies == b[i].proxies
+  }
+}
+
+pub proof fn choices_dont_steer(a: [Voter], b: [Voter], start: Size) {
+  require are_alike(a, b), start < a.size
+  claim follow(a, start) == follow(b, start)
+
+  if follow(a, start) is some(p) {
+    prove is_chain(b, start, p)
+    if follow(b, start) is some(q) { best_chains_agree(a, b, start, p, q, 1) }
+  } else if follow(b, start) is some(q) {
+    prove is_chain(a, start, q)
+  }
+}
+
+spec fn is_best_chain(voters: [Voter], start: Size, chain: [Size]) -> Bool {
+  is_chain(voters, start, chain)
+    and every i in 1..chain.size { is_best_step(voters, chain[..i], chain[i]) }
+}
+
+proof fn best_chains_agree(
+  a: [Voter],
+  b: [Voter],
+  start: Size,
+  p: List<Size>,
+  q: List<Size>,
+  done: Int,
+) {
+  require are_alike(a, b), is_best_chain(a, start, p), is_best_chain(b, start, q)
+  require 1 <= done <= p.size, done <= q.size, p[..done] == q[..done]
+  claim p == q
+  decreases p.size - done
+
+  prove p[done - 1] == q[done - 1]
+  prove (done == p.size) == (done == q.size)
+
+  if done < p.size {
+    rest_isnt_cut_off(a, b, start, p, done)
+    rest_isnt_cut_off(b, a, start, q, done)
+    rest_isnt_cut_off(a, a, start, p, done)
+    prove is_best_step(a, p[..done], p[done]) and is_best_step(b, q[..done], q[done])
+    prove p[done] == q[done]
+    prove p[..done + 1] == q[..done + 1]
+    best_chains_agree(a, b, start, p, q, done + 1)
+  }
+}
+
+proof fn rest_isnt_cut_off(a: [Voter], b: [Voter], start: Size, chain: List<Size>, at: Int) {
+  require are_alike(a, b), is_chain(a, start, chain), 0 <= at < chain.size
+  claim not is_cut_off(b, chain[at], chain[..at])
+
+  spec rest = chain[at..]
+  prove is_chain(b, chain[at], rest)
+  prove every member in rest { not chain[..at].has(member) }
+}

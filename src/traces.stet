@@ -1,4 +1,6 @@
 // Shows the way that one member's vote went, and why each better-ranked proxy was passed over.
+part secrecy
+
 import error
 import json { Json }
 import sql

@@ -1,5 +1,5 @@
 import keys
-import server/scenarios
+import server/scenarios { wait }
 import ./scenes { admin, close, enroll, new_motion, new_topic, recuse, with_server }
 
 with scenarios
@@ -57,5 +57,27 @@ test "until the count, a member sees who holds their vote, but only their own ba
     _ = close(motion)
     expect ann.client.get(path).text_at("fate") == "no"
     expect bo.client.get(anns).status() == 403
+  })
+}
+
+test "ballots stay sealed between the closing and the count" {
+  with_server(() => {
+    (ann, bo, budget) = (enroll("ann"), enroll("bo"), new_topic("Budget"))
+    motion = new_motion(budget)
+    _ = ann.names(budget, [bo.id])
+    _ = bo.votes(motion, "yes")
+
+    // This keeps the count from being saved.
+    scenes.write(["alter table result add constraint held_up check (false)"])
+    _ = admin().post("/motions/{motion}/close", "")
+    wait(5s)
+    expect ann.client.get("/motions/{motion}").text_at("stage") == "closed"
+    expect ann.client.get("/motions/{motion}/trace").text_at("fate") == "sealed"
+    for path in ["result", "votes", "votes/{bo.id}"] {
+      expect admin().get("/motions/{motion}/{path}").text_at("code") == "counting"
+    }
+
+    scenes.write(["alter table result drop constraint held_up"])
+    expect scenes.result_of(motion).int_at("yes") == 2
   })
 }
