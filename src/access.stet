@@ -49,6 +49,8 @@ pub check Caller { pub readonly id: Int, pub readonly account: Account }
 pub Caller is verbs.Caller<Text> {
   checks = ["current"]
   fn admit(take by: SignedIn<Text>, _given: (), edit tx: Tx) -> Caller {
+    claim if succeeds { result.account.is_member or result.id == admin_id }
+
     id = by.id.to_int() else panic("sign_in only returns accounts' ids")
     account = tx.find<Account>(Accounts.rows(), id) else panic("accounts are never deleted")
     if not account.is_member and id != admin_id { fail error.new(401, code: "not_a_member") }
@@ -62,6 +64,8 @@ pub check Board { pub readonly caller: Caller }
 pub Board is verbs.Caller<Text> {
   checks = ["current", "member"]
   fn admit(take by: SignedIn<Text>, given: (), edit tx: Tx) -> Board {
+    claim if succeeds { result.caller.account.role is :board | :secretary }
+
     caller = Caller.admit(by, given, edit tx)
     match caller.account.role {
       :board | :secretary => Board { caller }
@@ -75,6 +79,8 @@ pub check Secretary { pub readonly caller: Caller }
 pub Secretary is verbs.Caller<Text> {
   checks = ["current", "member", "board"]
   fn admit(take by: SignedIn<Text>, given: (), edit tx: Tx) -> Secretary {
+    claim if succeeds { result.caller.account.role == :secretary }
+
     caller = Caller.admit(by, given, edit tx)
     if not caller.is_secretary() { fail error.forbidden("only a secretary may do that") }
     Secretary { caller }
@@ -101,6 +107,8 @@ pub fn accounts_for_secretary(_: Secretary) -> sql.Writable<Accounts, sql.Everyo
 
 // A secretary may replace any member's token, and others only their own.
 pub fn token_holder(caller: Caller, id: Int) -> sql.Writable<Accounts, sql.Everyone> {
+  claim succeeds == (id == caller.id or caller.account.role == :secretary)
+
   if id != caller.id and not caller.is_secretary() {
     fail error.forbidden("only a secretary may replace another member's token")
   }
@@ -127,9 +135,6 @@ pub fn own_proxies(caller: Caller) -> sql.Writable<Proxies, sql.Everyone> {
   Proxies.rows().restrict_to("member_id = {caller.id}")
 }
 
-// Everyone's, to copy onto a new motion's roll.
-pub fn proxies_for_board(_: Board) -> sql.Rows<Proxies> { Proxies.rows().read_only() }
-
 pub type Motions {}
 Motions is tables.Shared { name = "motion" }
 
@@ -151,31 +156,68 @@ Seats is tables.Shared {
   fixed = ["motion_id", "member_id"]
 }
 
-pub fn seats_for_board(_: Board) -> sql.Writable<Seats, sql.Everyone> { Seats.rows() }
-
 pub fn own_seats(caller: Caller) -> sql.Rows<Seats> {
   Seats.rows().where("member_id = {caller.id}").read_only()
 }
 
-// The caller's seats on the motions that are still open.
+// The caller's seats on the motions that are still open. No other seats leave this module to be
+// written, so no route can set another member's ballot or proxies. The few changes that may be made
+// to other members' seats are the statements below.
 pub fn own_open_seats(caller: Caller) -> sql.Writable<Seats, sql.Everyone> {
-  open_seats().where("member_id = {caller.id}")
+  open_seats().restrict_to("member_id = {caller.id}")
 }
 
-pub fn open_seats_for_secretary(_: Secretary) -> sql.Writable<Seats, sql.Everyone> { open_seats() }
+// Gives each current member a seat on a new motion, with a copy of their proxies for its topic.
+pub fn take_roll(_: Board, edit tx: Tx, motion_id: Int, topic_id: Int) {
+  tx.execute("""
+    insert into {Seats.rows()} (motion_id, member_id, proxies)
+    select {motion_id}, account.id, array(
+      select proxy.proxy_id from {Proxies.rows()}
+      where proxy.topic_id = {topic_id} and proxy.member_id = account.id order by proxy.rank)
+    from {Accounts.rows()} where account.is_member
+    """)
+}
+
+pub fn remove_from_open_rolls(_: Secretary, edit tx: Tx, member_id: Int) {
+  tx.execute("delete from {open_seats()} where member_id = {member_id}")
+}
 
 // A secretary may recuse anyone, and others only themselves.
-pub fn seats_to_recuse(caller: Caller, member_id: Int) -> sql.Writable<Seats, sql.Everyone> {
+pub check MayRecuse { member_id: Int }
+
+pub fn may_recuse(caller: Caller, member_id: Int) -> MayRecuse {
+  claim succeeds == (member_id == caller.id or caller.account.role == :secretary)
+
   if member_id != caller.id and not caller.is_secretary() {
     fail error.forbidden("only a secretary may recuse another member")
   }
 
-  open_seats().where("member_id = {member_id}")
+  MayRecuse { member_id }
 }
 
-pub fn seats_to_restore(secretary: Secretary, member_id: Int) -> sql.Writable<Seats, sql.Everyone> {
+// The first reason stands, so that a member can't reword a secretary's. A ballot is kept, though it
+// no longer counts, so that a recusal made by mistake can be lifted with nothing lost.
+pub fn MayRecuse.recuse(self, edit tx: Tx, motion_id: Int, reason: Str) {
+  tx.must_change("""
+    update {open_seats()} set recusal = coalesce(recusal, {reason})
+    where motion_id = {motion_id} and member_id = {@member_id}
+    """)
+}
+
+pub check MayLift { member_id: Int }
+
+pub fn may_lift(secretary: Secretary, member_id: Int) -> MayLift {
+  claim succeeds == (member_id != secretary.caller.id)
+
   if member_id == secretary.caller.id { fail error.forbidden("nobody may lift their own recusal") }
-  open_seats().where("member_id = {member_id}")
+  MayLift { member_id }
+}
+
+pub fn MayLift.lift(self, edit tx: Tx, motion_id: Int) {
+  tx.must_change("""
+    update {open_seats()} set recusal = null
+    where motion_id = {motion_id} and member_id = {@member_id}
+    """)
 }
 
 pub data Recusal is Json, Row { member_id: Int, reason: Text }

@@ -1,5 +1,6 @@
 // Tests of the whole server: callers who act at once, faults, and who may use which route.
 import keys
+import sql
 import tasks
 import time
 import server/access_test { Customer }
@@ -116,6 +117,16 @@ test "a retry doesn't put a motion twice, even if a reply is lost" {
   })
 }
 
+// Finds the member if they've lost their seat, their yes or their one proxy on this motion. A
+// secretary may end their membership, so it allows for that.
+fn tampering_with(member: Int, motion: Int, proxy: Int) -> Sql {
+  """
+    select id from account where id = {member} and is_member and not exists (
+      select 1 from seat where member_id = account.id and motion_id = {motion}
+        and ballot = 'yes' and proxies = array[{proxy}::bigint])
+    """
+}
+
 fn set_up_foundation(name: Str) -> Customer {
   secretary = enroll("{name} secretary", "secretary")
   (board, member) = (enroll("{name} board", "board"), enroll("{name} member"))
@@ -123,8 +134,8 @@ fn set_up_foundation(name: Str) -> Customer {
   (past, current) = (new_motion(topic), new_motion(topic))
   _ = board.client.post("/motions", motion_json(topic))
   _ = secretary.names(topic, [board.id])
-  _ = member.names(topic, [board.id])
-  for person in [secretary, board, member] { _ = person.votes(current, "yes") }
+  for person in [member, other] { _ = person.names(topic, [board.id]) }
+  for person in [secretary, board, member, other] { _ = person.votes(current, "yes") }
   for person in [secretary, other, board] { _ = recuse(secretary.client, current, person.id) }
   recusals = "/motions/{current}/recusals"
   _ = member.client.get(
@@ -151,10 +162,14 @@ fn set_up_foundation(name: Str) -> Customer {
         [secretary.client, board.client, member.client],
         "select seat::text from seat where motion_id = {past}",
       ),
+      ([secretary.client], tampering_with(member.id, current, board.id)),
+      ([secretary.client, board.client], tampering_with(other.id, current, board.id)),
     ],
     refused: [
-      (member.client, "POST /motions /topics /members"),
+      (member.client, "POST /motions /topics /members /motions/:id/close"),
       (board.client, "GET /motions/:id/result /motions/:id/votes"),
+      (member.client, "GET /motions/:id/result /motions/:id/votes"),
+      (board.client, "POST /members /motions/:id/close"),
     ],
   }
 }

@@ -66,7 +66,7 @@ fn end_membership(secretary: Secretary, edit tx: Tx, id: Int) {
     update {access.accounts_for_secretary(secretary)} set is_member = false, token_hash = null
     where id = {id} and is_member
     """)
-  tx.execute("delete from {access.open_seats_for_secretary(secretary)} where member_id = {id}")
+  access.remove_from_open_rolls(secretary, edit tx, id)
 }
 
 // The member's last token stops working. A secretary could use this to take over an account, so

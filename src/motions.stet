@@ -92,14 +92,7 @@ fn put_motion(board: Board, edit tx: Tx, new: NewMotion) -> Created<Motion> {
     returning *
     """))
 
-  tx.execute("""
-    insert into {access.seats_for_board(board)} (motion_id, member_id, proxies)
-    select {motion.id}, account.id, array(
-      select proxy.proxy_id from {access.proxies_for_board(board)}
-      where proxy.topic_id = {new.topic_id} and proxy.member_id = account.id order by proxy.rank)
-    from {access.accounts(board.caller)} where account.is_member
-    """)
-
+  access.take_roll(board, edit tx, motion.id.value, new.topic_id)
   Created(motion)
 }
 

@@ -21,18 +21,14 @@ fn list_recusals(caller: Caller, edit tx: Tx, id: Int, paging: owned.Wanted<100>
 type Reason = Text where 1 <= it.char_count() <= 1_000
 data NewRecusal is Json { reason: Reason }
 
-// The first reason stands, so that a member can't reword a secretary's. A ballot is kept, though it
-// no longer counts, so that a recusal made by mistake can be lifted with nothing lost.
 fn add_recusal(caller: Caller, edit tx: Tx, id: Int, member_id: Int, new: NewRecusal) {
-  seats = access.seats_to_recuse(caller, member_id)
+  allowed = access.may_recuse(caller, member_id)
   motions.must_be_open(caller, edit tx, id)
-  tx.must_change(
-    "update {seats} set recusal = coalesce(recusal, {new.reason}) where motion_id = {id}"
-  )
+  allowed.recuse(edit tx, id, new.reason)
 }
 
 fn lift_recusal(secretary: Secretary, edit tx: Tx, id: Int, member_id: Int) {
-  seats = access.seats_to_restore(secretary, member_id)
+  allowed = access.may_lift(secretary, member_id)
   motions.must_be_open(secretary.caller, edit tx, id)
-  tx.must_change("update {seats} set recusal = null where motion_id = {id}")
+  allowed.lift(edit tx, id)
 }

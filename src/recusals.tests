@@ -1,5 +1,6 @@
 import keys
 import server/scenarios { wait }
+import server/test_db
 import ./scenes { admin, enroll, new_motion, new_topic, recuse, with_server }
 
 with scenarios
@@ -45,5 +46,33 @@ test "recusals are for those on the roll, and can't change after the deadline" {
     wait(10s)
     expect recuse(admin(), motion, bo.id).status() == 409
     expect admin().delete("/motions/{motion}/recusals/{ann.id}").status() == 409
+  })
+}
+
+test "nothing that a secretary does to a member, or for themselves, alters the member's choices" {
+  with_server(() => {
+    (ann, bo, cy) = (enroll("ann", "secretary"), enroll("bo"), enroll("cy"))
+    budget = new_topic("Budget")
+    motion = new_motion(budget)
+    _ = bo.names(budget, [cy.id, ann.id])
+    _ = bo.votes(motion, "no")
+
+    for step in 0..9 {
+      reply = match step {
+        0 => ann.votes(motion, "yes")
+        1 => ann.client.delete("/motions/{motion}/ballot")
+        2 => ann.names(budget, [bo.id])
+        3 => recuse(ann.client, motion, bo.id)
+        4 => ann.client.delete("/motions/{motion}/recusals/{bo.id}")
+        5 => ann.client.put("/members/{bo.id}/role", `{"role":"board"}`)
+        6 => ann.client.post("/members/{bo.id}/token", "")
+        7 => ann.client.delete("/members/{cy.id}")
+        else => ann.client.post("/motions/{motion}/close", "")
+      }
+
+      expect reply.status() is 200 | 201 | 204
+      seat = test_db.rows("select ballot, proxies from seat where member_id = {bo.id}")[0]
+      expect seat[0] == "no" and seat[1] == "\{{cy.id},{ann.id}}"
+    }
   })
 }
