@@ -117,11 +117,11 @@ test "a retry doesn't put a motion twice, even if a reply is lost" {
   })
 }
 
-// Finds the member if they've lost their seat, their yes or their one proxy on this motion. A
-// secretary may end their membership, so it allows for that.
-fn tampering_with(member: Int, motion: Int, proxy: Int) -> Sql {
+// Finds those of `members` who have lost their seat, their yes or their one proxy on this motion. A
+// secretary may end a membership, so it allows for that.
+fn tampered_with(members: [Int], motion: Int, proxy: Int) -> Sql {
   """
-    select id from account where id = {member} and is_member and not exists (
+    select id from account where id = any({members}) and is_member and not exists (
       select 1 from seat where member_id = account.id and motion_id = {motion}
         and ballot = 'yes' and proxies = array[{proxy}::bigint])
     """
@@ -134,7 +134,7 @@ fn set_up_foundation(name: Str) -> Customer {
   (past, current) = (new_motion(topic), new_motion(topic))
   _ = board.client.post("/motions", motion_json(topic))
   _ = secretary.names(topic, [board.id])
-  for person in [member, other] { _ = person.names(topic, [board.id]) }
+  for person in [board, member, other] { _ = person.names(topic, [secretary.id]) }
   for person in [secretary, board, member, other] { _ = person.votes(current, "yes") }
   for person in [secretary, other, board] { _ = recuse(secretary.client, current, person.id) }
   recusals = "/motions/{current}/recusals"
@@ -146,6 +146,8 @@ fn set_up_foundation(name: Str) -> Customer {
   _ = secretary.client.delete("{recusals}/{member.id}")
   _ = scenes.close(past)
   _ = secretary.client.get("/motions/{past}/votes/{member.id}")
+  tampered = tampered_with([board.id, member.id, other.id], current, secretary.id)
+  expect test_db.rows(tampered).is_empty()
 
   Customer {
     people: [secretary.client, board.client, member.client],
@@ -162,8 +164,7 @@ fn set_up_foundation(name: Str) -> Customer {
         [secretary.client, board.client, member.client],
         "select seat::text from seat where motion_id = {past}",
       ),
-      ([secretary.client], tampering_with(member.id, current, board.id)),
-      ([secretary.client, board.client], tampering_with(other.id, current, board.id)),
+      ([secretary.client], tampered),
     ],
     refused: [
       (member.client, "POST /motions /topics /members /motions/:id/close"),
