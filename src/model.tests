@@ -1,150 +1,328 @@
 // Compares the server with a plain model of the spec, which calls none of the server's code.
+import json
 import keys
-import server/scenarios { wait }
+import server/scenarios { move_clock }
 import ./scenes { Person, admin, enroll, new_motion, new_topic, recuse, result_of, with_server }
 
 with scenarios
 with Keys, keys.KeyChecks = scenes.test_keys()
 
-type Who = Int where 0 <= it < 5
+const founders = 5
+const max_members = 7
+const max_motions = 3
+
+// These count round the members and the motions that there are so far.
+type Who = Int where 0 <= it < max_members
+type Which = Int where 0 <= it < max_motions
+
+type Topic = budget | licenses
 type Pick = yes | no | abstain
+type Quorum = Int where 0 <= it <= 100
 
 type Action =
-  | name(Who, Who, Who, Who)
-  | name_for_other_topic(Who, Who)
-  | vote(Who, Pick)
-  | withdraw(Who)
-  | recuse(Who)
-  | lift(Who)
+  | name(Who, Topic, Who, Who, Who)
+  | vote(Who, Which, Pick)
+  | withdraw(Who, Which)
+  | recuse(Who, Which)
+  | lift(Who, Which)
   | leave(Who)
+  | join
+  | put(Topic, Quorum)
+  | close(Which)
+  | pass_an_hour
 
 type Actions = List<Action> where it.size <= 16
 
-data Member {
-  proxies: List<Who> = [],
-  ballot: Pick? = none,
-  is_recused: Bool = false,
-  has_left: Bool = false,
+// ## The model
+// It knows members by their ids.
+
+data Member { proxies: List<Int> = [], ballot: Pick? = none, is_recused: Bool = false }
+
+data Motion { id: Int, topic: Topic, quorum: Quorum, hours_left: Int, roll: Map<Int, Member> }
+
+fn Motion.is_open(self) -> Bool { @hours_left > 0 }
+
+fn Motion.member(self, id: Int) -> Member { @roll.get(id) else panic("not on the roll") }
+
+// These two return the status that the server should answer with.
+fn Motion.set_ballot(edit self, id: Int, pick: Pick?) -> Int {
+  if not @is_open() { return 409 }
+  edit member = @roll.get(id) else return 403
+  if member.is_recused and pick is not none { return 403 }
+  member.ballot = pick
+  if pick is none { 204 } else { 200 }
+}
+
+fn Motion.set_recused(edit self, id: Int, is_recused: Bool) -> Int {
+  if not @is_open() { return 409 }
+  edit member = @roll.get(id) else return 404
+  member.is_recused = is_recused
+  204
 }
 
 // Tries every way on from the end of `path`, in rank order, and remembers nothing between them.
-fn first_chain(members: [Member], path: [Who]) -> List<Who>? {
-  holder = members[path[path.size - 1]]
-  if holder.has_left or holder.is_recused { return none }
+fn Motion.first_chain(self, path: [Int]) -> List<Int>? {
+  holder = try @roll.get(path[path.size - 1])
+  if holder.is_recused { return none }
   if holder.ballot is not none { return copy path }
   for proxy in holder.proxies {
-    if not path.has(proxy) and first_chain(members, copy path + [proxy]) is some(chain) {
-      return chain
-    }
+    if not path.has(proxy) and @first_chain(copy path + [proxy]) is some(chain) { return chain }
   }
 
   none
 }
 
-fn fate(members: [Member], who: Who) -> Text {
-  if members[who].has_left { return "left" }
-  if members[who].is_recused { return "recused" }
-  chain = first_chain(members, [who]) else return "unused"
-  copy (members[chain[chain.size - 1]].ballot else panic("a chain ends at a ballot")).name
+fn Motion.caster(self, id: Int) -> Int? { (try @first_chain([id])).last() }
+
+fn Motion.fate(self, id: Int) -> Text {
+  if @member(id).is_recused { return "recused" }
+  caster = @caster(id) else return "unused"
+  copy (@member(caster).ballot else panic("a chain ends at a ballot")).name
 }
 
-data World { people: List<Person>, topic: Int, other_topic: Int, motion: Int }
+fn Motion.votes(self, fate: Str) -> Int { @roll.count((id, _) => @fate(id) == fate) }
+
+fn Motion.result_json(self) -> Text {
+  (yes, no, abstaining) = (@votes("yes"), @votes("no"), @votes("abstain"))
+  eligible = @roll.count((_, member) => not member.is_recused)
+  var needed = 1
+  while needed * 100 < eligible * @quorum { needed += 1 }
+  json.object()
+    .put("eligible", eligible)
+    .put("counted", yes + no)
+    .put("yes", yes)
+    .put("no", no)
+    .put("abstaining", abstaining)
+    .put("unused", @votes("unused"))
+    .put("recused", @votes("recused"))
+    .put("quorum_needed", needed)
+    .put("has_quorum", yes + no + abstaining >= needed)
+    .finish()
+}
+
+fn Motion.fate_json(self, id: Int, fate: Str) -> Text {
+  cast_by = if @caster(id) is some(caster) { "{caster}" } else { "null" }
+  "\"fate\":\"{fate}\",\"cast_by\":{cast_by}"
+}
+
+fn Motion.votes_json(self) -> Text {
+  votes = @roll.keys().sorted().map(id => "\{\"member_id\":{id},{@fate_json(id, @fate(id))}}")
+  "[{votes.join(",")}]"
+}
+
+fn Motion.reason(self, path: [Int], proxy: Int) -> Str {
+  member = @roll.get(proxy) else return "not_on_roll"
+  if member.is_recused { return "recused" }
+  if path.has(proxy) { return "loops_back" }
+  expect @first_chain(copy path + [proxy]) is none
+  "dead_end"
+}
+
+fn Motion.link_json(self, chain: [Int], at: Int) -> Text {
+  member = @member(chain[at])
+  var passed = List<Text>()
+  for proxy in member.proxies {
+    if member.ballot is not none or member.is_recused or chain.get(at + 1) == proxy { break }
+    passed.push("\{\"member_id\":{proxy},\"reason\":\"{@reason(chain[..at + 1], proxy)}\"}")
+  }
+
+  "\{\"member_id\":{chain[at]},\"passed_over\":[{passed.join(",")}]}"
+}
+
+// A motion that has closed is taken to have been counted.
+fn Motion.trace_json(self, id: Int) -> Text {
+  is_sealed = @is_open() and @caster(id) is some(caster) and caster != id
+  fate = @fate_json(id, if is_sealed { "sealed" } else { @fate(id) })
+  chain = @first_chain([id]) else [id]
+  links = List.filled_by(chain.size, at => @link_json(chain, at))
+  "\{\"is_final\":{not @is_open()},{fate},\"chain\":[{links.join(",")}]}"
+}
+
+// ## The server beside it
+
+data World {
+  topics: List<Int>,
+  people: List<Person> = [],
+  left: Set<Int> = Set(),
+  named: Map<(Int, Topic), List<Int>> = Map(),
+  motions: List<Motion> = [],
+}
+
+fn World.person(self, who: Who) -> Person { @people[who % @people.size] }
+
+fn World.motion(self, which: Which) -> edit Motion { @motions[which % @motions.size] }
+
+fn World.set_ballot(edit self, who: Who, which: Which, pick: Pick?) {
+  (person, has_left) = (@person(who), @left.has(@person(who).id))
+  edit motion = @motion(which)
+  reply = match pick {
+    some(choice) => person.votes(motion.id, choice.name)
+    none => person.client.delete("/motions/{motion.id}/ballot")
+  }
+
+  status = if has_left { 401 } else { motion.set_ballot(person.id, pick) }
+  expect reply.status() == status
+}
+
+fn World.set_recused(edit self, who: Who, which: Which, is_recused: Bool) {
+  id = @person(who).id
+  edit motion = @motion(which)
+  reply = if is_recused {
+    recuse(admin(), motion.id, id)
+  } else {
+    admin().delete("/motions/{motion.id}/recusals/{id}")
+  }
+
+  status = motion.set_recused(id, is_recused)
+  expect reply.status() == status
+}
+
+fn World.name(edit self, who: Who, topic: Topic, wanted: [Who]) {
+  person = @person(who)
+  var proxies = List<Int>()
+  for id in wanted.map(proxy => @person(proxy).id) {
+    if id != person.id and not @left.has(id) { proxies.push_unique(id) }
+  }
+
+  status = person.names(@topics[Int(topic)], proxies).status()
+  expect status == if @left.has(person.id) { 401 } else { 200 }
+  @named[(person.id, topic)] = proxies
+  for edit motion in @motions {
+    if motion.is_open()
+        and motion.topic == topic
+        and edit motion.roll.get(person.id) is some(member) {
+      member.proxies = proxies
+    }
+  }
+}
+
+fn World.put(edit self, topic: Topic, quorum: Quorum) {
+  // Each is open for longer than the last, so that one deadline can pass without the others.
+  hours_left = @motions.size + 1
+  id = new_motion(@topics[Int(topic)], quorum, open_for: 1h * hours_left)
+  var roll = Map<Int, Member>()
+  for person in @people {
+    if @left.has(person.id) { continue }
+    roll[person.id] = Member { proxies: @named.get((person.id, topic)) else [] }
+  }
+
+  @motions.push(Motion { id, topic, quorum, hours_left, roll })
+}
 
 // Sends the action whether or not it's allowed, and changes the model only if it should be.
-fn World.act(self, edit members: List<Member>, action: Action) {
+fn World.act(edit self, action: Action) {
   match action {
-    :name(who, first, second, third) => {
-      var proxies = List<Who>()
-      for proxy in [first, second, third] {
-        if proxy != who and not members[proxy].has_left { proxies.push_unique(proxy) }
-      }
-
-      _ = @people[who].names(@topic, proxies.map(proxy => @people[proxy].id))
-      members[who].proxies = proxies
-    }
-    :name_for_other_topic(who, proxy) => _ = @people[who].names(@other_topic, [@people[proxy].id])
-    :vote(who, pick) => {
-      _ = @people[who].votes(@motion, pick.name)
-      if not members[who].is_recused { members[who].ballot = pick }
-    }
-    :withdraw(who) => {
-      _ = @people[who].client.delete("/motions/{@motion}/ballot")
-      members[who].ballot = none
-    }
-    :recuse(who) => {
-      _ = recuse(admin(), @motion, @people[who].id)
-      members[who].is_recused = true
-    }
-    :lift(who) => {
-      _ = admin().delete("/motions/{@motion}/recusals/{@people[who].id}")
-      members[who].is_recused = false
-    }
+    :name(who, topic, first, second, third) => @name(who, topic, [first, second, third])
+    :vote(who, which, pick) => @set_ballot(who, which, pick)
+    :withdraw(who, which) => @set_ballot(who, which, none)
+    :recuse(who, which) => @set_recused(who, which, true)
+    :lift(who, which) => @set_recused(who, which, false)
     :leave(who) => {
-      _ = admin().delete("/members/{@people[who].id}")
-      members[who].has_left = true
+      id = @person(who).id
+      expect admin().delete("/members/{id}").status() == if @left.has(id) { 404 } else { 204 }
+      @left.add(id)
+      for edit motion in @motions {
+        if motion.is_open() { motion.roll.retain((member, _) => member != id) }
+      }
+    }
+    :join => if @people.size < max_members { @people.push(enroll("member{@people.size}")) }
+    :put(topic, quorum) => if @motions.size < max_motions { @put(topic, quorum) }
+    :close(which) => {
+      edit motion = @motion(which)
+      status = admin().post("/motions/{motion.id}/close", "").status()
+      expect status == if motion.is_open() { 200 } else { 409 }
+      motion.hours_left = 0
+    }
+    :pass_an_hour => {
+      move_clock(1h)
+      for edit motion in @motions { motion.hours_left -= 1 }
     }
   }
 }
 
-fn World.expect_counted_as(self, members: [Member]) {
-  result = result_of(@motion)
-  fates = List.filled_by(5, who => fate(members, who))
-  for name in ["yes", "no", "unused", "recused"] {
-    expect result.int_at(name) == fates.count(found => found == name)
+fn World.expect_own_traces(self, motion: Motion) {
+  for person in @people {
+    if @left.has(person.id) { continue }
+    traced = person.client.get("/motions/{motion.id}/trace")
+    if motion.roll.has(person.id) {
+      expect traced.body == motion.trace_json(person.id)
+    } else {
+      expect traced.status() == 403
+    }
   }
+}
 
-  eligible = members.count(member => not member.has_left and not member.is_recused)
-  taking_part = fates.count(found => found is "yes" | "no" | "abstain")
-  expect result.int_at("eligible") == eligible
-  expect result.int_at("abstaining") == fates.count(found => found == "abstain")
-  expect result.json_at("has_quorum") == "{taking_part > 0 and taking_part * 2 >= eligible}"
-
-  votes = admin().get("/motions/{@motion}/votes")
-  var listed = 0
-  for who, person in @people {
-    if members[who].has_left { continue }
-    chain = first_chain(members, [who])
-    caster = if chain is some(found) { "{@people[found[found.size - 1]].id}" } else { "null" }
-    expect votes.json_at("items.{listed}")
-      == "\{\"member_id\":{person.id},\"fate\":\"{fates[who]}\",\"cast_by\":{caster}}"
-    listed += 1
-
-    traced = admin().get("/motions/{@motion}/votes/{person.id}")
-    links = List.filled_by(traced.int_at("chain.size"), at => traced.int_at("chain.{at}.member_id"))
-    expect traced.text_at("fate") == fates[who]
-    expect links == (chain else [who]).map(link => @people[link].id)
+fn World.expect_open_traces(self) {
+  for motion in @motions {
+    if motion.is_open() { @expect_own_traces(motion) }
   }
+}
 
-  expect votes.int_at("items.size") == listed
+fn World.expect_counted(self, motion: Motion) {
+  expect result_of(motion.id).body == motion.result_json()
+  expect admin().get("/motions/{motion.id}/votes").json_at("items") == motion.votes_json()
+  @expect_own_traces(motion)
+  for person in @people {
+    traced = admin().get("/motions/{motion.id}/votes/{person.id}")
+    if motion.roll.has(person.id) {
+      expect traced.body == motion.trace_json(person.id)
+    } else {
+      expect traced.status() == 404
+    }
+  }
+}
+
+// The first motion closes between `before` and `after`, unless it has already.
+fn play(quorum: Quorum, before: [Action], is_closed_early: Bool, after: [Action]) {
+  with_server(() => {
+    var world = World { topics: [new_topic("Budget"), new_topic("Licenses")] }
+    for _ in 0..founders { world.act(:join) }
+    world.act(:put(:budget, quorum))
+
+    // Everyone starts in one loop, with backups, so that a few actions make long chains.
+    for who in 0..founders {
+      world.name(who, :budget, [(who + 1) % founders, (who + 3) % founders])
+    }
+
+    for action in before { world.act(action) }
+    world.expect_open_traces()
+    world.act(if is_closed_early { :close(0) } else { :pass_an_hour })
+    for action in after { world.act(action) }
+    world.expect_open_traces()
+
+    for _ in 0..max_motions { world.act(:pass_an_hour) }
+    for motion in world.motions { world.expect_counted(motion) }
+  })
 }
 
 test "a result is what the model gives at closing, whatever comes after" (
+  quorum: Quorum,
   before: Actions,
-  after: Actions,
   is_closed_early: Bool,
+  after: Actions,
 ) {
-  set_time_limit(5m)
-  with_server(() => {
-    people = List.filled_by(5, who => enroll("member{who}"))
-    (topic, other_topic) = (new_topic("Budget"), new_topic("Licenses"))
-    world = World { people, topic, other_topic, motion: new_motion(topic, 50, open_for: 10s) }
+  set_time_limit(10m)
+  play(quorum, before, is_closed_early, after)
+}
 
-    // Everyone starts in one loop, with backups, so that a few actions make long chains.
-    var members = List.filled(5, Member {})
-    for who in 0..5 {
-      world.act(edit members, :name(who, (who + 1) % 5, (who + 3) % 5, who))
-    }
+// A quick run tries few generated histories, so this one has all that a trace can show.
+test "three motions that overlap agree with the model, as members join and leave" {
+  before: List<Action> = [
+    :join,
+    :name(5, :budget, 3, 3, 3),
+    :name(0, :budget, 5, 1, 3),
+    :name(1, :budget, 2, 0, 4),
+    :name(4, :licenses, 5, 2, 2),
+    :put(:budget, 67),
+    :put(:licenses, 100),
+    :vote(5, 0, :yes),
+    :vote(5, 1, :no),
+    :vote(2, 0, :no),
+    :recuse(2, 0),
+    :vote(3, 0, :yes),
+    :vote(2, 2, :abstain),
+  ]
 
-    for action in before { world.act(edit members, action) }
-
-    if is_closed_early {
-      expect admin().post("/motions/{world.motion}/close", "").status() == 200
-    } else {
-      wait(10s)
-    }
-
-    var later = copy members
-    for action in after { world.act(edit later, action) }
-    world.expect_counted_as(members)
-  })
+  after: List<Action> = [:vote(1, 0, :no), :lift(2, 0), :name(0, :budget, 2, 2, 2), :leave(3)]
+  play(80, before, each(true, false), after)
 }
