@@ -4,6 +4,7 @@ import sql
 import tasks
 import time
 import server/access_test { Customer }
+import server/request_search
 import server/scenarios { wait }
 import server/test_db
 import ./scenes {
@@ -180,4 +181,10 @@ fn set_up_foundation(name: Str) -> Customer {
 test "no route lets anyone overstep their role" {
   set_time_limit(10m)
   access_test.run(with_server, set_up_foundation, [:shared("/*")], read_rows: test_db.rows)
+}
+
+// The database's rules answer with a 500, so this also looks for honest requests that they refuse.
+test "no sequence of requests breaks a rule or gets a 500" (seed: request_search.Seed) {
+  set_time_limit(10m)
+  request_search.run(with_server, seed, set_up_foundation)
 }
