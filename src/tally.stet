@@ -94,6 +94,11 @@ pub fn count(voters: [Voter], quorum: Percent) -> Count {
   claim sums.has_quorum == (taking_part > 0 and taking_part * 100 >= sums.eligible * quorum)
   claim sums.has_quorum == (taking_part >= sums.quorum_needed)
 
+  // The number that's shown as needed is the least that would have been enough.
+  claim every votes: Size {
+    (votes >= sums.quorum_needed) == (votes > 0 and votes * 100 >= sums.eligible * quorum)
+  }
+
   destinations = List.filled_by(voters.size, member => destination(voters, member))
   yes = destinations.count(vote => vote.fate == :yes)
   no = destinations.count(vote => vote.fate == :no)
