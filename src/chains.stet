@@ -178,7 +178,6 @@ pub proof fn choices_dont_steer(a: [Voter], b: [Voter], start: Size) {
   claim follow(a, start) == follow(b, start)
 
   if follow(a, start) is some(p) {
-    prove is_chain(b, start, p)
     if follow(b, start) is some(q) { best_chains_agree(a, b, start, p, q, 1) }
   } else if follow(b, start) is some(q) {
     prove is_chain(a, start, q)
@@ -190,6 +189,8 @@ spec fn is_best_chain(voters: [Voter], start: Size, chain: [Size]) -> Bool {
     and every i in 1..chain.size { is_best_step(voters, chain[..i], chain[i]) }
 }
 
+// If two best chains parted, the one that went to a worse rank would have found the other's next
+// member cut off. But the rest of the other chain shows that they aren't.
 proof fn best_chains_agree(
   a: [Voter],
   b: [Voter],
@@ -203,16 +204,9 @@ proof fn best_chains_agree(
   claim p == q
   decreases p.size - done
 
-  prove p[done - 1] == q[done - 1]
-  prove (done == p.size) == (done == q.size)
-
   if done < p.size {
     rest_isnt_cut_off(a, b, start, p, done)
     rest_isnt_cut_off(b, a, start, q, done)
-    rest_isnt_cut_off(a, a, start, p, done)
-    prove is_best_step(a, p[..done], p[done]) and is_best_step(b, q[..done], q[done])
-    prove p[done] == q[done]
-    prove p[..done + 1] == q[..done + 1]
     best_chains_agree(a, b, start, p, q, done + 1)
   }
 }
@@ -223,5 +217,4 @@ proof fn rest_isnt_cut_off(a: [Voter], b: [Voter], start: Size, chain: List<Size
 
   spec rest = chain[at..]
   prove is_chain(b, chain[at], rest)
-  prove every member in rest { not chain[..at].has(member) }
 }

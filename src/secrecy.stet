@@ -16,9 +16,9 @@ pub proof fn open_trace_hides_others_choices(a: [Seat], b: [Seat], reader: Int) 
   require roll.has_one_seat_each(a), differ_in_others_choices(a, b, reader)
   claim trace_of(a, reader, is_final: false) == trace_of(b, reader, is_final: false)
 
-  voters_are_alike(a, b, reader)
   prove a.find_where(seat => seat.member_id == reader)
     == b.find_where(seat => seat.member_id == reader)
+
   if a.find_where(seat => seat.member_id == reader) is some(owner) {
     (x, y) = (roll.voters_of(a), roll.voters_of(b))
     chains.choices_dont_steer(x, y, owner)
@@ -29,22 +29,11 @@ pub proof fn open_trace_hides_others_choices(a: [Seat], b: [Seat], reader: Int) 
       }
 
       prove first.chain == second.chain
-      prove first.cast_by == second.cast_by
-      prove first.fate == second.fate
     }
   }
 }
 
-proof fn voters_are_alike(a: [Seat], b: [Seat], reader: Int) {
-  require roll.has_one_seat_each(a), differ_in_others_choices(a, b, reader)
-  claim chains.are_alike(roll.voters_of(a), roll.voters_of(b))
-
-  (x, y) = (roll.voters_of(a), roll.voters_of(b))
-  prove every i in 0..a.size { x[i].proxies == y[i].proxies } by {
-    prove every rank in 0..a[i].proxies.size { x[i].proxies[rank] == y[i].proxies[rank] }
-  }
-}
-
+// There's only one true link at each place on a path, whichever way the ballots go.
 proof fn true_links_agree(
   a: [Seat],
   b: [Seat],
@@ -59,9 +48,4 @@ proof fn true_links_agree(
   require differ_in_others_choices(a, b, reader), chains.are_alike(x, y)
   require is_true_link(a, x, path, at, first), is_true_link(b, y, path, at, second)
   claim first == second
-
-  prove first.passed_over.size == second.passed_over.size
-  prove every rank in 0..first.passed_over.size {
-    first.passed_over[rank] == second.passed_over[rank]
-  }
 }

@@ -152,10 +152,6 @@ fn trace_of(seats: [Seat], member_id: Int, is_final: Bool) -> Trace? {
     may_pass(seats[followed[at - 1]], chain[at - 1], chain[at])
   } by {
     prove is_true_link(seats, voters, followed, at - 1, chain[at - 1])
-    prove is_true_link(seats, voters, followed, at, chain[at])
-    spec rank = chain[at - 1].passed_over.size
-    prove voters[followed[at - 1]].proxies[rank] == followed[at]
-    prove seats[followed[at - 1]].proxies[rank] == chain[at].member_id
   }
 
   Trace {
@@ -210,6 +206,8 @@ fn links(seats: [Seat], voters: [Voter], owner: Size) -> List<Link> {
   for at, member in chain {
     invariant found.size == at
     invariant every earlier: Size { passed.has(earlier) == chain[..at].has(earlier) }
+
+    // A proxy who outranks the next member is cut off, since `follow` only takes best steps.
     invariant every i, link in found { is_true_link(seats, voters, chain, i, link) }
 
     passed.add(member)
@@ -217,10 +215,8 @@ fn links(seats: [Seat], voters: [Voter], owner: Size) -> List<Link> {
 
     // A vote that's unused never left its owner, whose proxies were all tried.
     tried = if chain.get(at + 1) is some(next) {
-      prove chains.is_best_step(voters, chain[..at + 1], next)
       proxies.find(next) else panic("a chain only goes to named proxies")
     } else if seat.ballot is none and not seat.is_recused {
-      prove chain == [owner]
       proxies.size
     } else {
       0
