@@ -16,7 +16,8 @@
   closes it. Nothing reopens it.
 - **How secret is a ballot?** Until the count, only its caster sees it. Otherwise a member could
   read every ballot, by naming each colleague as proxy in turn. After the count, a member sees the
-  ballot that took their vote, and secretaries see them all.
+  ballot that took their vote, and secretaries see them all. Who has voted isn't secret: even before
+  the count, a trace shows that of those whom it reaches, and whom they named.
 - **How far is a secretary trusted?** Secretaries hand out tokens, so one could take over a member's
   account. The member would notice, since their own token would stop working, and the server's log
   says who asked for each token.
@@ -30,6 +31,8 @@
 5. My vote only goes to proxies whom I named, and on to those whom they named, best rank first. It's
    unused only if no such chain reaches a ballot.
 6. Nobody without my token casts my ballot or names my proxies, and only a secretary gets the tally.
+7. Until the count, nothing that I'm sent depends on which way another member voted.
+8. A result's totals, its votes and their traces all agree, and a trace's chain and reasons are true.
 
 ## Other rules
 
@@ -43,5 +46,7 @@
   undone. They stay in others' lists, where they're passed over, and can't be named again.
 - A motion can't be edited or withdrawn. Closing it early sets its `closes_at` to that moment.
 - A write that began before the closing may finish just after it, and counts if it's accepted.
+- If a later build would send a counted vote to another caster, the saved vote stands, and its trace
+  gets a 500.
 - Topics' names are unique. A name or a title has up to 200 characters, a recusal's reason up to
   1,000, and a request's body up to 64 KiB.

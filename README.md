@@ -80,7 +80,9 @@ tried took about five seconds to count.
 
 ## What's proved, and what's tested
 
-Proved of the count, for every roll that it's given:
+### Proved
+
+Of the count, for every roll that it's given:
 
 - Counted, abstaining and unused votes add up exactly to the members who aren't recused.
 - The vote of a member who has a ballot, and isn't recused, counts as that ballot says.
@@ -89,17 +91,51 @@ Proved of the count, for every roll that it's given:
   better-ranked proxy can reach a ballot without looping back, and it's unused only if no chain
   reaches a ballot. Following it always ends.
 - There's a quorum exactly when the counted and abstaining votes reach the motion's percentage of
-  the eligible members, and there's at least one.
+  the eligible members, and there's at least one. `quorum_needed` is the fewest that would do.
+- The rows that are made for saving are that count's. There's one vote for each member on the roll,
+  under their own id, and the totals are the sums of those votes.
 
-Checked by the database on every write: a saved result adds up and is never changed or deleted, and
-a motion that's marked as closed keeps its terms and its roll, with all of the roll's ballots,
-proxies and recusals.
+Of a trace, for every roll in which nobody has two seats:
 
-Only tested:
+- Its chain is the one that the count follows, from the member to the caster. It lists exactly the
+  proxies who were passed over, each with a true reason.
+- After the count, its fate and its caster are those of the vote that's made for saving.
+- Before the count, it's the same whichever way the other members voted.
 
-- That the right roll reaches the count, and that its answer is saved and shown rightly. Generated
-  histories are compared with a plain model.
-- That nothing changes a result after closing, including between the deadline and the count, and
-  that an accepted ballot is never lost to a race with the closing. The tests include crashes, and
-  two real copies of the server.
-- Who may use each route, that ballots stay sealed until the count, and the reasons in a trace.
+Of roles: only an account that's read as a secretary's passes the check for a secretary, and
+likewise for the board. The checks for replacing a token or recusing someone pass just that member
+and secretaries, and the one for lifting a recusal passes any secretary but that member.
+
+The proofs stop at the SQL and at the server library. They show that the count asks for its own
+motion's roll and percentage, and inserts the rows that it's given unchanged. They don't show what a
+statement reads or writes, that the job runner passes each step's answer to the next, or that a route
+uses the right check and passes the real caller and stage. They cover the calls that return.
+
+### Checked as it runs
+
+The database checks these at each commit, whichever route or program writes. So "changes made after
+closing never alter a result" is checked, and not proved.
+
+- From a motion's deadline or its early closing, its roll can't change, nor can any ballot, proxy or
+  recusal on it. A transaction that began in time may still commit until the motion is marked as
+  closed, which happens before its roll is counted.
+- A motion is never edited, deleted or reopened, and only an early closing moves its deadline.
+- A result is saved whole, with a vote for each seat, and neither is ever changed or deleted. Its
+  totals add up and are those of its votes, and its quorum follows from the motion's percentage.
+- Each saved vote respects its member's recusal and own ballot, and counts as its caster's ballot
+  says. The chain between them isn't checked here.
+
+The server compares each trace of a counted motion with the saved vote's caster before it sends it.
+
+### Only tested
+
+- That the right roll reaches the count, and that replies show its answer rightly. Generated
+  histories are compared with a plain model. They have up to three motions, any percentage, and
+  members who join and leave, and compare whole results, votes and traces, both open and counted.
+- That an accepted ballot or recusal is never lost to a race with the closing. The tests include
+  crashes, two real copies of the server, and another program that commits late.
+- That no other reply before the count depends on which way another member voted. Every route is
+  tried in two worlds that differ only in one ballot. How long a reply takes isn't compared.
+- Who may use each route, and that a secretary leaves other members' ballots and proxies alone. Only
+  src/access.stet can write to another member's seat.
+- That the database's rules refuse bad writes, and accept honest requests.
