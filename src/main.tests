@@ -186,5 +186,5 @@ test "no route lets anyone overstep their role" {
 // The database's rules answer with a 500, so this also looks for honest requests that they refuse.
 test "no sequence of requests breaks a rule or gets a 500" (seed: request_search.Seed) {
   set_time_limit(10m)
-  request_search.run(with_server, seed, set_up_foundation)
+  request_search.run(with_server, seed, set_up_foundation, requests: 150)
 }
