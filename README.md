@@ -113,8 +113,9 @@ uses the right check and passes the real caller and stage. They cover the calls 
 
 ### Checked as it runs
 
-The database checks these at each commit, whichever route or program writes. So "changes made after
-closing never alter a result" is checked, and not proved.
+The database checks these at each commit, whichever route or program inserts, updates or deletes a
+row. So "changes made after closing never alter a result" is checked, and not proved. Someone who may
+alter or truncate the tables can get round them.
 
 - From a motion's deadline or its early closing, its roll can't change, nor can any ballot, proxy or
   recusal on it. A transaction that began in time may still commit until the motion is marked as
@@ -134,8 +135,9 @@ The server compares each trace of a counted motion with the saved vote's caster 
   members who join and leave, and compare whole results, votes and traces, both open and counted.
 - That an accepted ballot or recusal is never lost to a race with the closing. The tests include
   crashes, two real copies of the server, and another program that commits late.
-- That no other reply before the count depends on which way another member voted. Every route is
-  tried in two worlds that differ only in one ballot. How long a reply takes isn't compared.
+- That no other reply before the count depends on which way another member voted. Every route but
+  the one that closes a motion is tried in two worlds that differ only in one ballot. How long a
+  reply takes isn't compared.
 - Who may use each route, and that a secretary leaves other members' ballots and proxies alone. Only
   src/access.stet can write to another member's seat.
 - That the database's rules refuse bad writes, and accept honest requests.
