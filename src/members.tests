@@ -1,7 +1,8 @@
 import keys
 import sql
+import tasks
 import server/db { Schema }
-import server/scenarios { anonymous }
+import server/scenarios { anonymous, wait }
 import server/test_db
 import ./database
 import ./main
@@ -42,6 +43,23 @@ test "a member replaces only their own token, and that ends the last one" {
     token = ann.client.post("/members/{ann.id}/token", "").text_at("token")
     expect since.was_logged("account 2 replaced the token of account 2")
     expect ann.client.get("/me").status() == 401
+    expect with_token("ann", token).get("/me").int_at("id") == ann.id
+  })
+}
+
+test "a replaced token can't finish a request that it had begun, and so take the account back" {
+  with_server(() => {
+    ann = enroll("ann")
+    (thief, path) = (ann.client.with_slow_body(1s), "/members/{ann.id}/token")
+    (taken, token) = tasks.all(
+      () => thief.post(path, "\{}"),
+      () => {
+        wait(200ms)
+        ann.client.post(path, "").text_at("token")
+      },
+    )
+
+    expect taken.status() == 401
     expect with_token("ann", token).get("/me").int_at("id") == ann.id
   })
 }
