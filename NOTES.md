@@ -30,7 +30,8 @@
 4. Nothing that's changed after a motion closes alters its result.
 5. My vote only goes to proxies whom I named, and on to those whom they named, best rank first. It's
    unused only if no such chain reaches a ballot.
-6. Nobody without my token casts my ballot or names my proxies, and only a secretary gets the tally.
+6. Nobody without my current token casts my ballot or names my proxies, and only a secretary gets the
+   tally.
 7. Until the count, nothing that I'm sent depends on which way another member voted.
 8. A result's totals, its votes and their traces all agree, and a trace's chain and reasons are true.
 
@@ -46,6 +47,7 @@
   undone. They stay in others' lists, where they're passed over, and can't be named again.
 - A motion can't be edited or withdrawn. Closing it early sets its `closes_at` to that moment.
 - A write that began before the closing may finish just after it, and counts if it's accepted.
+- A request is judged by its sender's token and role as they are once all of it has arrived.
 - If a later build would send a counted vote to another caster, the saved vote stands, and its trace
   gets a 500.
 - Topics' names are unique. A name or a title has up to 200 characters, a recusal's reason up to

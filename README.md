@@ -140,4 +140,5 @@ The server compares each trace of a counted motion with the saved vote's caster 
   reply takes isn't compared.
 - Who may use each route, and that a secretary leaves other members' ballots and proxies alone. Only
   src/access.stet can write to another member's seat.
+- That no route lets a half-sent request outlast its sender's token, role or membership.
 - That the database's rules refuse bad writes, and accept honest requests.

@@ -24,35 +24,42 @@ pub data Account is Json, Row { id: Id<Accounts>, name: Text, role: Role, is_mem
 // The first migration adds this account, which is a secretary.
 const admin_id = 1
 
+// Whose token a request came with, and its hash. The admin's token is a setting, and has none.
+pub type Bearer { id: Int, token_hash: [u8; 32]? }
+
 data TokenOwner is Row { id: Int }
 
-// The admin's token is a setting. Every other is stored, as its hash. No role is given here, since
-// `Caller.admit` reads it in the request's own transaction, where it can't be out of date.
-pub fn sign_in(request: http.SignInRequest, admin_token: keys.Key) -> auth.SignIn<Text> {
+// This runs when a request's headers arrive, which can be seconds before its body does. So it gives
+// no rights. `Caller.admit` reads the token and the role in the request's own transaction.
+pub fn sign_in(request: http.SignInRequest, admin_token: keys.Key) -> auth.SignIn<Bearer> {
   proof = auth.verify_key("ADMIN_TOKEN", request.bearer(), admin_token) catch e {
     return auth.key_unavailable(e)
   }
 
   if proof is not none {
-    return auth.by_proof_lookup(proof, _ => :found("{admin_id}", 0))
+    admin = Bearer { id: admin_id, token_hash: none }
+    return auth.by_proof_lookup_with_id(proof, _ => :found(admin, 0), bearer => "{bearer.id}")
   }
 
-  auth.by_hash(request.bearer(), hash => {
-    owner = Accounts.whole().find_by_token<TokenOwner>("token_hash", hash) else return :unknown
-    :found("{owner.id}", 0)
-  })
+  auth.by_hash_with_id(request.bearer(), hash => find_bearer(hash), bearer => "{bearer.id}")
 }
 
-// A current member in any role, or the admin.
+fn find_bearer(token_hash: [u8; 32]) -> auth.LookupResult<Bearer> {
+  owner = Accounts.whole().find_by_token<TokenOwner>("token_hash", token_hash) else return :unknown
+  :found(Bearer { id: owner.id, token_hash }, 0)
+}
+
+// A current member in any role, with their current token, or the admin.
 pub check Caller { pub readonly id: Int, pub readonly account: Account }
 
-pub Caller is verbs.Caller<Text> {
+pub Caller is verbs.Caller<Bearer> {
   checks = ["current"]
-  fn admit(take by: SignedIn<Text>, _given: (), edit tx: Tx) -> Caller {
+  fn admit(take by: SignedIn<Bearer>, _given: (), edit tx: Tx) -> Caller {
     claim if succeeds { result.account.is_member or result.id == admin_id }
 
-    id = by.id.to_int() else panic("sign_in only returns accounts' ids")
-    account = tx.find<Account>(Accounts.rows(), id) else panic("accounts are never deleted")
+    Bearer { id, token_hash } = by.id
+    holder = Accounts.rows().where("token_hash is not distinct from {token_hash}")
+    account = tx.find<Account>(holder, id) else fail error.new(401, code: "token_ended")
     if not account.is_member and id != admin_id { fail error.new(401, code: "not_a_member") }
     Caller { id, account }
   }
@@ -61,9 +68,9 @@ pub Caller is verbs.Caller<Text> {
 // A member of the board, or a secretary who acts for it.
 pub check Board { pub readonly caller: Caller }
 
-pub Board is verbs.Caller<Text> {
+pub Board is verbs.Caller<Bearer> {
   checks = ["current", "member"]
-  fn admit(take by: SignedIn<Text>, given: (), edit tx: Tx) -> Board {
+  fn admit(take by: SignedIn<Bearer>, given: (), edit tx: Tx) -> Board {
     claim if succeeds { result.caller.account.role is :board | :secretary }
 
     caller = Caller.admit(by, given, edit tx)
@@ -76,9 +83,9 @@ pub Board is verbs.Caller<Text> {
 
 pub check Secretary { pub readonly caller: Caller }
 
-pub Secretary is verbs.Caller<Text> {
+pub Secretary is verbs.Caller<Bearer> {
   checks = ["current", "member", "board"]
-  fn admit(take by: SignedIn<Text>, given: (), edit tx: Tx) -> Secretary {
+  fn admit(take by: SignedIn<Bearer>, given: (), edit tx: Tx) -> Secretary {
     claim if succeeds { result.caller.account.role == :secretary }
 
     caller = Caller.admit(by, given, edit tx)

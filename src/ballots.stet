@@ -9,7 +9,7 @@ import ./access { Caller }
 import ./chains { Choice }
 import ./motions
 
-pub fn add_routes(edit router: http.Router<Text>) {
+pub fn add_routes(edit router: http.Router<access.Bearer>) {
   router.query("GET /motions/:id/ballot", show_ballot)
   router.change("PUT /motions/:id/ballot", cast)
   router.change("DELETE /motions/:id/ballot", withdraw)

@@ -23,7 +23,7 @@ import ./traces
 claim never uses access.results_for_count except [counting.save]
 claim never uses access.votes_for_count except [counting.save]
 
-fn add_routes(edit router: http.Router<Text>) {
+fn add_routes(edit router: http.Router<access.Bearer>) {
   members.add_routes(edit router)
   topics.add_routes(edit router)
   motions.add_routes(edit router)

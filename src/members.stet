@@ -9,7 +9,7 @@ import server/row
 import server/verbs { Verbs }
 import ./access { Account, Caller, Role, Secretary }
 
-pub fn add_routes(edit router: http.Router<Text>) {
+pub fn add_routes(edit router: http.Router<access.Bearer>) {
   router.query("GET /me", show_self)
   router.query("GET /members", list_members)
   router.query("GET /members/:id", show_member)

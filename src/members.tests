@@ -64,6 +64,21 @@ test "a replaced token can't finish a request that it had begun, and so take the
   })
 }
 
+test "of several who replace one token at once, only one gets a new token, and it works" {
+  with_server(() => {
+    ann = enroll("ann")
+    gap = each(0ms, 1ms, 3ms)
+    replies = tasks.map_index(4, i => {
+      wait(gap * i)
+      ann.client.post("/members/{ann.id}/token", "")
+    })
+
+    expect replies.map(reply => reply.status()).sorted() == [201, 401, 401, 401]
+    won = replies.first_where(reply => reply.status() == 201) else panic("one of them is 201")
+    expect with_token("ann", won.text_at("token")).get("/me").int_at("id") == ann.id
+  })
+}
+
 test "there's room for 10,000 members" {
   others: Sql = """
     insert into account (name, role, is_member)

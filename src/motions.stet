@@ -11,7 +11,7 @@ import server/verbs { Verbs }
 import ./access { Board, Caller, Motions, Secretary }
 import ./tally { Percent }
 
-pub fn add_routes(edit router: http.Router<Text>) {
+pub fn add_routes(edit router: http.Router<access.Bearer>) {
   router.query("GET /motions", list_motions)
   router.query("GET /motions/:id", show_motion)
   router.change("POST /motions", put_motion)

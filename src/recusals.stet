@@ -7,7 +7,7 @@ import server/verbs { Verbs }
 import ./access { Caller, Recusal, Secretary }
 import ./motions
 
-pub fn add_routes(edit router: http.Router<Text>) {
+pub fn add_routes(edit router: http.Router<access.Bearer>) {
   router.query("GET /motions/:id/recusals", list_recusals)
   router.change("PUT /motions/:id/recusals/:member_id", add_recusal)
   router.change("DELETE /motions/:id/recusals/:member_id", lift_recusal)

@@ -11,7 +11,7 @@ import ./access { Secretary }
 import ./motions
 import ./tally { Fate, Totals }
 
-pub fn add_routes(edit router: http.Router<Text>) {
+pub fn add_routes(edit router: http.Router<access.Bearer>) {
   router.query("GET /motions/:id/result", show_result)
   router.query("GET /motions/:id/votes", list_votes)
 }

@@ -10,7 +10,7 @@ import server/row_ids { Id }
 import server/verbs { Verbs }
 import ./access { Board, Caller, Topics }
 
-pub fn add_routes(edit router: http.Router<Text>) {
+pub fn add_routes(edit router: http.Router<access.Bearer>) {
   router.query("GET /topics", list_topics)
   router.change("POST /topics", add_topic)
   router.query("GET /topics/:id/proxies", show_proxies)

@@ -16,7 +16,7 @@ import ./results
 import ./roll { Seat }
 import ./tally { Destination, Fate }
 
-pub fn add_routes(edit router: http.Router<Text>) {
+pub fn add_routes(edit router: http.Router<access.Bearer>) {
   router.query("GET /motions/:id/trace", trace_own_vote)
   router.query("GET /motions/:id/votes/:member_id", trace_any_vote)
 }
