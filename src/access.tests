@@ -42,3 +42,51 @@ test "a request that's half sent when access is lost gets no further than one th
     }
   })
 }
+
+// These are the rows of README.md's table of routes. One that's for a member themselves, or a
+// secretary, is tried on someone else. Any route that isn't listed is for secretaries alone.
+const for_members: List<Text> = [
+  "GET /healthz",
+  "GET /me",
+  "GET /members",
+  "GET /members/:id",
+  "GET /topics",
+  "GET /topics/:id/proxies",
+  "PUT /topics/:id/proxies",
+  "GET /motions",
+  "GET /motions/:id",
+  "GET /motions/:id/ballot",
+  "PUT /motions/:id/ballot",
+  "DELETE /motions/:id/ballot",
+  "GET /motions/:id/recusals",
+  "GET /motions/:id/trace",
+]
+
+const for_the_board: List<Text> = ["POST /topics", "POST /motions"]
+
+fn may_use(role: Role, route: Str) -> Bool {
+  match role {
+    :member => for_members.has(route)
+    :board => for_members.has(route) or for_the_board.has(route)
+    :secretary => true
+  }
+}
+
+test "every route is open to just the roles that README.md gives it" {
+  with_server(() => {
+    routes = served_routes()
+    expect not routes.is_empty()
+    for role in Role.all {
+      ann = enroll("ann", role.name)
+      for (method, pattern) in routes {
+        // Recusing someone is the one right that's checked after the body has been read.
+        reply = ann.client.call(method, fill_in_path(pattern, ["999"])[0], `{"reason":"A bidder"}`)
+        if may_use(role, "{method} {pattern}") {
+          expect reply.status() is 200 | 400 | 404
+        } else {
+          expect reply.status() == 403
+        }
+      }
+    }
+  })
+}
