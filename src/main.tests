@@ -147,6 +147,12 @@ fn set_up_foundation(name: Str) -> Customer {
   _ = secretary.client.delete("{recusals}/{member.id}")
   _ = scenes.close(past)
   _ = secretary.client.get("/motions/{past}/votes/{member.id}")
+
+  // The tests copy a route's first request that works. Left to themselves, they would only have the
+  // secretary change her own account, and so could never see her harm another member's seat.
+  _ = secretary.client.put("/members/{other.id}/role", `{"role":"board"}`)
+  _ = secretary.client.post("/members/{other.id}/token", "")
+  _ = secretary.client.delete("/members/{enroll("{name} leaver").id}")
   tampered = tampered_with([board.id, member.id, other.id], current, secretary.id)
   expect test_db.rows(tampered).is_empty()
 
