@@ -166,6 +166,18 @@ test "the database refuses a vote that overrules a ballot or a recusal, or inven
   })
 }
 
+test "the database checks votes against the real roll, and not a temporary table of that name" {
+  with_uncounted_motion(() => {
+    var forged =
+      Forged { ann: "'no', 2", bo: "'no', 2", totals: "4, 3, 0, 3, 0, 1, 1, 2, true" }.statements()
+    forged.insert(0, """
+      create temporary table seat as
+      select motion_id, member_id, recusal, replace(ballot, 'yes', 'no') as ballot from seat
+      """)
+    expect break_together("votes_agree_with_the_roll", forged)
+  })
+}
+
 test "no trace contradicts a saved vote, even one that this build would have sent elsewhere" {
   with_uncounted_motion(() => {
     scenes.write(Forged { bo: "'unused', null", eve: "'yes', 2" }.statements())
