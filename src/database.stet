@@ -237,5 +237,17 @@ pub Migrations is db.Schema {
           deferrable initially deferred for each row execute function votes_agree_with_the_roll()
         """,
     ),
+
+    // Otherwise a writer's temporary table could stand in for the roll.
+    db.step(
+      "pin_path_of_votes_agree_with_the_roll",
+      """
+        do $$ begin
+          execute format(
+            'alter function votes_agree_with_the_roll() set search_path = %I, pg_temp',
+            current_schema());
+        end $$
+        """,
+    ).ignorable(),
   ]
 }
