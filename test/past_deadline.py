@@ -1,29 +1,105 @@
 #!/usr/bin/env python3
-"""Another program begins a transaction before the deadline, and changes a ballot after it.
+"""Transactions that begin before a deadline go on past it, and nothing has marked the motion yet.
 
-No server is running, so nothing has marked the motion as closed.
+However they change its roll, the result has to be the one that stood at the deadline.
 """
+import itertools
 import os
 import subprocess
 import sys
+from concurrent.futures import ThreadPoolExecutor
 
 sys.dont_write_bytecode = True
 sys.path.insert(0, os.path.join(os.path.dirname(__file__), "support"))
-from service import ADMIN, call, put_motion, result_of, server
+from service import ADMIN, call, put_motion, result_of, send, server, wait_until
+
+LEVELS = ["read committed", "repeatable read", "serializable"]
+SEAT = "motion_id = {motion} and member_id = {member}"
+CHANGES = [
+    "update seat set ballot = 'no' where " + SEAT,
+    "update seat set proxies = array[{voter}] where " + SEAT,
+    "update seat set recusal = 'Too late' where " + SEAT,
+    "delete from seat where " + SEAT,
+    "insert into seat (motion_id, member_id, proxies) values ({motion}, {joiner}, array[{voter}])",
+]
+SLEEPERS = """select count(*) from pg_stat_activity
+              where wait_event = 'PgSleep' and datname = current_database()"""
+
+
+def psql(script):
+    """Returns what it printed, and its errors."""
+    command = ["psql", "-qXAt", "-v", "VERBOSITY=verbose", os.environ["DATABASE_URL"]]
+    done = subprocess.run(command, input=script, text=True, capture_output=True, timeout=120)
+    return done.stdout.split(), done.stderr
+
+
+def outlast(motion, level, before, after=""):
+    """Runs a transaction from before the motion's deadline until after it. Returns its errors."""
+    printed, errors = psql(f"""
+        begin isolation level {level};
+        select closes_at > now() from motion where id = {motion};
+        {before};
+        select pg_sleep_until(closes_at + interval '1s') from motion where id = {motion};
+        {after};
+        commit;""")
+    assert printed[0] == "t", "the transaction didn't begin in time"
+    return errors
+
+
+def enroll(name):
+    member = call(ADMIN, "POST", "/members", {"name": name})["id"]
+    return member, call(ADMIN, "POST", f"/members/{member}/token")["token"]
+
+
+def try_other_programs(topic, voter, token):
+    """Each makes its change before the deadline or after it, and commits after. No server is up."""
+    cases = list(itertools.product(CHANGES, LEVELS, (False, True)))
+    with server():
+        members = [enroll("member")[0] for _ in cases]
+        motion = put_motion(topic, 15)
+        joiners = [enroll("joiner")[0] for _ in cases]
+        call(token, "PUT", f"/motions/{motion}/ballot", {"choice": "yes"})
+
+    def attempt(case, member, joiner):
+        change, level, is_made_late = case
+        change = change.format(motion=motion, member=member, joiner=joiner, voter=voter)
+        return outlast(motion, level, *(["", change] if is_made_late else [change]))
+
+    with ThreadPoolExecutor(len(cases)) as pool:
+        errors = list(pool.map(attempt, cases, members, joiners))
+    with server():
+        result = result_of(motion)
+    assert result["yes"] == 1 and result["unused"] == result["eligible"] - 1 == len(cases), result
+    assert all("40001" in error for error in errors), errors
+
+
+def try_stalled_requests(topic, voter, token):
+    """Each waits for a lock until after the deadline, and is then answered as a late one would be."""
+    with server(), ThreadPoolExecutor(6) as pool:
+        (_, ann), (_, bo), (cy, _), (dee, _) = [enroll(name) for name in ("Ann", "Bo", "Cy", "Dee")]
+        motion = put_motion(topic, 8)
+        call(token, "PUT", f"/motions/{motion}/ballot", {"choice": "yes"})
+        seats = int(psql(f"select count(*) from seat where motion_id = {motion}")[0][0])
+
+        # The lock on the motion keeps the server from marking it as closed.
+        holder = pool.submit(outlast, motion, "read committed", f"""
+            select from motion where id = {motion} for share;
+            select from seat where motion_id = {motion} for update""")
+        wait_until(lambda: psql(SLEEPERS)[0] == ["1"], 60)
+        replies = pool.map(lambda request: send(*request)[0], [
+            (ann, "PUT", f"/motions/{motion}/ballot", {"choice": "no"}),
+            (bo, "PUT", f"/topics/{topic}/proxies", {"proxies": [voter]}),
+            (ADMIN, "PUT", f"/motions/{motion}/recusals/{cy}", {"reason": "Too late"}),
+            (ADMIN, "DELETE", f"/members/{dee}"),
+        ])
+        assert (statuses := list(replies)) == [409, 200, 409, 204], statuses
+        assert holder.result() == ""
+        result = result_of(motion)
+        assert result["yes"] == 1 and result["unused"] == result["eligible"] - 1 == seats - 1, result
+
 
 with server():
-    topic = call(ADMIN, "POST", "/topics", {"name": "Budget"})["id"]
-    ann = call(ADMIN, "POST", "/members", {"name": "Ann"})["id"]
-    token = call(ADMIN, "POST", f"/members/{ann}/token")["token"]
-    motion = put_motion(topic, 10)
-    call(token, "PUT", f"/motions/{motion}/ballot", {"choice": "yes"})
-
-subprocess.run(["psql", "-qX", os.environ["DATABASE_URL"]], text=True, input="""
-    begin;
-    select pg_sleep_until(closes_at + interval '1s') from motion;
-    update seat set ballot = 'no';
-    commit;""")
-
-with server():
-    result = result_of(motion)
-    assert (result["yes"], result["no"]) == (1, 0), result
+    budget = call(ADMIN, "POST", "/topics", {"name": "Budget"})["id"]
+    flo = enroll("Flo")
+try_other_programs(budget, *flo)
+try_stalled_requests(budget, *flo)
