@@ -46,7 +46,8 @@
 - Someone who leaves loses their token, and their place and ballot on open motions. It can't be
   undone. They stay in others' lists, where they're passed over, and can't be named again.
 - A motion can't be edited or withdrawn. Closing it early sets its `closes_at` to that moment.
-- A write that began before the closing may finish just after it, and counts if it's accepted.
+- A write that's still waiting for the database at the deadline is late, though it arrived in time.
+  One that's being committed at the closing may be answered just after it, and counts if accepted.
 - A request is judged by its sender's token and role as they are once all of it has arrived.
 - If a later build would send a counted vote to another caster, the saved vote stands, and its trace
   gets a 500.

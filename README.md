@@ -118,8 +118,9 @@ row. So "changes made after closing never alter a result" is checked, and not pr
 alter or truncate the tables can get round them.
 
 - From a motion's deadline or its early closing, its roll can't change, nor can any ballot, proxy or
-  recusal on it. A transaction that began in time may still commit until the motion is marked as
-  closed, which happens before its roll is counted.
+  recusal on it. That goes by the clock as a transaction commits, however early it began. One that
+  passed the check in time may still finish until the motion is marked as closed, which happens
+  before its roll is counted.
 - A motion is never edited, deleted or reopened, and only an early closing moves its deadline.
 - A result is saved whole, with a vote for each seat, and neither is ever changed or deleted. Its
   totals add up and are those of its votes, and its quorum follows from the motion's percentage.
@@ -134,7 +135,8 @@ The server compares each trace of a counted motion with the saved vote's caster 
   histories are compared with a plain model. They have up to three motions, any percentage, and
   members who join and leave, and compare whole results, votes and traces, both open and counted.
 - That an accepted ballot or recusal is never lost to a race with the closing. The tests include
-  crashes, two real copies of the server, and another program that commits late.
+  crashes, two real copies of the server, requests that stall past the deadline, and other programs
+  that write or commit late.
 - That no other reply before the count depends on which way another member voted. Every route but
   the one that closes a motion is tried in two worlds that differ only in one ballot. How long a
   reply takes isn't compared.

@@ -249,5 +249,33 @@ pub Migrations is db.Schema {
         end $$
         """,
     ).ignorable(),
+
+    // The rules on seats go by now(), which is when a transaction began. This catches one that has
+    // run on past the deadline. It's reported as a conflict, so the server runs the request again,
+    // and answers it as any other that comes late. Triggers fire in the order of their names, so a
+    // write that breaks one of those rules is told that instead.
+    db.step(
+      "written_before_the_deadline",
+      """
+        create function written_before_the_deadline() returns trigger language plpgsql as $$
+        begin
+          if exists (select 1 from motion
+            where motion.id = coalesce(new.motion_id, old.motion_id)
+              and motion.closes_at <= clock_timestamp())
+          then
+            raise serialization_failure using message = 'the motion closed during this transaction';
+          end if;
+          return null;
+        end $$;
+        create constraint trigger written_before_the_deadline
+          after insert or update or delete on seat deferrable initially deferred
+          for each row execute function written_before_the_deadline();
+        do $$ begin
+          execute format(
+            'alter function written_before_the_deadline() set search_path = %I, pg_temp',
+            current_schema());
+        end $$
+        """,
+    ).ignorable(),
   ]
 }

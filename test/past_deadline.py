@@ -73,6 +73,20 @@ def try_other_programs(topic, voter, token):
     assert all("40001" in error for error in errors), errors
 
 
+def try_hiding_behind_a_closing(topic):
+    """It gets the other rules over with, and then closes the motion as of when it began."""
+    with server():
+        motion = put_motion(topic, 6)
+    errors = outlast(motion, "read committed", "", f"""
+        set constraints all immediate;
+        set constraints written_before_the_deadline deferred;
+        update seat set ballot = 'no' where motion_id = {motion};
+        update motion set stage = 'closed', closes_at = now() where id = {motion}""")
+    assert "40001" in errors, errors
+    with server():
+        assert result_of(motion)["no"] == 0
+
+
 def try_stalled_requests(topic, voter, token):
     """Each waits for a lock until after the deadline, and is then answered as a late one would be."""
     with server(), ThreadPoolExecutor(6) as pool:
@@ -102,4 +116,5 @@ with server():
     budget = call(ADMIN, "POST", "/topics", {"name": "Budget"})["id"]
     flo = enroll("Flo")
 try_other_programs(budget, *flo)
+try_hiding_behind_a_closing(budget)
 try_stalled_requests(budget, *flo)
