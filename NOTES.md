@@ -17,10 +17,16 @@
 - **How secret is a ballot?** Until the count, only its caster sees it. Otherwise a member could
   read every ballot, by naming each colleague as proxy in turn. After the count, a member sees the
   ballot that took their vote, and secretaries see them all. Who has voted isn't secret: even before
-  the count, a trace shows that of those whom it reaches, and whom they named.
-- **How far is a secretary trusted?** Secretaries hand out tokens, so one could take over a member's
-  account. The member would notice, since their own token would stop working, and the server's log
-  says who asked for each token.
+  the count, a trace shows that of those whom it reaches, and whom they named. The alternative is to
+  show only a member's own first step until the count.
+- **How far is a secretary trusted?** Fully. A secretary sees each token that they hand out, and can
+  keep it, even once they've left. Until the member replaces it, they can read and cast that
+  member's ballot unnoticed. They can also replace it again, which the member would notice and the
+  log records. And they can add a secretary, and use that account to lift their own recusal. The
+  alternative is tokens that only serve to get another, and that only the admin makes secretaries.
+- **May one member send as much as they like?** Yes, since the spec gives no limit. Each write with
+  an `Idempotency-Key` keeps about 400 bytes for a day, so a member who never stops could use tens of
+  gigabytes. The alternative is a rate limit for each member.
 
 ## Rules that must always hold
 

@@ -43,6 +43,7 @@ The last two print:
 ## Routes
 
 A member's role is `member`, `board` or `secretary`. A secretary may also do what the board does.
+A new member should replace their first token, since the secretary who issued it has seen it.
 
 | Route | Who | Body, or what it gives |
 |-|-|-|
