@@ -6,7 +6,10 @@ import server/scenarios { anonymous, wait }
 import server/test_db
 import ./database
 import ./main
-import ./scenes { close, enroll, new_motion, new_topic, admin, with_server, with_token }
+import ./scenes {
+  admin, close, enroll, enroll_four, is_forbidden, issue, new_motion, new_topic, with_server,
+  with_token,
+}
 
 with scenarios
 with Keys, keys.KeyChecks = scenes.test_keys()
@@ -44,6 +47,40 @@ test "a member replaces only their own token, and that ends the last one" {
     expect since.was_logged("account 2 replaced the token of account 2")
     expect ann.client.get("/me").status() == 401
     expect with_token("ann", token).get("/me").int_at("id") == ann.id
+  })
+}
+
+test "a token that a secretary issued only gets its member their own, once" {
+  with_server(() => {
+    (_, tess, ann, bo) = enroll_four()
+    budget = new_topic("Budget")
+    motion = new_motion(budget)
+    invited = issue(tess.client, ann.id)
+    expect ann.client.get("/me").status() == 401
+
+    expect is_forbidden(invited.votes(motion, "yes"), "invitation_only")
+    expect is_forbidden(invited.client.get("/motions/{motion}/ballot"), "invitation_only")
+    expect is_forbidden(invited.client.get("/me"), "invitation_only")
+    expect is_forbidden(invited.names(budget, [tess.id]), "invitation_only")
+    expect is_forbidden(invited.client.post("/members/{bo.id}/token", ""), "invitation_only")
+
+    expect issue(invited.client, ann.id).votes(motion, "no").status() == 200
+    expect invited.client.get("/motions/{motion}/ballot").status() == 401
+    expect invited.client.post("/members/{ann.id}/token", "").status() == 401
+  })
+}
+
+test "the admin's invitation ends the last one, and has none of a secretary's powers" {
+  with_server(() => {
+    (sam, _, _, _) = enroll_four()
+    path = "/motions/{new_motion(new_topic("Budget"))}"
+    (first, second) = (issue(admin(), sam.id), issue(admin(), sam.id))
+    expect first.client.post("/members/{sam.id}/token", "").status() == 401
+    expect is_forbidden(second.client.post("{path}/close", ""), "invitation_only")
+    expect admin().get(path).text_at("stage") == "open"
+
+    exchanged = issue(second.client, sam.id)
+    expect issue(exchanged.client, sam.id).client.post("{path}/close", "").status() == 200
   })
 }
 

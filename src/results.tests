@@ -182,7 +182,7 @@ test "no trace contradicts a saved vote, even one that this build would have sen
   with_uncounted_motion(() => {
     scenes.write(Forged { bo: "'unused', null", eve: "'yes', 2" }.statements())
     start([])
-    bo = scenes.with_token("bo", admin().post("/members/3/token", "").text_at("token"))
+    bo = scenes.sign_in(3, "bo").client
     expect admin().get("/motions/1/votes").text_at("items.1.fate") == "unused"
     expect admin().get("/motions/1/votes/2").text_at("fate") == "yes"
     expect admin().get("/motions/1/votes/3").status() == 500

@@ -26,10 +26,28 @@ pub fn admin() -> TestClient { with_token("admin", admin_token) }
 
 pub data Person { id: Int, client: TestClient }
 
+// Has `issuer` ask for a member's token, and returns that member with what was issued.
+pub fn issue(issuer: TestClient, id: Int, name: Str = "holder") -> Person {
+  reply = issuer.post("/members/{id}/token", "")
+  expect reply.status() == 201
+  Person { id, client: with_token(name, reply.text_at("token")) }
+}
+
+// The member exchanges what the admin hands them for a token of their own.
+pub fn sign_in(id: Int, name: Str) -> Person { issue(issue(admin(), id).client, id, name) }
+
 pub fn enroll(name: Str, role: Str = "member") -> Person {
   body = json.object().put("name", name).put("role", role).finish()
-  id = admin().post("/members", body).int_at("id")
-  Person { id, client: with_token(name, admin().post("/members/{id}/token", "").text_at("token")) }
+  sign_in(admin().post("/members", body).int_at("id"), name)
+}
+
+// Sam and Tess are secretaries, and Ann and Bo are members.
+pub fn enroll_four() -> (Person, Person, Person, Person) {
+  (enroll("sam", "secretary"), enroll("tess", "secretary"), enroll("ann"), enroll("bo"))
+}
+
+pub fn is_forbidden(reply: Reply, code: Str) -> Bool {
+  reply.status() == 403 and reply.text_at("code") == code
 }
 
 pub fn new_topic(name: Str) -> Int {
