@@ -1,7 +1,7 @@
 import keys
 import tasks
 import server/scenarios { Reply, fill_in_path, served_routes, wait }
-import ./scenes { Person, admin, enroll, with_server }
+import ./scenes { Person, admin, enroll, is_forbidden, issue, new_motion, new_topic, with_server }
 
 with scenarios
 with Keys, keys.KeyChecks = scenes.test_keys()
@@ -88,5 +88,29 @@ test "every route is open to just the roles that README.md gives it" {
         }
       }
     }
+  })
+}
+
+// This finds each route by itself, including any that's added later. The topic, the motion and the
+// admin all have the id 1.
+test "a token that someone else issued is refused by every route but its own exchange" {
+  set_time_limit(5m)
+  (role, is_from_admin) =
+    each(("member", false), ("board", false), ("member", true), ("secretary", true))
+  with_server(() => {
+    (tess, ann) = (enroll("tess", "secretary"), enroll("ann", role))
+    _ = ann.votes(new_motion(new_topic("Budget")), "no")
+    invited = issue(if is_from_admin { admin() } else { tess.client }, ann.id)
+    (routes, before) = (served_routes(), scenes.stored_rows())
+    expect not routes.is_empty()
+    for (method, pattern) in routes {
+      for path in fill_in_path(pattern, ["1", "{tess.id}", "{ann.id}", "999"]) {
+        if path == "/healthz" or "{method} {path}" == "POST /members/{ann.id}/token" { continue }
+        expect is_forbidden(invited.client.call(method, path, "\{}"), "invitation_only")
+      }
+    }
+
+    expect scenes.stored_rows() == before
+    expect issue(invited.client, ann.id).client.get("/me").text_at("role") == role
   })
 }

@@ -79,6 +79,15 @@ pub fn recuse(client: TestClient, motion: Int, member: Int) -> Reply {
   client.put("/motions/{motion}/recusals/{member}", `{"reason":"Works for the bidder"}`)
 }
 
+// All that a request can change.
+pub fn stored_rows() -> List<List<Text?>> {
+  test_db.rows("""
+    select account::text from account union all select topic::text from topic
+    union all select proxy::text from proxy union all select motion::text from motion
+    union all select seat::text from seat order by 1
+    """)
+}
+
 // Sends statements straight to the database, in one transaction, as another program might.
 pub fn write(statements: [sql.Sql]) {
   with db.Pool = db.new_pool(), db.Db = test_db.of_scene() {
