@@ -40,6 +40,8 @@
    tally.
 7. Until the count, nothing that I'm sent depends on which way another member voted.
 8. A result's totals, its votes and their traces all agree, and a trace's chain and reasons are true.
+9. A token that someone else issued for me never reads or changes my ballot, my proxies or anything
+   else. It only gets me my own token, once. Those from before there were invitations stay full.
 
 ## Other rules
 

@@ -19,13 +19,15 @@ That serves http://127.0.0.1:8080, on a development database. For production, bu
 and, as needed, `HOST`, `PORT` and `HOSTS` (the names that it answers to). The admin is a secretary
 who has no vote.
 
-Once it's listening, Ann (member 2) leaves her vote to Bo (member 3):
+Once it's listening, the admin invites Ann (member 2) and Bo (member 3). Each exchanges their
+invitation for a token, and Ann leaves her vote to Bo:
 
     call() { curl -s -H "Authorization: Bearer $1" -X "$2" "127.0.0.1:8080$3" ${4:+--json} ${4:+"$4"}; echo; }
+    token() { call $1 POST /members/$2/token | cut -d'"' -f4; }
     call $ADMIN_TOKEN POST /members '{"name": "Ann"}'
     call $ADMIN_TOKEN POST /members '{"name": "Bo", "role": "board"}'
-    ann=$(call $ADMIN_TOKEN POST /members/2/token | cut -d'"' -f4)
-    bo=$(call $ADMIN_TOKEN POST /members/3/token | cut -d'"' -f4)
+    ann=$(token $(token $ADMIN_TOKEN 2) 2)
+    bo=$(token $(token $ADMIN_TOKEN 3) 3)
     call $bo POST /topics '{"name": "Budget"}'
     call $ann PUT /topics/1/proxies '{"proxies": [3]}'
     call $bo POST /motions '{"topic_id": 1, "title": "Adopt the budget", "quorum_percent": 50, "closes_at": "2099-01-01T00:00:00Z"}'
@@ -43,14 +45,17 @@ The last two print:
 ## Routes
 
 A member's role is `member`, `board` or `secretary`. A secretary may also do what the board does.
-A new member should replace their first token, since the secretary who issued it has seen it.
+
+A token that's issued for someone else is an invitation. It serves only for `POST /members/:id/token`
+on its own member, which gives a full token and ends the invitation. Any other signed-in request with
+it gets 403 `invitation_only`.
 
 | Route | Who | Body, or what it gives |
 |-|-|-|
 | `GET /me`, `/members`, `/members/:id` | Anyone signed in | |
 | `POST /members` | Secretary | `name`, and optionally `role` |
 | `PUT /members/:id/role` | Secretary | `role` |
-| `POST /members/:id/token` | That member, or a secretary | A new token, which ends the last |
+| `POST /members/:id/token` | That member, or a secretary | A full token for oneself, or an invitation for another. It ends the member's last one |
 | `DELETE /members/:id` | Secretary | Ends the membership |
 | `GET /topics`, `/motions`, `/motions/:id` | Anyone signed in | |
 | `POST /topics` | Board | `name` |
@@ -78,6 +83,17 @@ already) or `dead_end` (every way from them stops short of a ballot, or leads ba
 
 There may be 10,000 members, each with 10 proxies for a topic. The most tangled such roll that we
 tried took about five seconds to count.
+
+## Limits that remain
+
+- A secretary can redeem an invitation themselves. The member then has no working token, or is handed
+  a full one, so members should always exchange what they're handed.
+- The admin is fully trusted.
+- Only the service should hold the database's password, and a rate limit belongs in front of the
+  service.
+- Tokens from before there were invitations are still full tokens, so members should replace them.
+  Stop every copy of a build from that time before you upgrade, since it would take an invitation for
+  a full token. It won't start again on the upgraded database.
 
 ## What's proved, and what's tested
 

@@ -30,7 +30,7 @@ pub type Bearer { id: Int, token_hash: [u8; 32]? }
 data TokenOwner is Row { id: Int }
 
 // This runs when a request's headers arrive, which can be seconds before its body does. So it gives
-// no rights. `Caller.admit` reads the token and the role in the request's own transaction.
+// no rights. `TokenHolder.admit` reads the token and the role in the request's own transaction.
 pub fn sign_in(request: http.SignInRequest, admin_token: keys.Key) -> auth.SignIn<Bearer> {
   proof = auth.verify_key("ADMIN_TOKEN", request.bearer(), admin_token) catch e {
     return auth.key_unavailable(e)
@@ -49,19 +49,48 @@ fn find_bearer(token_hash: [u8; 32]) -> auth.LookupResult<Bearer> {
   :found(Bearer { id: owner.id, token_hash }, 0)
 }
 
-// A current member in any role, with their current token, or the admin.
-pub check Caller { pub readonly id: Int, pub readonly account: Account }
+// Someone with a current token, which may be only an invitation. It's good for `may_issue` alone.
+pub check TokenHolder { id: Int, account: Account, has_invitation: Bool }
 
-pub Caller is verbs.Caller<Bearer> {
+data HolderRow is Row { account: Account, has_invitation: Bool }
+
+pub TokenHolder is verbs.Caller<Bearer> {
   checks = ["current"]
-  fn admit(take by: SignedIn<Bearer>, _given: (), edit tx: Tx) -> Caller {
+  fn admit(take by: SignedIn<Bearer>, _given: (), edit tx: Tx) -> TokenHolder {
     claim if succeeds { result.account.is_member or result.id == admin_id }
 
     Bearer { id, token_hash } = by.id
-    holder = Accounts.rows().where("token_hash is not distinct from {token_hash}")
-    account = tx.find<Account>(holder, id) else fail error.new(401, code: "token_ended")
+    holders = Accounts.rows().where("token_hash is not distinct from {token_hash}")
+    HolderRow { account, has_invitation } =
+      tx.find<HolderRow>(holders, id) else fail error.new(401, code: "token_ended")
     if not account.is_member and id != admin_id { fail error.new(401, code: "not_a_member") }
-    Caller { id, account }
+    TokenHolder { id, account, has_invitation }
+  }
+}
+
+fn TokenHolder.as_caller(self) -> Caller {
+  claim succeeds == not @has_invitation
+  claim if succeeds { result.id == @id and result.account == @account }
+
+  if @has_invitation {
+    fail error.forbidden("an invitation only gets you your own token", code: "invitation_only")
+  }
+
+  Caller { id: @id, account: @account }
+}
+
+// A current member in any role, with their current full token, or the admin.
+pub check Caller { pub readonly id: Int, pub readonly account: Account }
+
+pub Caller is verbs.Caller<Bearer> {
+  checks = ["current", "full_token"]
+  fn admit(take by: SignedIn<Bearer>, given: (), edit tx: Tx) -> Caller {
+    claim if succeeds { result.account.is_member or result.id == admin_id }
+    claim if succeeds {
+      any TokenHolder.admit(_, _, _) returned held { not held.has_invitation }
+    }
+
+    TokenHolder.admit(by, given, edit tx).as_caller()
   }
 }
 
@@ -69,7 +98,7 @@ pub Caller is verbs.Caller<Bearer> {
 pub check Board { pub readonly caller: Caller }
 
 pub Board is verbs.Caller<Bearer> {
-  checks = ["current", "member"]
+  checks = ["current", "full_token", "member"]
   fn admit(take by: SignedIn<Bearer>, given: (), edit tx: Tx) -> Board {
     claim if succeeds { result.caller.account.role is :board | :secretary }
 
@@ -84,7 +113,7 @@ pub Board is verbs.Caller<Bearer> {
 pub check Secretary { pub readonly caller: Caller }
 
 pub Secretary is verbs.Caller<Bearer> {
-  checks = ["current", "member", "board"]
+  checks = ["current", "full_token", "member", "board"]
   fn admit(take by: SignedIn<Bearer>, given: (), edit tx: Tx) -> Secretary {
     claim if succeeds { result.caller.account.role == :secretary }
 
@@ -112,15 +141,33 @@ pub fn accounts_for_secretary(_: Secretary) -> sql.Writable<Accounts, sql.Everyo
   Accounts.rows()
 }
 
-// A secretary may replace any member's token, and others only their own.
-pub fn token_holder(caller: Caller, id: Int) -> sql.Writable<Accounts, sql.Everyone> {
-  claim succeeds == (id == caller.id or caller.account.role == :secretary)
+// Anyone may get a full token for themselves, and a secretary may invite another member.
+pub check MayIssue { pub readonly issuer_id: Int, member_id: Int, is_invitation: Bool }
 
-  if id != caller.id and not caller.is_secretary() {
+pub fn may_issue(holder: TokenHolder, member_id: Int) -> MayIssue {
+  claim succeeds
+    == (member_id == holder.id or (holder.account.role == :secretary and not holder.has_invitation))
+  claim if succeeds {
+    result.issuer_id == holder.id and result.member_id == member_id
+  }
+
+  // Nobody gets a full token for another's account.
+  claim if succeeds { result.is_invitation == (member_id != holder.id) }
+
+  is_invitation = member_id != holder.id
+  if is_invitation and not holder.as_caller().is_secretary() {
     fail error.forbidden("only a secretary may replace another member's token")
   }
 
-  Accounts.rows().where("id = {id} and is_member")
+  MayIssue { issuer_id: holder.id, member_id, is_invitation }
+}
+
+// The member's last token or invitation stops working.
+pub fn MayIssue.issue(self, edit tx: Tx, token_hash: [u8; 32]) {
+  tx.must_change("""
+    update {Accounts.rows()} set token_hash = {token_hash}, has_invitation = {@is_invitation}
+    where id = {@member_id} and is_member
+    """)
 }
 
 pub type Topics {}

@@ -277,5 +277,12 @@ pub Migrations is db.Schema {
         end $$
         """,
     ).ignorable(),
+
+    // While this is set, the account's token is only an invitation. An older build would take it
+    // for a full token, so it mustn't start.
+    db.step(
+      "add_has_invitation",
+      "alter table account add has_invitation boolean not null default false",
+    ).block_rollback(),
   ]
 }

@@ -1,4 +1,5 @@
 // Tests of the whole server: callers who act at once, faults, and who may use which route.
+import json
 import keys
 import sql
 import tasks
@@ -133,6 +134,7 @@ fn set_up_foundation(name: Str) -> Customer {
   (board, member) = (enroll("{name} board", "board"), enroll("{name} member"))
   (other, topic) = (enroll("{name} other"), new_topic(name))
   (past, current) = (new_motion(topic), new_motion(topic))
+  _ = board.client.post("/topics", json.object().put("name", "{name} board").finish())
   _ = board.client.post("/motions", motion_json(topic))
   _ = secretary.names(topic, [board.id])
   for person in [board, member, other] { _ = person.names(topic, [secretary.id]) }
@@ -145,7 +147,8 @@ fn set_up_foundation(name: Str) -> Customer {
   for person in [secretary, board] { _ = admin().delete("{recusals}/{person.id}") }
   _ = recuse(secretary.client, current, member.id)
   _ = secretary.client.delete("{recusals}/{member.id}")
-  _ = scenes.close(past)
+  _ = secretary.client.post("/motions/{past}/close", "")
+  _ = result_of(past)
   _ = secretary.client.get("/motions/{past}/votes/{member.id}")
 
   // The tests copy a route's first request that works. Left to themselves, they would only have the

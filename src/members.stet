@@ -7,7 +7,7 @@ import server/http { Created }
 import server/owned
 import server/row
 import server/verbs { Verbs }
-import ./access { Account, Caller, Role, Secretary }
+import ./access { Account, Caller, Role, Secretary, TokenHolder }
 
 pub fn add_routes(edit router: http.Router<access.Bearer>) {
   router.query("GET /me", show_self)
@@ -69,13 +69,11 @@ fn end_membership(secretary: Secretary, edit tx: Tx, id: Int) {
   access.remove_from_open_rolls(secretary, edit tx, id)
 }
 
-// The member's last token stops working. A secretary could use this to take over an account, so
-// it's logged.
-fn replace_token(caller: Caller, edit tx: Tx, id: Int) -> http.Response {
+// A secretary could redeem an invitation and take over the account, so this is logged.
+fn replace_token(holder: TokenHolder, edit tx: Tx, id: Int) -> http.Response {
+  allowed = access.may_issue(holder, id)
   token = auth.new_token()
-  tx.must_change(
-    "update {access.token_holder(caller, id)} set token_hash = {token.hash} where id = {id}"
-  )
-  tx.log_after_commit("account {caller.id} replaced the token of account {id}")
+  allowed.issue(edit tx, token.hash)
+  tx.log_after_commit("account {allowed.issuer_id} replaced the token of account {id}")
   http.json_with_token(201, "token", token)
 }

@@ -84,6 +84,19 @@ test "the admin's invitation ends the last one, and has none of a secretary's po
   })
 }
 
+test "a token that was issued before there were invitations is still a full token" {
+  // The earlier build issued this token, and saved this hash for it.
+  ann = scenes.Person { id: 2, client: with_token("ann", "a3c397bab52f7f8300dfed72ae533c7c") }
+  account: Sql = """
+    insert into account (name, role, is_member, token_hash) values ('ann', 'member', true,
+      decode('493d31121412ed4a50ea715bcf4ed0bf128ac05d3eb7527cf38347c70f1b9b6f', 'hex'))
+    """
+  before_invitations = database.Migrations.steps[..31]
+  test_db.run(main.main, before_invitations, inserts: [account], () => {
+    expect ann.votes(new_motion(new_topic("Budget")), "no").status() == 200
+  })
+}
+
 test "a replaced token can't finish a request that it had begun, and so take the account back" {
   with_server(() => {
     ann = enroll("ann")
@@ -103,7 +116,8 @@ test "a replaced token can't finish a request that it had begun, and so take the
 
 test "of several who replace one token at once, only one gets a new token, and it works" {
   with_server(() => {
-    ann = enroll("ann")
+    var ann = enroll("ann")
+    if each(false, true) { ann = issue(admin(), ann.id) }  // An invitation works only once too.
     gap = each(0ms, 1ms, 3ms)
     replies = tasks.map_index(4, i => {
       wait(gap * i)

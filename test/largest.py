@@ -9,7 +9,7 @@ import time
 
 sys.dont_write_bytecode = True
 sys.path.insert(0, os.path.join(os.path.dirname(__file__), "support"))
-from service import ADMIN, all_votes, call, put_motion, result_of, send, server
+from service import ADMIN, all_votes, call, put_motion, result_of, send, server, token_for
 
 MEMBERS = range(2, 10_002)
 VOTER, TANGLE = MEMBERS[0], MEMBERS[1:]
@@ -44,8 +44,7 @@ with server():
         f"{member}\t{topic}\t{rank}\t{proxy}\n"
         for member in TANGLE for rank, proxy in enumerate(named[member], 1)))
     assert send(ADMIN, "POST", "/members", {"name": "one too many"})[0] == 409
-    voter = call(ADMIN, "POST", f"/members/{VOTER}/token")["token"]
-    last = call(ADMIN, "POST", f"/members/{TANGLE[-1]}/token")["token"]
+    voter, last = token_for(VOTER), token_for(TANGLE[-1])
 
     with timed("put the motion"):
         motion = put_motion(topic, 3600)

@@ -11,7 +11,7 @@ from concurrent.futures import ThreadPoolExecutor
 
 sys.dont_write_bytecode = True
 sys.path.insert(0, os.path.join(os.path.dirname(__file__), "support"))
-from service import ADMIN, call, put_motion, result_of, send, server, wait_until
+from service import ADMIN, call, put_motion, result_of, send, server, token_for, wait_until
 
 LEVELS = ["read committed", "repeatable read", "serializable"]
 SEAT = "motion_id = {motion} and member_id = {member}"
@@ -48,7 +48,7 @@ def outlast(motion, level, before, after=""):
 
 def enroll(name):
     member = call(ADMIN, "POST", "/members", {"name": name})["id"]
-    return member, call(ADMIN, "POST", f"/members/{member}/token")["token"]
+    return member, token_for(member)
 
 
 def try_other_programs(topic, voter, token):

@@ -54,6 +54,12 @@ def server(port=PORT):
         process.wait()
 
 
+def token_for(member):
+    """Has the admin invite a member, and exchanges the invitation for their own token."""
+    invitation = call(ADMIN, "POST", f"/members/{member}/token")["token"]
+    return call(invitation, "POST", f"/members/{member}/token")["token"]
+
+
 def put_motion(topic, seconds):
     closes_at = datetime.datetime.now(datetime.timezone.utc) + datetime.timedelta(seconds=seconds)
     motion = {"topic_id": topic, "title": "Adopt the budget", "quorum_percent": 50}
