@@ -38,6 +38,22 @@ test "members see each other, and only a secretary adds them or changes their ro
   })
 }
 
+test "only the admin makes a secretary, or invites one" {
+  with_server(() => {
+    (sam, tess, _, bo) = enroll_four()
+    (new_secretary, role_of_bo) = (`{"name":"cy","role":"secretary"}`, "/members/{bo.id}/role")
+    expect sam.client.post("/members", new_secretary).status() == 403
+    expect sam.client.put(role_of_bo, `{"role":"secretary"}`).status() == 403
+    expect sam.client.post("/members/{tess.id}/token", "").status() == 403
+    expect tess.client.get("/members").int_at("items.size") == 4
+    expect sam.client.put(role_of_bo, `{"role":"board"}`).status() == 200
+
+    expect admin().post("/members", new_secretary).status() == 201
+    expect admin().put(role_of_bo, `{"role":"secretary"}`).status() == 200
+    expect admin().post("/members/{tess.id}/token", "").status() == 201
+  })
+}
+
 test "a member replaces only their own token, and that ends the last one" {
   with_server(() => {
     (ann, bo) = (enroll("ann"), enroll("bo"))
