@@ -129,6 +129,12 @@ fn tampered_with(members: [Int], motion: Int, proxy: Int) -> Sql {
     """
 }
 
+// The set-up's own secretaries are named for their role, and have exchanged their invitations.
+const new_or_invited_secretaries: Sql = """
+  select id from account
+  where is_member and role = 'secretary' and (has_invitation or name not like '% secretary')
+  """
+
 fn set_up_foundation(name: Str) -> Customer {
   secretary = enroll("{name} secretary", "secretary")
   (board, member) = (enroll("{name} board", "board"), enroll("{name} member"))
@@ -175,6 +181,7 @@ fn set_up_foundation(name: Str) -> Customer {
         "select seat::text from seat where motion_id = {past}",
       ),
       ([secretary.client], tampered),
+      ([secretary.client, board.client, member.client], new_or_invited_secretaries),
     ],
     refused: [
       (member.client, "POST /motions /topics /members /motions/:id/close"),

@@ -1,8 +1,8 @@
 // Compares the server with a plain model of the spec, which calls none of the server's code.
 import json
 import keys
-import server/scenarios { move_clock }
-import ./scenes { Person, admin, enroll, new_motion, new_topic, recuse, result_of, with_server }
+import server/scenarios { TestClient, move_clock }
+import ./scenes { Person, admin, new_motion, new_topic, recuse, result_of, with_server }
 
 with scenarios
 with Keys, keys.KeyChecks = scenes.test_keys()
@@ -18,6 +18,13 @@ type Which = Int where 0 <= it < max_motions
 type Topic = budget | licenses
 type Pick = yes | no | abstain
 type Quorum = Int where 0 <= it <= 100
+type Role = member | board | secretary
+
+// Sam and Tess are the first two founders, who begin as secretaries. Ann is the third, and doesn't.
+type Sender = sam | tess | ann | admin
+
+// What a secretary does.
+type Duty = join(Role) | set_role(Who, Role) | issue(Who)
 
 type Action =
   | name(Who, Topic, Who, Who, Who)
@@ -26,7 +33,7 @@ type Action =
   | recuse(Who, Which)
   | lift(Who, Which)
   | leave(Who)
-  | join
+  | by(Sender, Duty)
   | put(Topic, Quorum)
   | close(Which)
   | pass_an_hour
@@ -143,6 +150,7 @@ fn Motion.trace_json(self, id: Int) -> Text {
 data World {
   topics: List<Int>,
   people: List<Person> = [],
+  roles: Map<Int, Role> = Map(),
   left: Set<Int> = Set(),
   named: Map<(Int, Topic), List<Int>> = Map(),
   motions: List<Motion> = [],
@@ -151,6 +159,61 @@ data World {
 fn World.person(self, who: Who) -> Person { @people[who % @people.size] }
 
 fn World.motion(self, which: Which) -> edit Motion { @motions[which % @motions.size] }
+
+const admin_id = 1
+
+fn World.sender(self, sender: Sender) -> Person {
+  if sender == :admin { Person { id: admin_id, client: admin() } } else { @people[Int(sender)] }
+}
+
+// The status that refuses this sender, unless they're a secretary.
+fn World.refusal(self, sender: Person) -> Int? {
+  if @left.has(sender.id) { return 401 }
+  if sender.id == admin_id or @roles.get(sender.id) == :secretary { none } else { 403 }
+}
+
+// The same, for giving someone this role, or inviting someone who has it.
+fn World.refusal_of_role(self, sender: Person, role: Role) -> Int? {
+  @refusal(sender) else if role == :secretary and sender.id != admin_id { 403 } else { none }
+}
+
+fn World.role(self, id: Int) -> Role { @roles.get(id) else panic("never joined") }
+
+fn World.join(edit self, sender: Person, role: Role) {
+  name = "member{@people.size}"
+  reply =
+    sender.client.post("/members", json.object().put("name", name).put("role", role.name).finish())
+  expect reply.status() == (@refusal_of_role(sender, role) else 201)
+  if reply.status() != 201 { return }
+  @people.push(scenes.sign_in(reply.int_at("id"), name))
+  @roles[reply.int_at("id")] = role
+}
+
+fn World.set_role(edit self, sender: Person, id: Int, role: Role) {
+  status = @refusal_of_role(sender, role) else if @left.has(id) { 404 } else { 200 }
+  body = json.object().put("role", role.name).finish()
+  expect sender.client.put("/members/{id}/role", body).status() == status
+  if status == 200 { @roles[id] = role }
+}
+
+fn World.status_of_issue(self, sender: Person, id: Int) -> Int {
+  if @left.has(id) { return @refusal(sender) else 404 }
+  if id == sender.id { 201 } else { @refusal_of_role(sender, @role(id)) else 201 }
+}
+
+// A member who's invited exchanges the invitation at once.
+fn World.issue(edit self, sender: Person, who: Who) {
+  id = @person(who).id
+  reply = sender.client.post("/members/{id}/token", "")
+  expect reply.status() == @status_of_issue(sender, id)
+  if reply.status() != 201 { return }
+
+  expect @person(who).client.get("/me").status() == 401
+  client = scenes.with_token("account{id}", reply.text_at("token"))
+  expect client.get("/me").status() == if id == sender.id { 200 } else { 403 }
+  at = who % @people.size
+  @people[at] = if id == sender.id { Person { id, client } } else { scenes.issue(client, id) }
+}
 
 fn World.set_ballot(edit self, who: Who, which: Which, pick: Pick?) {
   (person, has_left) = (@person(who), @left.has(@person(who).id))
@@ -209,6 +272,14 @@ fn World.put(edit self, topic: Topic, quorum: Quorum) {
   @motions.push(Motion { id, topic, quorum, hours_left, roll })
 }
 
+fn World.do_duty(edit self, sender: Person, duty: Duty) {
+  match duty {
+    :join(role) => if @people.size < max_members { @join(sender, role) }
+    :set_role(who, role) => @set_role(sender, @person(who).id, role)
+    :issue(who) => @issue(sender, who)
+  }
+}
+
 // Sends the action whether or not it's allowed, and changes the model only if it should be.
 fn World.act(edit self, action: Action) {
   match action {
@@ -225,7 +296,7 @@ fn World.act(edit self, action: Action) {
         if motion.is_open() { motion.roll.retain((member, _) => member != id) }
       }
     }
-    :join => if @people.size < max_members { @people.push(enroll("member{@people.size}")) }
+    :by(sender, duty) => @do_duty(@sender(sender), duty)
     :put(topic, quorum) => if @motions.size < max_motions { @put(topic, quorum) }
     :close(which) => {
       edit motion = @motion(which)
@@ -258,6 +329,12 @@ fn World.expect_open_traces(self) {
   }
 }
 
+fn World.expect_roles(self) {
+  for person in @people {
+    expect admin().get("/members/{person.id}").text_at("role") == @role(person.id).name
+  }
+}
+
 fn World.expect_counted(self, motion: Motion) {
   expect result_of(motion.id).body == motion.result_json()
   expect admin().get("/motions/{motion.id}/votes").json_at("items") == motion.votes_json()
@@ -276,7 +353,10 @@ fn World.expect_counted(self, motion: Motion) {
 fn play(quorum: Quorum, before: [Action], is_closed_early: Bool, after: [Action]) {
   with_server(() => {
     var world = World { topics: [new_topic("Budget"), new_topic("Licenses")] }
-    for _ in 0..founders { world.act(:join) }
+    for who in 0..founders {
+      world.act(:by(:admin, :join(if who < 2 { :secretary } else { :member })))
+    }
+
     world.act(:put(:budget, quorum))
 
     // Everyone starts in one loop, with backups, so that a few actions make long chains.
@@ -292,6 +372,7 @@ fn play(quorum: Quorum, before: [Action], is_closed_early: Bool, after: [Action]
 
     for _ in 0..max_motions { world.act(:pass_an_hour) }
     for motion in world.motions { world.expect_counted(motion) }
+    world.expect_roles()
   })
 }
 
@@ -305,10 +386,19 @@ test "a result is what the model gives at closing, whatever comes after" (
   play(quorum, before, is_closed_early, after)
 }
 
+type Duties = List<(Sender, Duty)> where 12 <= it.size <= 32
+
+test "whoever tries a secretary's duties gets just as far as the model lets them" (duties: Duties) {
+  set_time_limit(10m)
+  var actions: List<Action> = [:put(:licenses, 50), :vote(3, 0, :no), :vote(4, 1, :yes)]
+  for (sender, duty) in duties { actions.push(:by(sender, duty)) }
+  play(50, actions, is_closed_early: false, after: [])
+}
+
 // A quick run tries few generated histories, so this one has all that a trace can show.
 test "three motions that overlap agree with the model, as members join and leave" {
   before: List<Action> = [
-    :join,
+    :by(:admin, :join(:member)),
     :name(5, :budget, 3, 3, 3),
     :name(0, :budget, 5, 1, 3),
     :name(1, :budget, 2, 0, 4),
