@@ -42,6 +42,7 @@
 8. A result's totals, its votes and their traces all agree, and a trace's chain and reasons are true.
 9. A token that someone else issued for me never reads or changes my ballot, my proxies or anything
    else. It only gets me my own token, once. Those from before there were invitations stay full.
+10. Only the admin makes a secretary, or invites one.
 
 ## Other rules
 

@@ -45,6 +45,7 @@ The last two print:
 ## Routes
 
 A member's role is `member`, `board` or `secretary`. A secretary may also do what the board does.
+Only the admin may give the role `secretary`, or issue an invitation for a secretary.
 
 A token that's issued for someone else is an invitation. It serves only for `POST /members/:id/token`
 on its own member, which gives a full token and ends the invitation. Any other signed-in request with

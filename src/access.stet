@@ -7,6 +7,7 @@ import sql { Row }
 import server/auth
 import server/db { Tx }
 import server/http { SignedIn }
+import server/row
 import server/row_ids { Id }
 import server/tables
 import server/verbs
@@ -135,10 +136,51 @@ pub Accounts is row_ids.Table {
   fn column() -> row_ids.Column { Accounts.whole().ids_in("id") }
 }
 
+// No account leaves this module to be written, so a role, a token or a membership only changes by
+// the statements below.
 pub fn accounts(_: Caller) -> sql.Rows<Accounts> { Accounts.rows().read_only() }
 
-pub fn accounts_for_secretary(_: Secretary) -> sql.Writable<Accounts, sql.Everyone> {
-  Accounts.rows()
+// A role is handed out by giving it, and by inviting someone who has it.
+fn must_be_theirs_to_hand_out(role: Role, caller_id: Int) {
+  claim succeeds == (role != :secretary or caller_id == admin_id)
+
+  if role == :secretary and caller_id != admin_id {
+    fail error.forbidden("only the admin may make or invite a secretary")
+  }
+}
+
+pub check MayGive { role: Role }
+
+pub fn may_give(secretary: Secretary, role: Role) -> MayGive {
+  claim succeeds == (role != :secretary or secretary.caller.id == admin_id)
+  claim if succeeds { result.role == role }
+
+  must_be_theirs_to_hand_out(role, secretary.caller.id)
+  MayGive { role }
+}
+
+pub fn MayGive.add_member(self, edit tx: Tx, name: Str) -> Account {
+  row.required(tx.execute_one<Account>("""
+    insert into {Accounts.rows()} (name, role, is_member) values ({name}, {@role}, true)
+    returning *
+    """))
+}
+
+// The admin isn't a member, so there's always a secretary.
+pub fn MayGive.set_role(self, edit tx: Tx, member_id: Int) -> Account {
+  error.found(tx.execute_one<Account>("""
+    update {Accounts.rows()} set role = {@role} where id = {member_id} and is_member returning *
+    """))
+}
+
+// The account stays, since closed motions refer to it. Others' lists of proxies may still name it,
+// and a count passes over it.
+pub fn end_membership(_: Secretary, edit tx: Tx, member_id: Int) {
+  tx.must_change("""
+    update {Accounts.rows()} set is_member = false, token_hash = null, has_invitation = false
+    where id = {member_id} and is_member
+    """)
+  tx.execute("delete from {open_seats()} where member_id = {member_id}")
 }
 
 // Anyone may get a full token for themselves, and a secretary may invite another member.
@@ -164,9 +206,15 @@ pub fn may_issue(holder: TokenHolder, member_id: Int) -> MayIssue {
 
 // The member's last token or invitation stops working.
 pub fn MayIssue.issue(self, edit tx: Tx, token_hash: [u8; 32]) {
+  members = Accounts.rows().where("is_member")
+  if @is_invitation {
+    invited = error.found(tx.find<Account>(members, @member_id))
+    must_be_theirs_to_hand_out(invited.role, @issuer_id)
+  }
+
   tx.must_change("""
-    update {Accounts.rows()} set token_hash = {token_hash}, has_invitation = {@is_invitation}
-    where id = {@member_id} and is_member
+    update {members} set token_hash = {token_hash}, has_invitation = {@is_invitation}
+    where id = {@member_id}
     """)
 }
 
@@ -230,10 +278,6 @@ pub fn take_roll(_: Board, edit tx: Tx, motion_id: Int, topic_id: Int) {
       where proxy.topic_id = {topic_id} and proxy.member_id = account.id order by proxy.rank)
     from {Accounts.rows()} where account.is_member
     """)
-}
-
-pub fn remove_from_open_rolls(_: Secretary, edit tx: Tx, member_id: Int) {
-  tx.execute("delete from {open_seats()} where member_id = {member_id}")
 }
 
 // A secretary may recuse anyone, and others only themselves.

@@ -38,35 +38,23 @@ type Name = Text where 1 <= it.char_count() <= 200
 data NewMember is Json { name: Name, role: Role = :member }
 
 fn add_member(secretary: Secretary, edit tx: Tx, new: NewMember) -> Created<Account> {
-  accounts = access.accounts_for_secretary(secretary)
+  allowed = access.may_give(secretary, new.role)
+  accounts = access.accounts(secretary.caller)
   if row.required(tx.one<Int>("select count(*) from {accounts} where is_member")) >= max_members {
     fail error.conflict("there's no room for another member", code: "too_many_members")
   }
 
-  Created(row.required(tx.execute_one<Account>("""
-    insert into {accounts} (name, role, is_member) values ({new.name}, {new.role}, true)
-    returning *
-    """)))
+  Created(allowed.add_member(edit tx, new.name))
 }
 
 data NewRole is Json { role: Role }
 
-// The admin isn't a member, so there's always a secretary.
 fn set_role(secretary: Secretary, edit tx: Tx, id: Int, new: NewRole) -> Account {
-  error.found(tx.execute_one<Account>("""
-    update {access.accounts_for_secretary(secretary)} set role = {new.role}
-    where id = {id} and is_member returning *
-    """))
+  access.may_give(secretary, new.role).set_role(edit tx, id)
 }
 
-// The account stays, since closed motions refer to it. Others' lists of proxies may still name it,
-// and a count passes over it.
 fn end_membership(secretary: Secretary, edit tx: Tx, id: Int) {
-  tx.must_change("""
-    update {access.accounts_for_secretary(secretary)} set is_member = false, token_hash = null
-    where id = {id} and is_member
-    """)
-  access.remove_from_open_rolls(secretary, edit tx, id)
+  access.end_membership(secretary, edit tx, id)
 }
 
 // A secretary could redeem an invitation and take over the account, so this is logged.
