@@ -1,7 +1,10 @@
 import keys
 import server/scenarios { wait }
 import server/test_db
-import ./scenes { admin, enroll, new_motion, new_topic, recuse, with_server }
+import ./scenes {
+  admin, close, enroll, enroll_four, is_forbidden, new_motion, new_topic, recuse, result_of,
+  with_server,
+}
 
 with scenarios
 with Keys, keys.KeyChecks = scenes.test_keys()
@@ -74,5 +77,80 @@ test "nothing that a secretary does to a member, or for themselves, alters the m
       seat = test_db.rows("select ballot, proxies from seat where member_id = {bo.id}")[0]
       expect seat[0] == "no" and seat[1] == "\{{cy.id},{ann.id}}"
     }
+  })
+}
+
+test "a recused secretary can't steer the motion" {
+  with_server(() => {
+    (sam, tess, ann, bo) = enroll_four()
+    motion = new_motion(new_topic("Pay"))
+    _ = ann.votes(motion, "yes")
+    _ = bo.votes(motion, "no")
+    for person in [sam, tess] { _ = recuse(admin(), motion, person.id) }
+
+    expect is_forbidden(recuse(sam.client, motion, bo.id), "recused")
+    expect is_forbidden(sam.client.delete("/motions/{motion}/recusals/{tess.id}"), "recused")
+    expect is_forbidden(sam.client.post("/motions/{motion}/close", ""), "recused")
+    for person in [bo, tess] {
+      expect is_forbidden(sam.client.delete("/members/{person.id}"), "recused")
+      expect is_forbidden(sam.client.post("/members/{person.id}/token", ""), "recused")
+      expect person.client.get("/me").status() == 200
+    }
+
+    _ = close(motion)
+    expect sam.client.get("/motions/{motion}/result").body
+      == `{"eligible":2,"counted":2,"yes":1,"no":1,"abstaining":0,"unused":0,"recused":2,`
+        + `"quorum_needed":1,"has_quorum":true}`
+  })
+}
+
+test "a recused secretary keeps their other powers" {
+  with_server(() => {
+    (sam, _, _, bo) = enroll_four()
+    pay = new_topic("Pay")
+    (motion, other) = (new_motion(pay), new_motion(pay))
+    _ = recuse(admin(), motion, sam.id)
+    expect recuse(sam.client, other, bo.id).status() == 204
+    expect sam.client.post("/motions/{other}/close", "").status() == 200
+
+    added = sam.client.post("/members", `{"name":"cy"}`)
+    expect added.status() == 201
+    expect sam.client.post("/members/{added.int_at("id")}/token", "").status() == 201
+    expect sam.client.delete("/members/{added.int_at("id")}").status() == 204
+
+    // He may still act on himself.
+    renewed = scenes.issue(sam.client, sam.id).client
+    expect recuse(renewed, motion, sam.id).status() == 204
+    expect renewed.delete("/members/{sam.id}").status() == 204
+  })
+}
+
+test "what a secretary did before their recusal stands, and lifting it ends their limits" {
+  with_server(() => {
+    (sam, tess, _, bo) = enroll_four()
+    motion = new_motion(new_topic("Pay"))
+    recusals = "/motions/{motion}/recusals"
+    for person in [bo, sam] { expect recuse(sam.client, motion, person.id).status() == 204 }
+    expect bo.client.get(recusals).int_at("items.size") == 2
+    expect is_forbidden(sam.client.delete("{recusals}/{bo.id}"), "recused")
+    expect tess.client.delete("{recusals}/{sam.id}").status() == 204
+    expect sam.client.delete("{recusals}/{bo.id}").status() == 204
+  })
+}
+
+test "a recused secretary's limits end at the motion's deadline" {
+  with_server(() => {
+    (sam, tess, _, bo) = enroll_four()
+    motion = new_motion(new_topic("Pay"), open_for: 10s)
+    _ = recuse(admin(), motion, sam.id)
+
+    wait(10s)
+    expect recuse(sam.client, motion, bo.id).status() == 409
+    expect sam.client.delete("/motions/{motion}/recusals/{tess.id}").status() == 409
+    expect sam.client.post("/motions/{motion}/close", "").status() == 409
+    expect sam.client.delete("/members/{bo.id}").status() == 204
+    expect result_of(motion).body
+      == `{"eligible":3,"counted":0,"yes":0,"no":0,"abstaining":0,"unused":3,"recused":1,`
+        + `"quorum_needed":2,"has_quorum":false}`
   })
 }
