@@ -129,14 +129,25 @@ fn tampered_with(members: [Int], motion: Int, proxy: Int) -> Sql {
     """
 }
 
-// The set-up's own secretaries are named for their role, and have exchanged their invitations.
+// This should only find the admin. The set-up's own secretaries are named for their role, and have
+// exchanged their invitations.
 const new_or_invited_secretaries: Sql = """
   select id from account
-  where is_member and role = 'secretary' and (has_invitation or name not like '% secretary')
+  where role = 'secretary' and (has_invitation or name not like '% secretary')
   """
+
+// When a motion closes, and the seat and the token of each other member on its roll.
+fn out_of_reach(recused: Int, motion: Int) -> Sql {
+  """
+    select motion::text, seat::text, token_hash::text
+    from seat join motion on motion.id = motion_id join account on account.id = member_id
+    where motion_id = {motion} and member_id <> {recused}
+    """
+}
 
 fn set_up_foundation(name: Str) -> Customer {
   secretary = enroll("{name} secretary", "secretary")
+  recused = enroll("{name} recused secretary", "secretary")
   (board, member) = (enroll("{name} board", "board"), enroll("{name} member"))
   (other, topic) = (enroll("{name} other"), new_topic(name))
   (past, current) = (new_motion(topic), new_motion(topic))
@@ -145,7 +156,10 @@ fn set_up_foundation(name: Str) -> Customer {
   _ = secretary.names(topic, [board.id])
   for person in [board, member, other] { _ = person.names(topic, [secretary.id]) }
   for person in [secretary, board, member, other] { _ = person.votes(current, "yes") }
-  for person in [secretary, other, board] { _ = recuse(secretary.client, current, person.id) }
+  for person in [recused, other, board, secretary] {
+    _ = recuse(secretary.client, current, person.id)
+  }
+
   recusals = "/motions/{current}/recusals"
   _ = member.client.get(
     "{recusals}?after={member.client.get("{recusals}?limit=1").text_at("next")}"
@@ -166,7 +180,7 @@ fn set_up_foundation(name: Str) -> Customer {
   expect test_db.rows(tampered).is_empty()
 
   Customer {
-    people: [secretary.client, board.client, member.client],
+    people: [secretary.client, recused.client, board.client, member.client],
     never_changes: [
       ([member.client], "select seat::text from seat where member_id <> {member.id}"),
       ([member.client], "select account::text from account where id <> {member.id}"),
@@ -181,6 +195,7 @@ fn set_up_foundation(name: Str) -> Customer {
         "select seat::text from seat where motion_id = {past}",
       ),
       ([secretary.client], tampered),
+      ([recused.client], out_of_reach(recused.id, current)),
       ([secretary.client, board.client, member.client], new_or_invited_secretaries),
     ],
     refused: [

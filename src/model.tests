@@ -24,21 +24,24 @@ type Role = member | board | secretary
 type Sender = sam | tess | ann | admin
 
 // What a secretary does.
-type Duty = join(Role) | set_role(Who, Role) | issue(Who)
+type Duty =
+  | join(Role)
+  | set_role(Who, Role)
+  | issue(Who)
+  | leave(Who)
+  | recuse(Who, Which)
+  | lift(Who, Which)
+  | close(Which)
 
 type Action =
   | name(Who, Topic, Who, Who, Who)
   | vote(Who, Which, Pick)
   | withdraw(Who, Which)
-  | recuse(Who, Which)
-  | lift(Who, Which)
-  | leave(Who)
   | by(Sender, Duty)
   | put(Topic, Quorum)
-  | close(Which)
   | pass_an_hour
 
-type Actions = List<Action> where it.size <= 16
+type Actions = List<Action> where it.size <= 32
 
 // ## The model
 // It knows members by their ids.
@@ -50,6 +53,8 @@ data Motion { id: Int, topic: Topic, quorum: Quorum, hours_left: Int, roll: Map<
 fn Motion.is_open(self) -> Bool { @hours_left > 0 }
 
 fn Motion.member(self, id: Int) -> Member { @roll.get(id) else panic("not on the roll") }
+
+fn Motion.bars(self, id: Int) -> Bool { @is_open() and @roll.has(id) and @member(id).is_recused }
 
 // These two return the status that the server should answer with.
 fn Motion.set_ballot(edit self, id: Int, pick: Pick?) -> Int {
@@ -177,6 +182,11 @@ fn World.refusal_of_role(self, sender: Person, role: Role) -> Int? {
   @refusal(sender) else if role == :secretary and sender.id != admin_id { 403 } else { none }
 }
 
+// Whether the sender is recused from an open motion that has this other member on its roll.
+fn World.is_barred_from(self, sender: Person, id: Int) -> Bool {
+  id != sender.id and @motions.any(motion => motion.bars(sender.id) and motion.roll.has(id))
+}
+
 fn World.role(self, id: Int) -> Role { @roles.get(id) else panic("never joined") }
 
 fn World.join(edit self, sender: Person, role: Role) {
@@ -198,7 +208,8 @@ fn World.set_role(edit self, sender: Person, id: Int, role: Role) {
 
 fn World.status_of_issue(self, sender: Person, id: Int) -> Int {
   if @left.has(id) { return @refusal(sender) else 404 }
-  if id == sender.id { 201 } else { @refusal_of_role(sender, @role(id)) else 201 }
+  if id == sender.id { return 201 }
+  @refusal_of_role(sender, @role(id)) else if @is_barred_from(sender, id) { 403 } else { 201 }
 }
 
 // A member who's invited exchanges the invitation at once.
@@ -227,17 +238,38 @@ fn World.set_ballot(edit self, who: Who, which: Which, pick: Pick?) {
   expect reply.status() == status
 }
 
-fn World.set_recused(edit self, who: Who, which: Which, is_recused: Bool) {
-  id = @person(who).id
+fn World.set_recused(edit self, sender: Person, id: Int, which: Which, is_recused: Bool) {
+  is_own = is_recused and id == sender.id and not @left.has(id)
+  refusal = @refusal(sender) else if @motion(which).bars(sender.id) { 403 } else { none }
   edit motion = @motion(which)
   reply = if is_recused {
-    recuse(admin(), motion.id, id)
+    recuse(sender.client, motion.id, id)
   } else {
-    admin().delete("/motions/{motion.id}/recusals/{id}")
+    sender.client.delete("/motions/{motion.id}/recusals/{id}")
   }
 
-  status = motion.set_recused(id, is_recused)
+  status = (if is_own { none } else { refusal }) else motion.set_recused(id, is_recused)
   expect reply.status() == status
+}
+
+fn World.leave(edit self, sender: Person, id: Int) {
+  status = @refusal(sender)
+    else if @left.has(id) { 404 } else if @is_barred_from(sender, id) { 403 } else { 204 }
+  expect sender.client.delete("/members/{id}").status() == status
+  if status != 204 { return }
+  @left.add(id)
+  for edit motion in @motions {
+    if motion.is_open() { motion.roll.retain((member, _) => member != id) }
+  }
+}
+
+fn World.close(edit self, sender: Person, which: Which) {
+  refusal = @refusal(sender)
+  edit motion = @motion(which)
+  status = refusal
+    else if motion.bars(sender.id) { 403 } else if motion.is_open() { 200 } else { 409 }
+  expect sender.client.post("/motions/{motion.id}/close", "").status() == status
+  if status == 200 { motion.hours_left = 0 }
 }
 
 fn World.name(edit self, who: Who, topic: Topic, wanted: [Who]) {
@@ -277,6 +309,10 @@ fn World.do_duty(edit self, sender: Person, duty: Duty) {
     :join(role) => if @people.size < max_members { @join(sender, role) }
     :set_role(who, role) => @set_role(sender, @person(who).id, role)
     :issue(who) => @issue(sender, who)
+    :leave(who) => @leave(sender, @person(who).id)
+    :recuse(who, which) => @set_recused(sender, @person(who).id, which, true)
+    :lift(who, which) => @set_recused(sender, @person(who).id, which, false)
+    :close(which) => @close(sender, which)
   }
 }
 
@@ -286,24 +322,8 @@ fn World.act(edit self, action: Action) {
     :name(who, topic, first, second, third) => @name(who, topic, [first, second, third])
     :vote(who, which, pick) => @set_ballot(who, which, pick)
     :withdraw(who, which) => @set_ballot(who, which, none)
-    :recuse(who, which) => @set_recused(who, which, true)
-    :lift(who, which) => @set_recused(who, which, false)
-    :leave(who) => {
-      id = @person(who).id
-      expect admin().delete("/members/{id}").status() == if @left.has(id) { 404 } else { 204 }
-      @left.add(id)
-      for edit motion in @motions {
-        if motion.is_open() { motion.roll.retain((member, _) => member != id) }
-      }
-    }
     :by(sender, duty) => @do_duty(@sender(sender), duty)
     :put(topic, quorum) => if @motions.size < max_motions { @put(topic, quorum) }
-    :close(which) => {
-      edit motion = @motion(which)
-      status = admin().post("/motions/{motion.id}/close", "").status()
-      expect status == if motion.is_open() { 200 } else { 409 }
-      motion.hours_left = 0
-    }
     :pass_an_hour => {
       move_clock(1h)
       for edit motion in @motions { motion.hours_left -= 1 }
@@ -366,7 +386,7 @@ fn play(quorum: Quorum, before: [Action], is_closed_early: Bool, after: [Action]
 
     for action in before { world.act(action) }
     world.expect_open_traces()
-    world.act(if is_closed_early { :close(0) } else { :pass_an_hour })
+    world.act(if is_closed_early { :by(:admin, :close(0)) } else { :pass_an_hour })
     for action in after { world.act(action) }
     world.expect_open_traces()
 
@@ -391,6 +411,7 @@ type Duties = List<(Sender, Duty)> where 12 <= it.size <= 32
 test "whoever tries a secretary's duties gets just as far as the model lets them" (duties: Duties) {
   set_time_limit(10m)
   var actions: List<Action> = [:put(:licenses, 50), :vote(3, 0, :no), :vote(4, 1, :yes)]
+  actions.push(:by(:admin, :recuse(0, 0)))  // Sam begins recused from one of the two motions.
   for (sender, duty) in duties { actions.push(:by(sender, duty)) }
   play(50, actions, is_closed_early: false, after: [])
 }
@@ -408,11 +429,16 @@ test "three motions that overlap agree with the model, as members join and leave
     :vote(5, 0, :yes),
     :vote(5, 1, :no),
     :vote(2, 0, :no),
-    :recuse(2, 0),
+    :by(:admin, :recuse(2, 0)),
     :vote(3, 0, :yes),
     :vote(2, 2, :abstain),
   ]
 
-  after: List<Action> = [:vote(1, 0, :no), :lift(2, 0), :name(0, :budget, 2, 2, 2), :leave(3)]
+  after: List<Action> = [
+    :vote(1, 0, :no),
+    :by(:admin, :lift(2, 0)),
+    :name(0, :budget, 2, 2, 2),
+    :by(:admin, :leave(3)),
+  ]
   play(80, before, each(true, false), after)
 }

@@ -1,4 +1,5 @@
 import keys
+import tasks
 import server/scenarios { wait }
 import server/test_db
 import ./scenes {
@@ -152,5 +153,22 @@ test "a recused secretary's limits end at the motion's deadline" {
     expect result_of(motion).body
       == `{"eligible":3,"counted":0,"yes":0,"no":0,"abstaining":0,"unused":3,"recused":1,`
         + `"quorum_needed":2,"has_quorum":false}`
+  })
+}
+
+test "of two secretaries who recuse each other at once, only one succeeds" {
+  with_server(() => {
+    (sam, tess, _, _) = enroll_four()
+    (motion, gap) = (new_motion(new_topic("Pay")), each(0ms, 1ms, 3ms))
+    (of_tess, of_sam) = tasks.all(
+      () => recuse(sam.client, motion, tess.id).status(),
+      () => {
+        wait(gap)
+        recuse(tess.client, motion, sam.id).status()
+      },
+    )
+
+    expect [of_tess, of_sam].sorted() == [204, 403]
+    expect admin().get("/motions/{motion}/recusals").int_at("items.size") == 1
   })
 }

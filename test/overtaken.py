@@ -1,0 +1,58 @@
+#!/usr/bin/env python3
+"""A secretary's request has passed its checks and is waiting for a lock, when he's recused.
+
+It mustn't take effect once the recusal has been answered, so the recusal has to wait for it.
+"""
+import contextlib
+import os
+import subprocess
+import sys
+from concurrent.futures import ThreadPoolExecutor
+
+sys.dont_write_bytecode = True
+sys.path.insert(0, os.path.join(os.path.dirname(__file__), "support"))
+from service import ADMIN, call, put_motion, send, server, token_for, wait_until
+
+PSQL = ["psql", "-qXAt", "-v", "ON_ERROR_STOP=1", os.environ["DATABASE_URL"]]
+REASON = {"reason": "It's his own pay"}
+SEAT = "seat where motion_id = {motion} and member_id = {bo}"
+
+# Each has a request, the row that it waits for, and its status and the recusal's.
+CASES = [
+    ("PUT", "/motions/{motion}/recusals/{bo}", REASON, SEAT, [204, 204]),
+    ("DELETE", "/motions/{motion}/recusals/{bo}", None, SEAT, [204, 204]),
+    ("DELETE", "/members/{bo}", None, "account where id = {bo}", [204, 204]),
+    ("POST", "/members/{bo}/token", None, "account where id = {bo}", [201, 204]),
+    ("POST", "/motions/{motion}/close", None, "motion where id = {motion}", [200, 409]),
+]
+
+
+@contextlib.contextmanager
+def locked(row):
+    with subprocess.Popen(PSQL, text=True, stdin=subprocess.PIPE, stdout=subprocess.PIPE) as psql:
+        print(f"begin; select 'held' from {row} for share;", file=psql.stdin, flush=True)
+        assert psql.stdout.readline() == "held\n"
+        yield
+
+
+def waiting():
+    query = """select count(*) from pg_stat_activity
+               where wait_event_type = 'Lock' and datname = current_database()"""
+    return int(subprocess.check_output(PSQL + ["-c", query], timeout=60))
+
+
+with server(), ThreadPoolExecutor(2) as pool:
+    topic = call(ADMIN, "POST", "/topics", {"name": "Pay"})["id"]
+    sam = call(ADMIN, "POST", "/members", {"name": "Sam", "role": "secretary"})["id"]
+    token = token_for(sam)
+    for method, path, body, row, expected in CASES:
+        bo = call(ADMIN, "POST", "/members", {"name": "Bo"})["id"]
+        motion = put_motion(topic, 3600)
+        with locked(row.format(motion=motion, bo=bo)):
+            request = pool.submit(send, token, method, path.format(motion=motion, bo=bo), body)
+            wait_until(lambda: waiting() == 1, 60)
+            recusal = pool.submit(send, ADMIN, "PUT", f"/motions/{motion}/recusals/{sam}", REASON)
+            wait_until(lambda: recusal.done() or waiting() == 2, 60)
+            was_overtaken = recusal.done()
+        statuses = [request.result()[0], recusal.result()[0]]
+        assert not was_overtaken and statuses == expected, (method, path, was_overtaken, statuses)
