@@ -43,6 +43,8 @@
 9. A token that someone else issued for me never reads or changes my ballot, my proxies or anything
    else. It only gets me my own token, once. Those from before there were invitations stay full.
 10. Only the admin makes a secretary, or invites one.
+11. While a secretary is recused from an open motion, no request of theirs changes another member's
+    seat, ballot or recusal on it, or when it closes.
 
 ## Other rules
 

@@ -72,6 +72,10 @@ it gets 403 `invitation_only`.
 | `GET /motions/:id/votes/:member_id` | Secretary | That member's trace |
 | `GET /motions/:id/trace` | A member, for themselves | Their trace |
 
+While a secretary is recused from an open motion, they get 403 `recused` if they try to close it, to
+recuse another member from it or lift another's recusal, or to invite or end the membership of another
+member on its roll. What they did before stands, and they keep their other powers.
+
 A motion's `stage` goes from `open` to `closed`, and then to `counted`, usually within a second.
 Until then, the result and the votes get 409. A list has `items`, takes `?limit=`, and goes on with
 `?after=` and the last page's `next`. To retry a write safely, send an `Idempotency-Key` header.

@@ -175,7 +175,11 @@ pub fn MayGive.set_role(self, edit tx: Tx, member_id: Int) -> Account {
 
 // The account stays, since closed motions refer to it. Others' lists of proxies may still name it,
 // and a count passes over it.
-pub fn end_membership(_: Secretary, edit tx: Tx, member_id: Int) {
+pub fn end_membership(secretary: Secretary, edit tx: Tx, member_id: Int) {
+  if member_id != secretary.caller.id {
+    must_not_be_recused(edit tx, secretary.caller.id, open_rolls_with(member_id))
+  }
+
   tx.must_change("""
     update {Accounts.rows()} set is_member = false, token_hash = null, has_invitation = false
     where id = {member_id} and is_member
@@ -208,6 +212,7 @@ pub fn may_issue(holder: TokenHolder, member_id: Int) -> MayIssue {
 pub fn MayIssue.issue(self, edit tx: Tx, token_hash: [u8; 32]) {
   members = Accounts.rows().where("is_member")
   if @is_invitation {
+    must_not_be_recused(edit tx, @issuer_id, open_rolls_with(@member_id))
     invited = error.found(tx.find<Account>(members, @member_id))
     must_be_theirs_to_hand_out(invited.role, @issuer_id)
   }
@@ -249,7 +254,14 @@ pub fn motions(_: Caller) -> sql.Rows<Motions> { Motions.rows().read_only() }
 
 pub fn motions_for_board(_: Board) -> sql.Writable<Motions, sql.Everyone> { Motions.rows() }
 
-pub fn motions_for_secretary(_: Secretary) -> sql.Writable<Motions, sql.Everyone> { Motions.rows() }
+pub fn motion_to_close(
+  secretary: Secretary,
+  edit tx: Tx,
+  id: Int,
+) -> sql.Writable<Motions, sql.Everyone> {
+  must_not_be_recused(edit tx, secretary.caller.id, open_roll(id))
+  Motions.rows().where("id = {id}")
+}
 
 pub type Seats {}
 
@@ -281,7 +293,7 @@ pub fn take_roll(_: Board, edit tx: Tx, motion_id: Int, topic_id: Int) {
 }
 
 // A secretary may recuse anyone, and others only themselves.
-pub check MayRecuse { member_id: Int }
+pub check MayRecuse { caller_id: Int, member_id: Int }
 
 pub fn may_recuse(caller: Caller, member_id: Int) -> MayRecuse {
   claim succeeds == (member_id == caller.id or caller.account.role == :secretary)
@@ -290,28 +302,33 @@ pub fn may_recuse(caller: Caller, member_id: Int) -> MayRecuse {
     fail error.forbidden("only a secretary may recuse another member")
   }
 
-  MayRecuse { member_id }
+  MayRecuse { caller_id: caller.id, member_id }
 }
 
 // The first reason stands, so that a member can't reword a secretary's. A ballot is kept, though it
 // no longer counts, so that a recusal made by mistake can be lifted with nothing lost.
 pub fn MayRecuse.recuse(self, edit tx: Tx, motion_id: Int, reason: Str) {
+  if @member_id != @caller_id {
+    must_not_be_recused(edit tx, @caller_id, open_roll(motion_id))
+  }
+
   tx.must_change("""
     update {open_seats()} set recusal = coalesce(recusal, {reason})
     where motion_id = {motion_id} and member_id = {@member_id}
     """)
 }
 
-pub check MayLift { member_id: Int }
+pub check MayLift { caller_id: Int, member_id: Int }
 
 pub fn may_lift(secretary: Secretary, member_id: Int) -> MayLift {
   claim succeeds == (member_id != secretary.caller.id)
 
   if member_id == secretary.caller.id { fail error.forbidden("nobody may lift their own recusal") }
-  MayLift { member_id }
+  MayLift { caller_id: secretary.caller.id, member_id }
 }
 
 pub fn MayLift.lift(self, edit tx: Tx, motion_id: Int) {
+  must_not_be_recused(edit tx, @caller_id, open_roll(motion_id))
   tx.must_change("""
     update {open_seats()} set recusal = null
     where motion_id = {motion_id} and member_id = {@member_id}
@@ -333,6 +350,28 @@ fn open_seats() -> sql.Writable<Seats, sql.Everyone> {
     motion_id in (
       select motion.id from {Motions.rows()} where motion.stage = 'open' and motion.closes_at > now())
     """)
+}
+
+fn open_roll(motion_id: Int) -> sql.Writable<Seats, sql.Everyone> {
+  open_seats().where("motion_id = {motion_id}")
+}
+
+fn open_rolls_with(member_id: Int) -> sql.Writable<Seats, sql.Everyone> {
+  open_seats().where("""
+    exists (select 1 from {Seats.rows()} theirs
+      where theirs.motion_id = seat.motion_id and theirs.member_id = {member_id})
+    """)
+}
+
+// Refuses a secretary who's recused on any of these rolls. Their seats stay locked until the
+// commit. Otherwise a slow request could take effect after their recusal had been answered.
+fn must_not_be_recused(edit tx: Tx, secretary_id: Int, rolls: sql.Writable<Seats, sql.Everyone>) {
+  is_recused = tx.all<Bool>(
+    "select recusal is not null from {rolls} where member_id = {secretary_id} for share"
+  )
+  if is_recused.has(true) {
+    fail error.forbidden("you're recused from a motion that this would affect", code: "recused")
+  }
 }
 
 pub type Results {}

@@ -98,8 +98,8 @@ fn put_motion(board: Board, edit tx: Tx, new: NewMotion) -> Created<Motion> {
 
 fn close_early(secretary: Secretary, edit tx: Tx, id: Int) -> Motion {
   must_be_open(secretary.caller, edit tx, id)
-  row.required(tx.execute_one<Motion>("""
-    update {access.motions_for_secretary(secretary)} set stage = 'closed', closes_at = now()
-    where id = {id} returning *
-    """))
+  motion = access.motion_to_close(secretary, edit tx, id)
+  row.required(
+    tx.execute_one<Motion>("update {motion} set stage = 'closed', closes_at = now() returning *")
+  )
 }

@@ -44,6 +44,7 @@ with server():
         f"{member}\t{topic}\t{rank}\t{proxy}\n"
         for member in TANGLE for rank, proxy in enumerate(named[member], 1)))
     assert send(ADMIN, "POST", "/members", {"name": "one too many"})[0] == 409
+    call(ADMIN, "PUT", f"/members/{VOTER}/role", {"role": "secretary"})
     voter, last = token_for(VOTER), token_for(TANGLE[-1])
 
     with timed("put the motion"):
@@ -57,8 +58,18 @@ with server():
     assert chain[0] == TANGLE[-1] and chain[-1] == VOTER and len(set(chain)) == len(chain)
     assert all(proxy in named[member] for member, proxy in zip(chain, chain[1:]))
 
+    recusals, reason = f"/motions/{motion}/recusals", {"reason": "x" * 1000}
+    with timed("recuse a member, lift that, and invite them"):
+        call(voter, "PUT", f"{recusals}/{TANGLE[0]}", reason)
+        call(voter, "DELETE", f"{recusals}/{TANGLE[0]}")
+        call(voter, "POST", f"/members/{TANGLE[0]}/token")
+    with timed("refuse a recused secretary"):
+        call(voter, "PUT", f"{recusals}/{VOTER}", reason)
+        assert send(voter, "DELETE", f"/members/{TANGLE[0]}")[1]["code"] == "recused"
+        call(ADMIN, "DELETE", f"{recusals}/{VOTER}")
+
     with timed("close and count"):
-        call(ADMIN, "POST", f"/motions/{motion}/close")
+        call(voter, "POST", f"/motions/{motion}/close")
         result = result_of(motion)
     assert result["yes"] == result["eligible"] == 10_000 and result["has_quorum"], result
     with timed("list the votes"):
