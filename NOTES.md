@@ -2,31 +2,14 @@
 
 ## Open questions about the spec
 
-- **Who is eligible?** Those who were members when the motion was put, less those who leave before
-  it closes and those who are recused from it. So a recusal lowers the base of the quorum.
-- **Which way does a vote go round a loop?** Each vote is followed by itself, in rank order, and
-  never returns to someone it has passed. If Ann and Bo name each other first, Ann's vote goes
-  through Bo to Bo's backup, and Bo's through Ann to Ann's. Ann's own backup only gets her vote if
-  Bo has no way to a ballot.
-- **What is the quorum?** A percentage of the eligible members, set for each motion and rounded up.
-  Counted and abstaining votes make it up, whether they're direct or by proxy. A motion on which
-  nobody votes never has a quorum. The service doesn't say whether a motion carried, since the spec
-  gives no majority.
-- **When does a motion close?** At the deadline that it was put with, or earlier if a secretary
-  closes it. Nothing reopens it.
-- **How secret is a ballot?** Until the count, only its caster sees it. Otherwise a member could
-  read every ballot, by naming each colleague as proxy in turn. After the count, a member sees the
-  ballot that took their vote, and secretaries see them all. Who has voted isn't secret: even before
-  the count, a trace shows that of those whom it reaches, and whom they named. The alternative is to
-  show only a member's own first step until the count.
-- **How far is a secretary trusted?** Fully. A secretary sees each token that they hand out, and can
-  keep it, even once they've left. Until the member replaces it, they can read and cast that
-  member's ballot unnoticed. They can also replace it again, which the member would notice and the
-  log records. And they can add a secretary, and use that account to lift their own recusal. The
-  alternative is tokens that only serve to get another, and that only the admin makes secretaries.
-- **May one member send as much as they like?** Yes, since the spec gives no limit. Each write with
-  an `Idempotency-Key` keeps about 400 bytes for a day, so a member who never stops could use tens of
-  gigabytes. The alternative is a rate limit for each member.
+- **Should promotion to secretary end a member's token or invitation?** It doesn't. So a secretary
+  who holds one for a member has a second secretary's account once the admin promotes that member.
+  The admin prevents that by inviting whoever they promote.
+- **Should an invitation end when its issuer is recused, demoted or removed?** It doesn't, since
+  what they did before stands. So they can still redeem it, until its member does.
+- **May a secretary demote or remove another?** Yes, since only giving the role is kept for the
+  admin. Once demoted, the other can be invited like any member. A recused secretary may demote too,
+  and so leave only the admin able to close the motion early.
 
 ## Rules that must always hold
 
@@ -48,6 +31,27 @@
 
 ## Other rules
 
+The owner has decided these:
+
+- **Who is eligible.** Those who were members when the motion was put, less those who leave before
+  it closes and those who are recused from it. So a recusal lowers the base of the quorum.
+- **Loops.** Each vote is followed by itself, in rank order, and never returns to someone it has
+  passed. If Ann and Bo name each other first, Ann's vote goes through Bo to Bo's backup, and Bo's
+  through Ann to Ann's. Ann's own backup only gets her vote if Bo has no way to a ballot.
+- **The quorum.** A percentage of the eligible members, set for each motion and rounded up. Counted
+  and abstaining votes make it up, whether they're direct or by proxy. A motion on which nobody votes
+  never has a quorum. The service doesn't say whether a motion carried.
+- **When a motion closes.** At the deadline that it was put with, or earlier if a secretary closes
+  it. Nothing reopens it.
+- **What an open trace shows.** Until the count, only its caster sees a ballot. Otherwise a member
+  could read every ballot, by naming each colleague as proxy in turn. After the count, a member sees
+  the ballot that took their vote, and secretaries see them all. Who has voted isn't secret: even
+  before the count, a trace shows that of those whom it reaches, and whom they named.
+- **There's no rate limit.** Each write with an `Idempotency-Key` keeps about 400 bytes for a day.
+- **Whoever has direct access to the database is trusted.**
+
+The rest are the program's own:
+
 - A change of proxies applies to the topic's open motions as well as to later ones.
 - A proxy is another current member, named once in a list, and needn't agree to it.
 - A proxy's abstention is a ballot, so no backup is tried after it.
@@ -60,6 +64,11 @@
 - A write that's still waiting for the database at the deadline is late, though it arrived in time.
   One that's being committed at the closing may be answered just after it, and counts if accepted.
 - A request is judged by its sender's token and role as they are once all of it has arrived.
+- Recusing a secretary waits for a request of theirs that it would forbid, if that has already passed
+  its checks.
+- A recused secretary who invites another secretary on the roll gets the code `recused`.
+- If the reply to an exchange is lost, the member needs a new invitation.
+- A request for a token whose `:id` isn't a number gets 404, even with an invitation.
 - If a later build would send a counted vote to another caster, the saved vote stands, and its trace
   gets a 500.
 - Topics' names are unique. A name or a title has up to 200 characters, a recusal's reason up to

@@ -125,8 +125,14 @@ Of a trace, for every roll in which nobody has two seats:
 - Before the count, it's the same whichever way the other members voted.
 
 Of roles: only an account that's read as a secretary's passes the check for a secretary, and
-likewise for the board. The checks for replacing a token or recusing someone pass just that member
-and secretaries, and the one for lifting a recusal passes any secretary but that member.
+likewise for the board. The check for recusing someone passes just that member and secretaries, and
+the one for lifting a recusal passes any secretary but that member. Whether that secretary is recused
+is a further check, which is only tested. The check for giving a role passes only the admin for
+`secretary`, and any secretary for the other roles.
+
+Of invitations: a token that's read as an invitation never passes the check for a signed-in member.
+The check for issuing a token passes just that member, and secretaries who have a full token. It
+marks the new token as an invitation exactly when it's for someone else.
 
 The proofs stop at the SQL and at the server library. They show that the count asks for its own
 motion's roll and percentage, and inserts the rows that it's given unchanged. They don't show what a
@@ -164,5 +170,10 @@ The server compares each trace of a counted motion with the saved vote's caster 
   reply takes isn't compared.
 - Who may use each route, and that a secretary leaves other members' ballots and proxies alone. Only
   src/access.stet can write to another member's seat.
+- That every other route refuses an invitation, that it works only once even in a race, and that
+  tokens from before there were invitations still work.
+- That no route lets anyone but the admin make or invite a secretary, or lets a recused secretary
+  change the motion or the others on its roll. The model's histories have these duties tried by the
+  admin, two secretaries and a member. Other tests race each such request with its sender's recusal.
 - That no route lets a half-sent request outlast its sender's token, role or membership.
 - That the database's rules refuse bad writes, and accept honest requests.
