@@ -67,6 +67,7 @@ The rest are the program's own:
 - Recusing a secretary waits for a request of theirs that it would forbid, if that has already passed
   its checks.
 - A recused secretary who invites another secretary on the roll gets the code `recused`.
+- Lifting one's own recusal gets 403, even on a closed motion.
 - If the reply to an exchange is lost, the member needs a new invitation.
 - A request for a token whose `:id` isn't a number gets 404, even with an invitation.
 - If a later build would send a counted vote to another caster, the saved vote stands, and its trace

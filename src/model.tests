@@ -238,9 +238,17 @@ fn World.set_ballot(edit self, who: Who, which: Which, pick: Pick?) {
   expect reply.status() == status
 }
 
+// Anyone may recuse themselves, and nobody may lift their own recusal.
+fn World.refusal_of_recusal(self, sender: Person, id: Int, which: Which, is_recused: Bool) -> Int? {
+  if id == sender.id and not @left.has(id) {
+    return if is_recused { none } else { 403 }
+  }
+
+  @refusal(sender) else if @motion(which).bars(sender.id) { 403 } else { none }
+}
+
 fn World.set_recused(edit self, sender: Person, id: Int, which: Which, is_recused: Bool) {
-  is_own = is_recused and id == sender.id and not @left.has(id)
-  refusal = @refusal(sender) else if @motion(which).bars(sender.id) { 403 } else { none }
+  refusal = @refusal_of_recusal(sender, id, which, is_recused)
   edit motion = @motion(which)
   reply = if is_recused {
     recuse(sender.client, motion.id, id)
@@ -248,7 +256,7 @@ fn World.set_recused(edit self, sender: Person, id: Int, which: Which, is_recuse
     sender.client.delete("/motions/{motion.id}/recusals/{id}")
   }
 
-  status = (if is_own { none } else { refusal }) else motion.set_recused(id, is_recused)
+  status = refusal else motion.set_recused(id, is_recused)
   expect reply.status() == status
 }
 
