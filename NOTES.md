@@ -2,14 +2,7 @@
 
 ## Open questions about the spec
 
-- **Should promotion to secretary end a member's token or invitation?** It doesn't. So a secretary
-  who holds one for a member has a second secretary's account once the admin promotes that member.
-  The admin prevents that by inviting whoever they promote.
-- **Should an invitation end when its issuer is recused, demoted or removed?** It doesn't, since
-  what they did before stands. So they can still redeem it, until its member does.
-- **May a secretary demote or remove another?** Yes, since only giving the role is kept for the
-  admin. Once demoted, the other can be invited like any member. A recused secretary may demote too,
-  and so leave only the admin able to close the motion early.
+None.
 
 ## Rules that must always hold
 
@@ -17,8 +10,8 @@
 2. My own ballot always overrides my proxies.
 3. No vote passes through a recused member, or is cast by one.
 4. Nothing that's changed after a motion closes alters its result.
-5. My vote only goes to proxies whom I named, and on to those whom they named, best rank first. It's
-   unused only if no such chain reaches a ballot.
+5. My vote only goes to proxies on my list in effect, and on to those on theirs, best rank first.
+   It's unused only if no such chain reaches a ballot.
 6. Nobody without my current token casts my ballot or names my proxies, and only a secretary gets the
    tally.
 7. Until the count, nothing that I'm sent depends on which way another member voted.
@@ -28,6 +21,11 @@
 10. Only the admin makes a secretary, or invites one.
 11. While a secretary is recused from an open motion, no request of theirs changes another member's
     seat, ballot or recusal on it, or when it closes.
+12. A vote passes from a member to a standing proxy only if none of that member's topic proxies can
+    take it to a ballot, and never on a topic where that member has turned the standing list off.
+13. `direct`, `by_topic` and `by_standing` add up exactly to the counted and abstaining votes, and
+    agree with the traces.
+14. Where nobody has a standing list, every vote goes where the topic lists alone would send it.
 
 ## Other rules
 
@@ -35,6 +33,13 @@ The owner has decided these:
 
 - **Who is eligible.** Those who were members when the motion was put, less those who leave before
   it closes and those who are recused from it. So a recusal lowers the base of the quorum.
+- **The list in effect** is a member's topic proxies and then, unless they've turned it off for the
+  topic, the rest of their standing list. It holds for every vote that they carry, so my first
+  proxy's standing proxies are tried before my own second proxy.
+- **When a change applies.** A change to either list, or to `use_standing`, applies at once to the
+  open motions that it bears on, and to later ones. A closed motion's traces keep their `via`.
+- **Motions counted before there were standing lists** keep their figures, and show the three new
+  ones too. Their proxies are all topic proxies.
 - **Loops.** Each vote is followed by itself, in rank order, and never returns to someone it has
   passed. If Ann and Bo name each other first, Ann's vote goes through Bo to Bo's backup, and Bo's
   through Ann to Ann's. Ann's own backup only gets her vote if Bo has no way to a ballot.
@@ -49,10 +54,17 @@ The owner has decided these:
   before the count, a trace shows that of those whom it reaches, and whom they named.
 - **There's no rate limit.** Each write with an `Idempotency-Key` keeps about 400 bytes for a day.
 - **Whoever has direct access to the database is trusted.**
+- **Promotion to secretary doesn't end a member's token or invitation.** So the admin should invite
+  whoever they promote.
+- **An invitation outlasts its issuer's recusal, demotion or removal.** They can still redeem it,
+  until its member does.
+- **A secretary may demote or remove another.** Once demoted, the other can be invited like any
+  member. A recused secretary may demote too, and so leave only the admin able to close the motion
+  early.
 
 The rest are the program's own:
 
-- A change of proxies applies to the topic's open motions as well as to later ones.
+- A `use_standing` of `null` gets 400, like anything else but true or false.
 - A proxy is another current member, named once in a list, and needn't agree to it.
 - A proxy's abstention is a ballot, so no backup is tried after it.
 - Someone who joins after a motion is put neither votes on it nor carries votes.

@@ -93,6 +93,8 @@ tried took about five seconds to count.
 
 - A secretary can redeem an invitation themselves. The member then has no working token, or is handed
   a full one, so members should always exchange what they're handed.
+- The admin should invite whoever they promote to secretary. Promotion doesn't end a member's token or
+  invitation, so a secretary who held one would otherwise have a second secretary's account.
 - The admin is fully trusted.
 - Only the service should hold the database's password, and a rate limit belongs in front of the
   service.
