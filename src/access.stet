@@ -242,6 +242,13 @@ pub fn own_proxies(caller: Caller) -> sql.Writable<Proxies, sql.Everyone> {
   Proxies.rows().restrict_to("member_id = {caller.id}")
 }
 
+pub type StandingProxies {}
+StandingProxies is tables.Shared { name = "standing_proxy" }
+
+pub fn own_standing_proxies(caller: Caller) -> sql.Writable<StandingProxies, sql.Everyone> {
+  StandingProxies.rows().restrict_to("member_id = {caller.id}")
+}
+
 pub type Motions {}
 Motions is tables.Shared { name = "motion" }
 

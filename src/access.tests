@@ -48,6 +48,8 @@ test "a request that's half sent when access is lost gets no further than one th
 const for_members: List<Text> = [
   "GET /healthz",
   "GET /me",
+  "GET /me/proxies",
+  "PUT /me/proxies",
   "GET /members",
   "GET /members/:id",
   "GET /topics",

@@ -284,5 +284,17 @@ pub Migrations is db.Schema {
       "add_has_invitation",
       "alter table account add has_invitation boolean not null default false",
     ).block_rollback(),
+    db.step(
+      "create_standing_proxy",
+      """
+        create table standing_proxy (
+          member_id bigint not null references account,
+          rank integer not null,
+          proxy_id bigint not null references account,
+          primary key (member_id, rank),
+          constraint standing_named_once unique (member_id, proxy_id),
+          constraint not_own_standing_proxy check (proxy_id <> member_id))
+        """,
+    ),
   ]
 }

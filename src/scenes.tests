@@ -58,6 +58,10 @@ pub fn Person.names(self, topic: Int, proxies: [Int]) -> Reply {
   @client.put("/topics/{topic}/proxies", json.object().put("proxies", proxies).finish())
 }
 
+pub fn Person.names_standing(self, proxies: [Int]) -> Reply {
+  @client.put("/me/proxies", json.object().put("proxies", proxies).finish())
+}
+
 pub fn motion_json(topic: Int, quorum_percent: Int = 50, open_for: Duration = 1h) -> Text {
   json.object()
     .put("topic_id", topic)
@@ -84,6 +88,7 @@ pub fn stored_rows() -> List<List<Text?>> {
   test_db.rows("""
     select account::text from account union all select topic::text from topic
     union all select proxy::text from proxy union all select motion::text from motion
+    union all select standing_proxy::text from standing_proxy
     union all select seat::text from seat order by 1
     """)
 }

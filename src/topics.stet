@@ -1,4 +1,4 @@
-// Topics, and the ranked proxies that each member names for each.
+// Topics, and the ranked proxies that each member names: for one topic, or standing for them all.
 import error
 import json { Json }
 import sql { Row }
@@ -15,6 +15,8 @@ pub fn add_routes(edit router: http.Router<access.Bearer>) {
   router.change("POST /topics", add_topic)
   router.query("GET /topics/:id/proxies", show_proxies)
   router.change("PUT /topics/:id/proxies", set_proxies)
+  router.query("GET /me/proxies", show_standing)
+  router.change("PUT /me/proxies", set_standing)
 }
 
 data Topic is Json, Row { id: Id<Topics>, name: Text }
@@ -40,6 +42,19 @@ fn add_topic(board: Board, edit tx: Tx, new: NewTopic) -> Created<Topic> {
 type Ranking = List<Int> where it.size <= 10
 data Named is Json { proxies: Ranking }
 
+fn must_be_theirs_to_name(caller: Caller, edit tx: Tx, proxies: Ranking) {
+  if not caller.account.is_member { fail error.forbidden("only a member has a vote to pass on") }
+
+  // An id that's repeated is only found once, so this refuses that too.
+  found = row.required(tx.one<Int>("""
+    select count(*) from {access.accounts(caller)}
+    where id = any({proxies}) and id <> {caller.id} and is_member
+    """))
+  if found != proxies.size {
+    fail error.bad_request("each proxy has to be another member, named once", code: "bad_proxy")
+  }
+}
+
 fn show_proxies(caller: Caller, edit tx: Tx, id: Int) -> Named {
   _ = error.found(tx.find<Topic>(access.topics(caller), id))
   proxies = tx.all<Int>(
@@ -53,16 +68,7 @@ data Proxy is Row { member_id: Int, topic_id: Int, rank: Int, proxy_id: Int }
 // Replaces the caller's whole list, so an empty one withdraws their proxies.
 fn set_proxies(caller: Caller, edit tx: Tx, id: Int, named: Named) -> Named {
   _ = error.found(tx.find<Topic>(access.topics(caller), id))
-  if not caller.account.is_member { fail error.forbidden("only a member has a vote to pass on") }
-
-  // An id that's repeated is only found once, so this refuses that too.
-  found = row.required(tx.one<Int>("""
-    select count(*) from {access.accounts(caller)}
-    where id = any({named.proxies}) and id <> {caller.id} and is_member
-    """))
-  if found != named.proxies.size {
-    fail error.bad_request("each proxy has to be another member, named once", code: "bad_proxy")
-  }
+  must_be_theirs_to_name(caller, edit tx, named.proxies)
 
   own = access.own_proxies(caller)
   tx.execute("delete from {own} where topic_id = {id}")
@@ -75,6 +81,25 @@ fn set_proxies(caller: Caller, edit tx: Tx, id: Int, named: Named) -> Named {
     update {access.own_open_seats(caller)} set proxies = {named.proxies}::bigint[]
     where motion_id in (select motion.id from {access.motions(caller)} where motion.topic_id = {id})
     """)
+
+  named
+}
+
+fn show_standing(caller: Caller, edit tx: Tx) -> Named {
+  own = access.own_standing_proxies(caller)
+  Named { proxies: tx.all<Int>("select proxy_id from {own} order by rank") }
+}
+
+data StandingProxy is Row { member_id: Int, rank: Int, proxy_id: Int }
+
+fn set_standing(caller: Caller, edit tx: Tx, named: Named) -> Named {
+  must_be_theirs_to_name(caller, edit tx, named.proxies)
+
+  own = access.own_standing_proxies(caller)
+  tx.execute("delete from {own}")
+  _ = tx.insert_all(own, List.filled_by(named.proxies.size, at => {
+    StandingProxy { member_id: caller.id, rank: at + 1, proxy_id: named.proxies[at] }
+  }))
 
   named
 }
