@@ -11,6 +11,7 @@ import server/row
 import server/row_ids { Id }
 import server/tables
 import server/verbs
+import ./lists { Lists }
 import ./roll { Seat }
 
 // ## Callers
@@ -249,6 +250,27 @@ pub fn own_standing_proxies(caller: Caller) -> sql.Writable<StandingProxies, sql
   StandingProxies.rows().restrict_to("member_id = {caller.id}")
 }
 
+data AccountLists is Row { id: Int, is_member: Bool, lists: Lists }
+
+fn lists_for(topic_id: Int) -> sql.Rows<AccountLists> {
+  """
+    select account.id, account.is_member,
+      array(
+        select proxy.proxy_id from {Proxies.rows()}
+        where proxy.topic_id = {topic_id} and proxy.member_id = account.id order by proxy.rank
+      ) as proxies,
+      array(
+        select standing_proxy.proxy_id from {StandingProxies.rows()}
+        where standing_proxy.member_id = account.id order by standing_proxy.rank
+      ) as standing
+    from {Accounts.rows()}
+    """
+}
+
+pub fn own_lists(caller: Caller, edit tx: Tx, topic_id: Int) -> Lists {
+  row.required(tx.find<AccountLists>(lists_for(topic_id), caller.id)).lists
+}
+
 pub type Motions {}
 Motions is tables.Shared { name = "motion" }
 
@@ -288,14 +310,12 @@ pub fn own_open_seats(caller: Caller) -> sql.Writable<Seats, sql.Everyone> {
   open_seats().restrict_to("member_id = {caller.id}")
 }
 
-// Gives each current member a seat on a new motion, with a copy of their proxies for its topic.
+// Gives each current member a seat on a new motion, with a copy of their lists for its topic.
 pub fn take_roll(_: Board, edit tx: Tx, motion_id: Int, topic_id: Int) {
   tx.execute("""
-    insert into {Seats.rows()} (motion_id, member_id, proxies)
-    select {motion_id}, account.id, array(
-      select proxy.proxy_id from {Proxies.rows()}
-      where proxy.topic_id = {topic_id} and proxy.member_id = account.id order by proxy.rank)
-    from {Accounts.rows()} where account.is_member
+    insert into {Seats.rows()} (motion_id, member_id, proxies, standing)
+    select {motion_id}, lists.id, lists.proxies, lists.standing
+    from {lists_for(topic_id)} lists where lists.is_member
     """)
 }
 
@@ -407,7 +427,7 @@ pub fn votes_for_count() -> sql.Writable<Votes, sql.Everyone> { Votes.rows() }
 // This has everyone's ballots. A trace needs them too, and shows only what its reader may know.
 pub fn whole_roll(edit tx: Tx, motion_id: Int) -> List<Seat> {
   tx.all<Seat>("""
-    select member_id, proxies, ballot, recusal is not null as is_recused from {Seats.rows()}
-    where motion_id = {motion_id} order by member_id
+    select member_id, proxies, standing, ballot, recusal is not null as is_recused
+    from {Seats.rows()} where motion_id = {motion_id} order by member_id
     """)
 }

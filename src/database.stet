@@ -296,5 +296,12 @@ pub Migrations is db.Schema {
           constraint not_own_standing_proxy check (proxy_id <> member_id))
         """,
     ),
+
+    // A seat's `proxies` stays the copy of the topic's list. An older build would count without the
+    // standing one, so it mustn't start.
+    db.step(
+      "add_standing_to_seat",
+      "alter table seat add standing bigint[] not null default array[]::bigint[]",
+    ).block_rollback(),
   ]
 }

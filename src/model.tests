@@ -15,6 +15,7 @@ const max_motions = 3
 type Who = Int where 0 <= it < max_members
 type Which = Int where 0 <= it < max_motions
 
+type Few = List<Who> where it.size <= 4
 type Topic = budget | licenses
 type Pick = yes | no | abstain
 type Quorum = Int where 0 <= it <= 100
@@ -34,7 +35,8 @@ type Duty =
   | close(Which)
 
 type Action =
-  | name(Who, Topic, Who, Who, Who)
+  | name(Who, Topic, Few)
+  | name_standing(Who, Few)
   | vote(Who, Which, Pick)
   | withdraw(Who, Which)
   | by(Sender, Duty)
@@ -46,7 +48,22 @@ type Actions = List<Action> where it.size <= 32
 // ## The model
 // It knows members by their ids.
 
-data Member { proxies: List<Int> = [], ballot: Pick? = none, is_recused: Bool = false }
+data Member {
+  proxies: List<Int>,
+  standing: List<Int>,
+  ballot: Pick? = none,
+  is_recused: Bool = false,
+}
+
+fn Member.in_effect(self) -> List<Int> {
+  var names = @proxies
+  for proxy in @standing { names.push_unique(proxy) }
+  names
+}
+
+fn Member.lists_json(self) -> Text {
+  json.object().put("proxies", @proxies).put("in_effect", @in_effect()).finish()
+}
 
 data Motion { id: Int, topic: Topic, quorum: Quorum, hours_left: Int, roll: Map<Int, Member> }
 
@@ -77,7 +94,7 @@ fn Motion.first_chain(self, path: [Int]) -> List<Int>? {
   holder = try @roll.get(path[path.size - 1])
   if holder.is_recused { return none }
   if holder.ballot is not none { return copy path }
-  for proxy in holder.proxies {
+  for proxy in holder.in_effect() {
     if not path.has(proxy) and @first_chain(copy path + [proxy]) is some(chain) { return chain }
   }
 
@@ -133,7 +150,7 @@ fn Motion.reason(self, path: [Int], proxy: Int) -> Str {
 fn Motion.link_json(self, chain: [Int], at: Int) -> Text {
   member = @member(chain[at])
   var passed = List<Text>()
-  for proxy in member.proxies {
+  for proxy in member.in_effect() {
     if member.ballot is not none or member.is_recused or chain.get(at + 1) == proxy { break }
     passed.push("\{\"member_id\":{proxy},\"reason\":\"{@reason(chain[..at + 1], proxy)}\"}")
   }
@@ -158,6 +175,7 @@ data World {
   roles: Map<Int, Role> = Map(),
   left: Set<Int> = Set(),
   named: Map<(Int, Topic), List<Int>> = Map(),
+  standing: Map<Int, List<Int>> = Map(),
   motions: List<Motion> = [],
 }
 
@@ -280,23 +298,54 @@ fn World.close(edit self, sender: Person, which: Which) {
   if status == 200 { motion.hours_left = 0 }
 }
 
-fn World.name(edit self, who: Who, topic: Topic, wanted: [Who]) {
-  person = @person(who)
+// The member as they would be on a new motion's roll.
+fn World.member_on(self, topic: Topic, id: Int) -> Member {
+  Member { proxies: @named.get((id, topic)) else [], standing: @standing.get(id) else [] }
+}
+
+fn World.valid_proxies(self, person: Person, wanted: [Who]) -> List<Int> {
   var proxies = List<Int>()
   for id in wanted.map(proxy => @person(proxy).id) {
     if id != person.id and not @left.has(id) { proxies.push_unique(id) }
   }
 
-  status = person.names(@topics[Int(topic)], proxies).status()
-  expect status == if @left.has(person.id) { 401 } else { 200 }
-  @named[(person.id, topic)] = proxies
-  for edit motion in @motions {
-    if motion.is_open()
-        and motion.topic == topic
-        and edit motion.roll.get(person.id) is some(member) {
-      member.proxies = proxies
+  proxies
+}
+
+// A change applies at once, to what each topic reads and to its open motions.
+fn World.apply_lists(edit self, person: Person) {
+  for topic in Topic.all {
+    latest = @member_on(topic, person.id)
+    expect person.client.get("/topics/{@topics[Int(topic)]}/proxies").body == latest.lists_json()
+    for edit motion in @motions {
+      if motion.is_open()
+          and motion.topic == topic
+          and edit motion.roll.get(person.id) is some(member) {
+        member = Member { ..latest, ballot: member.ballot, is_recused: member.is_recused }
+      }
     }
   }
+}
+
+fn World.name(edit self, who: Who, topic: Topic, wanted: [Who]) {
+  person = @person(who)
+  proxies = @valid_proxies(person, wanted)
+  reply = person.names(@topics[Int(topic)], proxies)
+  expect reply.status() == if @left.has(person.id) { 401 } else { 200 }
+  if reply.status() != 200 { return }
+  @named[(person.id, topic)] = proxies
+  expect reply.body == @member_on(topic, person.id).lists_json()
+  @apply_lists(person)
+}
+
+fn World.name_standing(edit self, who: Who, wanted: [Who]) {
+  person = @person(who)
+  proxies = @valid_proxies(person, wanted)
+  status = person.names_standing(proxies).status()
+  expect status == if @left.has(person.id) { 401 } else { 200 }
+  if status != 200 { return }
+  @standing[person.id] = proxies
+  @apply_lists(person)
 }
 
 fn World.put(edit self, topic: Topic, quorum: Quorum) {
@@ -306,7 +355,7 @@ fn World.put(edit self, topic: Topic, quorum: Quorum) {
   var roll = Map<Int, Member>()
   for person in @people {
     if @left.has(person.id) { continue }
-    roll[person.id] = Member { proxies: @named.get((person.id, topic)) else [] }
+    roll[person.id] = @member_on(topic, person.id)
   }
 
   @motions.push(Motion { id, topic, quorum, hours_left, roll })
@@ -327,7 +376,8 @@ fn World.do_duty(edit self, sender: Person, duty: Duty) {
 // Sends the action whether or not it's allowed, and changes the model only if it should be.
 fn World.act(edit self, action: Action) {
   match action {
-    :name(who, topic, first, second, third) => @name(who, topic, [first, second, third])
+    :name(who, topic, wanted) => @name(who, topic, wanted)
+    :name_standing(who, wanted) => @name_standing(who, wanted)
     :vote(who, which, pick) => @set_ballot(who, which, pick)
     :withdraw(who, which) => @set_ballot(who, which, none)
     :by(sender, duty) => @do_duty(@sender(sender), duty)
@@ -428,12 +478,14 @@ test "whoever tries a secretary's duties gets just as far as the model lets them
 test "three motions that overlap agree with the model, as members join and leave" {
   before: List<Action> = [
     :by(:admin, :join(:member)),
-    :name(5, :budget, 3, 3, 3),
-    :name(0, :budget, 5, 1, 3),
-    :name(1, :budget, 2, 0, 4),
-    :name(4, :licenses, 5, 2, 2),
+    :name(5, :budget, [3]),
+    :name(0, :budget, [5, 1, 3]),
+    :name(1, :budget, [2, 0, 4]),
+    :name(4, :licenses, [5, 2]),
+    :name_standing(0, [4, 1, 2]),
     :put(:budget, 67),
     :put(:licenses, 100),
+    :name_standing(1, [3, 0]),
     :vote(5, 0, :yes),
     :vote(5, 1, :no),
     :vote(2, 0, :no),
@@ -445,7 +497,8 @@ test "three motions that overlap agree with the model, as members join and leave
   after: List<Action> = [
     :vote(1, 0, :no),
     :by(:admin, :lift(2, 0)),
-    :name(0, :budget, 2, 2, 2),
+    :name(0, :budget, [2]),
+    :name_standing(5, [0, 2]),
     :by(:admin, :leave(3)),
   ]
   play(80, before, each(true, false), after)

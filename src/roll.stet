@@ -1,8 +1,9 @@
 // A motion's roll as it's stored, where members are known by their ids.
 import sql { Row }
 import ./chains { Choice, Voter }
+import ./lists { Lists }
 
-pub data Seat is Row { member_id: Int, proxies: List<Int>, ballot: Choice?, is_recused: Bool }
+pub data Seat is Row { member_id: Int, lists: Lists, ballot: Choice?, is_recused: Bool }
 
 // The table's primary key makes this true of every stored roll.
 pub spec fn has_one_seat_each(seats: [Seat]) -> Bool {
@@ -23,8 +24,8 @@ spec fn is_position_of(seats: [Seat], id: Int, position: Size) -> Bool {
 spec fn stands_for(seats: [Seat], seat: Seat, voter: Voter) -> Bool {
   voter.ballot == seat.ballot
     and voter.is_recused == seat.is_recused
-    and voter.proxies.size == seat.proxies.size
-    and every rank, id in seat.proxies { is_position_of(seats, id, voter.proxies[rank]) }
+    and voter.proxies.size == seat.lists.in_effect().size
+    and every rank, id in seat.lists.in_effect() { is_position_of(seats, id, voter.proxies[rank]) }
 }
 
 // Returns a voter for each seat, in the same order. A proxy who isn't on the roll keeps their rank.
@@ -43,6 +44,6 @@ pub fn voters_of(seats: [Seat]) -> List<Voter> {
   seats.map(seat => Voter {
     ballot: seat.ballot,
     is_recused: seat.is_recused,
-    proxies: seat.proxies.map(id => positions.get(id) else seats.size),
+    proxies: seat.lists.in_effect().map(id => positions.get(id) else seats.size),
   })
 }

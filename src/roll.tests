@@ -1,7 +1,17 @@
 test "ids become positions, in a roll of any order" {
   seats = [
-    Seat { member_id: 70, proxies: [99, 5], ballot: none, is_recused: false },
-    Seat { member_id: 5, proxies: [70], ballot: :no, is_recused: true },
+    Seat {
+      member_id: 70,
+      lists: Lists { proxies: [99, 5], standing: [] },
+      ballot: none,
+      is_recused: false,
+    },
+    Seat {
+      member_id: 5,
+      lists: Lists { proxies: [70], standing: [] },
+      ballot: :no,
+      is_recused: true,
+    },
   ]
 
   voters = voters_of(seats)

@@ -5,7 +5,7 @@ part of traces
 spec fn differ_in_others_choices(a: [Seat], b: [Seat], reader: Int) -> Bool {
   a.size == b.size and every i in 0..a.size {
     a[i].member_id == b[i].member_id
-      and a[i].proxies == b[i].proxies
+      and a[i].lists == b[i].lists
       and a[i].is_recused == b[i].is_recused
       and (a[i].ballot is none) == (b[i].ballot is none)
       and (a[i].member_id != reader or a[i].ballot == b[i].ballot)

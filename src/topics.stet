@@ -9,6 +9,7 @@ import server/row
 import server/row_ids { Id }
 import server/verbs { Verbs }
 import ./access { Board, Caller, Topics }
+import ./lists { Lists }
 
 pub fn add_routes(edit router: http.Router<access.Bearer>) {
   router.query("GET /topics", list_topics)
@@ -55,18 +56,21 @@ fn must_be_theirs_to_name(caller: Caller, edit tx: Tx, proxies: Ranking) {
   }
 }
 
-fn show_proxies(caller: Caller, edit tx: Tx, id: Int) -> Named {
+data ForTopic is Json { proxies: List<Int>, in_effect: List<Int> }
+
+fn for_topic(lists: Lists) -> ForTopic {
+  ForTopic { proxies: lists.proxies, in_effect: lists.in_effect() }
+}
+
+fn show_proxies(caller: Caller, edit tx: Tx, id: Int) -> ForTopic {
   _ = error.found(tx.find<Topic>(access.topics(caller), id))
-  proxies = tx.all<Int>(
-    "select proxy_id from {access.own_proxies(caller)} where topic_id = {id} order by rank"
-  )
-  Named { proxies }
+  for_topic(access.own_lists(caller, edit tx, id))
 }
 
 data Proxy is Row { member_id: Int, topic_id: Int, rank: Int, proxy_id: Int }
 
-// Replaces the caller's whole list, so an empty one withdraws their proxies.
-fn set_proxies(caller: Caller, edit tx: Tx, id: Int, named: Named) -> Named {
+// Replaces the caller's whole list for the topic, so an empty one withdraws it.
+fn set_proxies(caller: Caller, edit tx: Tx, id: Int, named: Named) -> ForTopic {
   _ = error.found(tx.find<Topic>(access.topics(caller), id))
   must_be_theirs_to_name(caller, edit tx, named.proxies)
 
@@ -82,7 +86,7 @@ fn set_proxies(caller: Caller, edit tx: Tx, id: Int, named: Named) -> Named {
     where motion_id in (select motion.id from {access.motions(caller)} where motion.topic_id = {id})
     """)
 
-  named
+  for_topic(access.own_lists(caller, edit tx, id))
 }
 
 fn show_standing(caller: Caller, edit tx: Tx) -> Named {
@@ -101,5 +105,6 @@ fn set_standing(caller: Caller, edit tx: Tx, named: Named) -> Named {
     StandingProxy { member_id: caller.id, rank: at + 1, proxy_id: named.proxies[at] }
   }))
 
+  tx.execute("update {access.own_open_seats(caller)} set standing = {named.proxies}::bigint[]")
   named
 }

@@ -91,15 +91,20 @@ spec fn is_true_link(seats: [Seat], voters: [Voter], path: [Size], at: Int, link
   0 <= at < path.size and path[at] < seats.size and path[at] < voters.size and {
     (seat, proxies, tried) = (seats[path[at]], voters[path[at]].proxies, link.passed_over.size)
     link.member_id == seat.member_id
-      and tried <= seat.proxies.size
+      and tried <= seat.lists.in_effect().size
       and tried <= proxies.size
       and (if at + 1 < path.size {
         proxies.find(path[at + 1]) == some(tried)
       } else {
-        tried == if seat.ballot is none and not seat.is_recused { seat.proxies.size } else { 0 }
+        tried
+          == if seat.ballot is none and not seat.is_recused {
+            seat.lists.in_effect().size
+          } else {
+            0
+          }
       })
       and every rank, passed in link.passed_over {
-        passed.member_id == seat.proxies[rank]
+        passed.member_id == seat.lists.in_effect()[rank]
           and is_true_reason(voters, path[..at + 1], proxies[rank], passed.reason)
       }
   }
@@ -109,7 +114,7 @@ spec fn may_pass(seat: Seat, from: Link, to: Link) -> Bool {
   seat.member_id == from.member_id
     and seat.ballot is none
     and not seat.is_recused
-    and seat.proxies.has(to.member_id)
+    and seat.lists.in_effect().has(to.member_id)
 }
 
 fn trace_of(seats: [Seat], member_id: Int, is_final: Bool) -> Trace? {
@@ -224,11 +229,9 @@ fn links(seats: [Seat], voters: [Voter], owner: Size) -> List<Link> {
 
     prove every rank in 0..tried { chains.is_cut_off(voters, proxies[rank], chain[..at + 1]) }
     prove every earlier: Size { passed.has(earlier) == chain[..at + 1].has(earlier) }
+    in_effect = seat.lists.in_effect()
     passed_over = List.filled_by(tried, rank => {
-      PassedOver {
-        member_id: seat.proxies[rank],
-        reason: reason_for(voters, proxies[rank], passed),
-      }
+      PassedOver { member_id: in_effect[rank], reason: reason_for(voters, proxies[rank], passed) }
     })
 
     prove is_true_link(seats, voters, chain, at, Link { member_id: seat.member_id, passed_over })

@@ -1,0 +1,10 @@
+// What a member has said of their proxies for one topic, and the list that this puts in effect.
+import sql { Row }
+
+// `proxies` is the topic's own list. Both have members' ids, with the first choice first.
+pub data Lists is Row { proxies: List<Int>, standing: List<Int> }
+
+// Someone who's in both lists comes once, as a topic proxy.
+pub fn Lists.in_effect(self) -> List<Int> {
+  @proxies + @standing.filter(id => not @proxies.has(id))
+}
