@@ -250,6 +250,13 @@ pub fn own_standing_proxies(caller: Caller) -> sql.Writable<StandingProxies, sql
   StandingProxies.rows().restrict_to("member_id = {caller.id}")
 }
 
+pub type OptOuts {}
+OptOuts is tables.Shared { name = "opt_out" }
+
+pub fn own_opt_outs(caller: Caller) -> sql.Writable<OptOuts, sql.Everyone> {
+  OptOuts.rows().restrict_to("member_id = {caller.id}")
+}
+
 data AccountLists is Row { id: Int, is_member: Bool, lists: Lists }
 
 fn lists_for(topic_id: Int) -> sql.Rows<AccountLists> {
@@ -262,7 +269,11 @@ fn lists_for(topic_id: Int) -> sql.Rows<AccountLists> {
       array(
         select standing_proxy.proxy_id from {StandingProxies.rows()}
         where standing_proxy.member_id = account.id order by standing_proxy.rank
-      ) as standing
+      ) as standing,
+      not exists (
+        select 1 from {OptOuts.rows()}
+        where opt_out.topic_id = {topic_id} and opt_out.member_id = account.id
+      ) as use_standing
     from {Accounts.rows()}
     """
 }
@@ -313,8 +324,8 @@ pub fn own_open_seats(caller: Caller) -> sql.Writable<Seats, sql.Everyone> {
 // Gives each current member a seat on a new motion, with a copy of their lists for its topic.
 pub fn take_roll(_: Board, edit tx: Tx, motion_id: Int, topic_id: Int) {
   tx.execute("""
-    insert into {Seats.rows()} (motion_id, member_id, proxies, standing)
-    select {motion_id}, lists.id, lists.proxies, lists.standing
+    insert into {Seats.rows()} (motion_id, member_id, proxies, standing, use_standing)
+    select {motion_id}, lists.id, lists.proxies, lists.standing, lists.use_standing
     from {lists_for(topic_id)} lists where lists.is_member
     """)
 }
@@ -427,7 +438,7 @@ pub fn votes_for_count() -> sql.Writable<Votes, sql.Everyone> { Votes.rows() }
 // This has everyone's ballots. A trace needs them too, and shows only what its reader may know.
 pub fn whole_roll(edit tx: Tx, motion_id: Int) -> List<Seat> {
   tx.all<Seat>("""
-    select member_id, proxies, standing, ballot, recusal is not null as is_recused
+    select member_id, proxies, standing, use_standing, ballot, recusal is not null as is_recused
     from {Seats.rows()} where motion_id = {motion_id} order by member_id
     """)
 }

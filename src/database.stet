@@ -303,5 +303,20 @@ pub Migrations is db.Schema {
       "add_standing_to_seat",
       "alter table seat add standing bigint[] not null default array[]::bigint[]",
     ).block_rollback(),
+
+    // A member has a row here for each topic on which they've turned their standing list off.
+    db.step(
+      "create_opt_out",
+      """
+        create table opt_out (
+          member_id bigint not null references account,
+          topic_id bigint not null references topic,
+          primary key (topic_id, member_id))
+        """,
+    ),
+    db.step(
+      "add_use_standing_to_seat",
+      "alter table seat add use_standing boolean not null default true",
+    ).block_rollback(),
   ]
 }

@@ -2,9 +2,10 @@
 import sql { Row }
 
 // `proxies` is the topic's own list. Both have members' ids, with the first choice first.
-pub data Lists is Row { proxies: List<Int>, standing: List<Int> }
+pub data Lists is Row { proxies: List<Int>, standing: List<Int>, use_standing: Bool }
 
 // Someone who's in both lists comes once, as a topic proxy.
 pub fn Lists.in_effect(self) -> List<Int> {
+  if not @use_standing { return @proxies }
   @proxies + @standing.filter(id => not @proxies.has(id))
 }

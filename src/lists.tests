@@ -73,8 +73,8 @@ test "standing proxies follow the topic's, and someone in both lists is a topic 
     (ann, bo, cy, di) = set_up()
     _ = ann.names(budget, [bo.id])
     _ = ann.names_standing([cy.id, bo.id, di.id])
-    expect reads(ann, budget) == `{"proxies":[3],"in_effect":[3,4,5]}`
-    expect reads(ann, bylaws) == `{"proxies":[],"in_effect":[4,3,5]}`
+    expect reads(ann, budget) == `{"proxies":[3],"use_standing":true,"in_effect":[3,4,5]}`
+    expect reads(ann, bylaws) == `{"proxies":[],"use_standing":true,"in_effect":[4,3,5]}`
 
     _ = recuse(admin(), on_budget, cy.id)
     _ = di.votes(on_budget, "no")
@@ -141,5 +141,61 @@ test "someone who leaves stays in a standing list, and is passed over" {
     _ = cy.votes(on_budget, "yes")
     expect ann.client.get("/me/proxies").json_at("proxies") == "[{bo.id},{cy.id}]"
     expect traced(ann, on_budget) == "sealed: ann [bo not_on_roll] > cy"
+  })
+}
+
+test "a standing list that's turned off for a topic takes no vote there, not even one that's carried" {
+  with_server(() => {
+    (ann, bo, cy, _) = set_up()
+    _ = ann.names_standing([bo.id])
+    _ = cy.names(budget, [ann.id])
+    for motion in [on_budget, on_bylaws] { _ = bo.votes(motion, "yes") }
+    turned_off = `{"proxies":[],"use_standing":false,"in_effect":[]}`
+    expect ann.names(budget, [], use_standing: false).body == turned_off
+    expect ann.names(budget, []).body == turned_off
+
+    expect minutes(close(on_budget)) == "yes 1, unused 3, no quorum"
+    expect traced(ann, on_budget) == "unused: ann"
+    expect minutes(close(on_bylaws)) == "yes 2, unused 2, a quorum"
+  })
+}
+
+test "a standing list stays off when it's replaced, and on later motions, until it's turned on" {
+  with_server(() => {
+    (ann, bo, _, _) = set_up()
+    for _ in 0..2 {
+      expect ann.names(budget, [], use_standing: false).status() == 200
+    }
+
+    _ = ann.names_standing([bo.id])
+    both = [on_budget, new_motion(budget)]
+    for motion in both {
+      _ = bo.votes(motion, "yes")
+      expect traced(ann, motion) == "unused: ann"
+    }
+
+    expect ann.names(budget, [], use_standing: true).json_at("in_effect") == "[{bo.id}]"
+    for motion in both { expect traced(ann, motion) == "sealed: ann > bo" }
+  })
+}
+
+test "a refused request doesn't turn a standing list off" {
+  with_server(() => {
+    (ann, bo, cy, _) = set_up()
+    _ = ann.names_standing([bo.id, cy.id])
+    before = scenes.stored_rows()
+    bodies = [
+      `{"proxies":[],"use_standing":"no"}`,
+      `{"proxies":[],"use_standing":null}`,
+      `{"proxies":[2],"use_standing":false}`,
+      `{"use_standing":false}`,
+    ]
+
+    for body in bodies {
+      expect ann.client.put("/topics/{budget}/proxies", body).status() == 400
+    }
+
+    expect reads(ann, budget) == `{"proxies":[],"use_standing":true,"in_effect":[3,4]}`
+    expect scenes.stored_rows() == before
   })
 }

@@ -36,6 +36,7 @@ type Duty =
 
 type Action =
   | name(Who, Topic, Few)
+  | name_and_switch(Who, Topic, Few, Bool)
   | name_standing(Who, Few)
   | vote(Who, Which, Pick)
   | withdraw(Who, Which)
@@ -51,18 +52,26 @@ type Actions = List<Action> where it.size <= 32
 data Member {
   proxies: List<Int>,
   standing: List<Int>,
+  use_standing: Bool,
   ballot: Pick? = none,
   is_recused: Bool = false,
 }
 
 fn Member.in_effect(self) -> List<Int> {
   var names = @proxies
-  for proxy in @standing { names.push_unique(proxy) }
+  if @use_standing {
+    for proxy in @standing { names.push_unique(proxy) }
+  }
+
   names
 }
 
 fn Member.lists_json(self) -> Text {
-  json.object().put("proxies", @proxies).put("in_effect", @in_effect()).finish()
+  json.object()
+    .put("proxies", @proxies)
+    .put("use_standing", @use_standing)
+    .put("in_effect", @in_effect())
+    .finish()
 }
 
 data Motion { id: Int, topic: Topic, quorum: Quorum, hours_left: Int, roll: Map<Int, Member> }
@@ -176,6 +185,7 @@ data World {
   left: Set<Int> = Set(),
   named: Map<(Int, Topic), List<Int>> = Map(),
   standing: Map<Int, List<Int>> = Map(),
+  use_standing: Map<(Int, Topic), Bool> = Map(),
   motions: List<Motion> = [],
 }
 
@@ -300,7 +310,11 @@ fn World.close(edit self, sender: Person, which: Which) {
 
 // The member as they would be on a new motion's roll.
 fn World.member_on(self, topic: Topic, id: Int) -> Member {
-  Member { proxies: @named.get((id, topic)) else [], standing: @standing.get(id) else [] }
+  Member {
+    proxies: @named.get((id, topic)) else [],
+    standing: @standing.get(id) else [],
+    use_standing: @use_standing.get((id, topic)) else true,
+  }
 }
 
 fn World.valid_proxies(self, person: Person, wanted: [Who]) -> List<Int> {
@@ -327,13 +341,14 @@ fn World.apply_lists(edit self, person: Person) {
   }
 }
 
-fn World.name(edit self, who: Who, topic: Topic, wanted: [Who]) {
+fn World.name(edit self, who: Who, topic: Topic, wanted: [Who], use_standing: Bool? = none) {
   person = @person(who)
   proxies = @valid_proxies(person, wanted)
-  reply = person.names(@topics[Int(topic)], proxies)
+  reply = person.names(@topics[Int(topic)], proxies, use_standing)
   expect reply.status() == if @left.has(person.id) { 401 } else { 200 }
   if reply.status() != 200 { return }
   @named[(person.id, topic)] = proxies
+  if use_standing is some(is_on) { @use_standing[(person.id, topic)] = is_on }
   expect reply.body == @member_on(topic, person.id).lists_json()
   @apply_lists(person)
 }
@@ -377,6 +392,7 @@ fn World.do_duty(edit self, sender: Person, duty: Duty) {
 fn World.act(edit self, action: Action) {
   match action {
     :name(who, topic, wanted) => @name(who, topic, wanted)
+    :name_and_switch(who, topic, wanted, is_on) => @name(who, topic, wanted, is_on)
     :name_standing(who, wanted) => @name_standing(who, wanted)
     :vote(who, which, pick) => @set_ballot(who, which, pick)
     :withdraw(who, which) => @set_ballot(who, which, none)
@@ -486,6 +502,7 @@ test "three motions that overlap agree with the model, as members join and leave
     :put(:budget, 67),
     :put(:licenses, 100),
     :name_standing(1, [3, 0]),
+    :name_and_switch(0, :licenses, [], false),
     :vote(5, 0, :yes),
     :vote(5, 1, :no),
     :vote(2, 0, :no),
@@ -499,6 +516,7 @@ test "three motions that overlap agree with the model, as members join and leave
     :by(:admin, :lift(2, 0)),
     :name(0, :budget, [2]),
     :name_standing(5, [0, 2]),
+    :name_and_switch(1, :budget, [4], false),
     :by(:admin, :leave(3)),
   ]
   play(80, before, each(true, false), after)

@@ -2,13 +2,13 @@ test "ids become positions, in a roll of any order" {
   seats = [
     Seat {
       member_id: 70,
-      lists: Lists { proxies: [99, 5], standing: [] },
+      lists: Lists { proxies: [99, 5], standing: [], use_standing: true },
       ballot: none,
       is_recused: false,
     },
     Seat {
       member_id: 5,
-      lists: Lists { proxies: [70], standing: [] },
+      lists: Lists { proxies: [70], standing: [], use_standing: true },
       ballot: :no,
       is_recused: true,
     },

@@ -54,8 +54,10 @@ pub fn new_topic(name: Str) -> Int {
   admin().post("/topics", json.object().put("name", name).finish()).int_at("id")
 }
 
-pub fn Person.names(self, topic: Int, proxies: [Int]) -> Reply {
-  @client.put("/topics/{topic}/proxies", json.object().put("proxies", proxies).finish())
+pub fn Person.names(self, topic: Int, proxies: [Int], use_standing: Bool? = none) -> Reply {
+  var body = json.object().put("proxies", proxies)
+  if use_standing is some(is_on) { body = body.put("use_standing", is_on) }
+  @client.put("/topics/{topic}/proxies", body.finish())
 }
 
 pub fn Person.names_standing(self, proxies: [Int]) -> Reply {
@@ -89,7 +91,7 @@ pub fn stored_rows() -> List<List<Text?>> {
     select account::text from account union all select topic::text from topic
     union all select proxy::text from proxy union all select motion::text from motion
     union all select standing_proxy::text from standing_proxy
-    union all select seat::text from seat order by 1
+    union all select opt_out::text from opt_out union all select seat::text from seat order by 1
     """)
 }
 

@@ -56,10 +56,14 @@ fn must_be_theirs_to_name(caller: Caller, edit tx: Tx, proxies: Ranking) {
   }
 }
 
-data ForTopic is Json { proxies: List<Int>, in_effect: List<Int> }
+data ForTopic is Json { proxies: List<Int>, use_standing: Bool, in_effect: List<Int> }
 
 fn for_topic(lists: Lists) -> ForTopic {
-  ForTopic { proxies: lists.proxies, in_effect: lists.in_effect() }
+  ForTopic {
+    proxies: lists.proxies,
+    use_standing: lists.use_standing,
+    in_effect: lists.in_effect(),
+  }
 }
 
 fn show_proxies(caller: Caller, edit tx: Tx, id: Int) -> ForTopic {
@@ -67,10 +71,14 @@ fn show_proxies(caller: Caller, edit tx: Tx, id: Int) -> ForTopic {
   for_topic(access.own_lists(caller, edit tx, id))
 }
 
+// If `use_standing` is left out, it stays as it was.
+data NamedForTopic { proxies: Ranking, use_standing: Bool? }
+NamedForTopic is Json { null_is_none = false }
+
 data Proxy is Row { member_id: Int, topic_id: Int, rank: Int, proxy_id: Int }
 
 // Replaces the caller's whole list for the topic, so an empty one withdraws it.
-fn set_proxies(caller: Caller, edit tx: Tx, id: Int, named: Named) -> ForTopic {
+fn set_proxies(caller: Caller, edit tx: Tx, id: Int, named: NamedForTopic) -> ForTopic {
   _ = error.found(tx.find<Topic>(access.topics(caller), id))
   must_be_theirs_to_name(caller, edit tx, named.proxies)
 
@@ -80,13 +88,24 @@ fn set_proxies(caller: Caller, edit tx: Tx, id: Int, named: Named) -> ForTopic {
     Proxy { member_id: caller.id, topic_id: id, rank: at + 1, proxy_id: named.proxies[at] }
   }))
 
-  // Open motions follow the change, and closed ones keep the list that they closed with.
+  match named.use_standing {
+    some(true) => tx.execute("delete from {access.own_opt_outs(caller)} where topic_id = {id}")
+    some(false) => tx.execute("""
+      insert into {access.own_opt_outs(caller)} (member_id, topic_id) values ({caller.id}, {id})
+      on conflict (topic_id, member_id) do nothing
+      """)
+    none => {}
+  }
+
+  // Open motions follow the change, and closed ones keep the lists that they closed with.
+  latest = access.own_lists(caller, edit tx, id)
   tx.execute("""
-    update {access.own_open_seats(caller)} set proxies = {named.proxies}::bigint[]
+    update {access.own_open_seats(caller)}
+    set proxies = {latest.proxies}::bigint[], use_standing = {latest.use_standing}
     where motion_id in (select motion.id from {access.motions(caller)} where motion.topic_id = {id})
     """)
 
-  for_topic(access.own_lists(caller, edit tx, id))
+  for_topic(latest)
 }
 
 fn show_standing(caller: Caller, edit tx: Tx) -> Named {
