@@ -29,14 +29,16 @@ const names: List<Text> = ["ann", "bo", "cy", "di"]
 
 fn name_of(entry: json.Node) -> Text { names[entry.at("member_id").int() - 2] }
 
-// Puts a trace in short, as in "yes: ann [bo recused] > cy". Those in brackets were passed over.
+// Puts a trace in short, as in "yes: ann [bo recused topic] > cy standing". Those in brackets were
+// passed over.
 fn traced(person: Person, motion: Int) -> Text {
   shown = json.parse(person.client.get("/motions/{motion}/trace").body)
   var links = List<Text>()
   for link in shown.at("chain").items() {
     var words = name_of(link)
+    if link.at("via").opt_text() is some(via) { words.add(" {via}") }
     for passed in link.at("passed_over").items() {
-      words.add(" [{name_of(passed)} {passed.at("reason").text()}]")
+      words.add(" [{name_of(passed)} {passed.at("reason").text()} {passed.at("via").text()}]")
     }
 
     links.push(words)
@@ -64,7 +66,7 @@ test "a standing list covers a topic that's added later" {
     on_travel = new_motion(new_topic("Travel"))
     _ = bo.votes(on_travel, "yes")
     expect minutes(close(on_travel)) == "yes 2, unused 2, a quorum"
-    expect traced(ann, on_travel) == "yes: ann > bo"
+    expect traced(ann, on_travel) == "yes: ann > bo standing"
   })
 }
 
@@ -79,10 +81,11 @@ test "standing proxies follow the topic's, and someone in both lists is a topic 
     _ = recuse(admin(), on_budget, cy.id)
     _ = di.votes(on_budget, "no")
     expect ann.client.get("/motions/{on_budget}/trace").int_at("cast_by") == di.id
-    expect traced(ann, on_budget) == "sealed: ann [bo dead_end] [cy recused] > di"
+    expect traced(ann, on_budget)
+      == "sealed: ann [bo dead_end topic] [cy recused standing] > di standing"
 
     _ = bo.votes(on_budget, "yes")
-    expect traced(ann, on_budget) == "sealed: ann > bo"
+    expect traced(ann, on_budget) == "sealed: ann > bo topic"
   })
 }
 
@@ -94,7 +97,7 @@ test "my first proxy's standing proxies are tried before my own second proxy" {
     _ = cy.votes(on_budget, "no")
     _ = di.votes(on_budget, "yes")
     expect minutes(close(on_budget)) == "yes 1, no 3, a quorum"
-    expect traced(ann, on_budget) == "no: ann > bo > cy"
+    expect traced(ann, on_budget) == "no: ann > bo topic > cy standing"
   })
 }
 
@@ -107,8 +110,9 @@ test "a loop may run through both kinds of list" {
     _ = cy.votes(on_budget, "yes")
     _ = di.votes(on_budget, "abstain")
     expect minutes(close(on_budget)) == "yes 2, abstaining 2, a quorum"
-    expect traced(ann, on_budget) == "abstain: ann > bo [ann loops_back] > di"
-    expect traced(bo, on_budget) == "yes: bo > ann [bo loops_back] > cy"
+    expect traced(ann, on_budget)
+      == "abstain: ann > bo topic [ann loops_back standing] > di standing"
+    expect traced(bo, on_budget) == "yes: bo > ann standing [bo loops_back topic] > cy standing"
   })
 }
 
@@ -128,8 +132,8 @@ test "a change of lists reaches the open motions, and leaves a closed one as it 
     _ = cy.names_standing([di.id])
     expect minutes(close(on_bylaws)) == "yes 2, no 2, a quorum"
     expect minutes(result_of(on_budget)) == "yes 3, no 1, a quorum"
-    expect traced(ann, on_budget) == "yes: ann > bo"
-    expect traced(cy, on_budget) == "yes: cy > bo"
+    expect traced(ann, on_budget) == "yes: ann > bo topic"
+    expect traced(cy, on_budget) == "yes: cy > bo standing"
   })
 }
 
@@ -140,7 +144,7 @@ test "someone who leaves stays in a standing list, and is passed over" {
     _ = admin().delete("/members/{bo.id}")
     _ = cy.votes(on_budget, "yes")
     expect ann.client.get("/me/proxies").json_at("proxies") == "[{bo.id},{cy.id}]"
-    expect traced(ann, on_budget) == "sealed: ann [bo not_on_roll] > cy"
+    expect traced(ann, on_budget) == "sealed: ann [bo not_on_roll standing] > cy standing"
   })
 }
 
@@ -175,7 +179,7 @@ test "a standing list stays off when it's replaced, and on later motions, until 
     }
 
     expect ann.names(budget, [], use_standing: true).json_at("in_effect") == "[{bo.id}]"
-    for motion in both { expect traced(ann, motion) == "sealed: ann > bo" }
+    for motion in both { expect traced(ann, motion) == "sealed: ann > bo standing" }
   })
 }
 

@@ -66,6 +66,10 @@ fn Member.in_effect(self) -> List<Int> {
   names
 }
 
+fn Member.via_json(self, proxy: Int) -> Text {
+  if @in_effect()[@proxies.size..].has(proxy) { `"standing"` } else { `"topic"` }
+}
+
 fn Member.lists_json(self) -> Text {
   json.object()
     .put("proxies", @proxies)
@@ -161,10 +165,12 @@ fn Motion.link_json(self, chain: [Int], at: Int) -> Text {
   var passed = List<Text>()
   for proxy in member.in_effect() {
     if member.ballot is not none or member.is_recused or chain.get(at + 1) == proxy { break }
-    passed.push("\{\"member_id\":{proxy},\"reason\":\"{@reason(chain[..at + 1], proxy)}\"}")
+    (reason, list) = (@reason(chain[..at + 1], proxy), member.via_json(proxy))
+    passed.push("\{\"member_id\":{proxy},\"reason\":\"{reason}\",\"via\":{list}}")
   }
 
-  "\{\"member_id\":{chain[at]},\"passed_over\":[{passed.join(",")}]}"
+  via = if at == 0 { "null" } else { @member(chain[at - 1]).via_json(chain[at]) }
+  "\{\"member_id\":{chain[at]},\"via\":{via},\"passed_over\":[{passed.join(",")}]}"
 }
 
 // A motion that has closed is taken to have been counted.

@@ -10,6 +10,7 @@ import server/row
 import server/verbs { Verbs }
 import ./access { Caller, Secretary }
 import ./chains { Voter }
+import ./lists { Lists, Via }
 import ./motions
 import ./outcomes { Sealed }
 import ./results
@@ -66,8 +67,11 @@ type ShownFate = yes | no | abstain | unused | recused | sealed
 // ballot or leads back to the chain.
 type Reason = not_on_roll | recused | loops_back | dead_end
 
-data PassedOver { member_id: Int, reason: Reason }
-data Link { member_id: Int, passed_over: List<PassedOver> }
+data PassedOver { member_id: Int, reason: Reason, via: Via }
+
+// `via` is the previous member's list that named this one, so the first link has none.
+data Link { member_id: Int, via: Via?, passed_over: List<PassedOver> }
+Link is Json { writes_null = true }
 
 // `chain` begins with the vote's owner, and ends with `cast_by` if a ballot took the vote.
 data Trace { is_final: Bool, fate: ShownFate, cast_by: Int?, chain: List<Link> }
@@ -84,13 +88,27 @@ spec fn is_true_reason(voters: [Voter], path: [Size], proxy: Size, reason: Reaso
   }
 }
 
-// `link` names the member at `path[at]`, and gives a true reason for each of their proxies who
-// ranks above the next on the path. If there's no next, and nothing else stops the vote, that's
-// them all.
+spec fn is_true_via(named: Lists, proxy_id: Int, via: Via) -> Bool {
+  match via {
+    :topic => named.proxies.has(proxy_id)
+    :standing =>
+      named.use_standing and named.standing.has(proxy_id) and not named.proxies.has(proxy_id)
+  }
+}
+
+// `link` names the member at `path[at]` and the list that led to them. It gives a true reason and
+// list for each of their proxies who ranks above the next on the path. If there's no next, and
+// nothing else stops the vote, that's them all.
 spec fn is_true_link(seats: [Seat], voters: [Voter], path: [Size], at: Int, link: Link) -> Bool {
   0 <= at < path.size and path[at] < seats.size and path[at] < voters.size and {
     (seat, proxies, tried) = (seats[path[at]], voters[path[at]].proxies, link.passed_over.size)
     link.member_id == seat.member_id
+      and (match link.via {
+        some(via) => at > 0
+          and path[at - 1] < seats.size
+          and is_true_via(seats[path[at - 1]].lists, link.member_id, via)
+        none => at == 0
+      })
       and tried <= seat.lists.in_effect().size
       and tried <= proxies.size
       and (if at + 1 < path.size {
@@ -105,6 +123,7 @@ spec fn is_true_link(seats: [Seat], voters: [Voter], path: [Size], at: Int, link
       })
       and every rank, passed in link.passed_over {
         passed.member_id == seat.lists.in_effect()[rank]
+          and is_true_via(seat.lists, passed.member_id, passed.via)
           and is_true_reason(voters, path[..at + 1], proxies[rank], passed.reason)
       }
   }
@@ -231,11 +250,17 @@ fn links(seats: [Seat], voters: [Voter], owner: Size) -> List<Link> {
     prove every earlier: Size { passed.has(earlier) == chain[..at + 1].has(earlier) }
     in_effect = seat.lists.in_effect()
     passed_over = List.filled_by(tried, rank => {
-      PassedOver { member_id: in_effect[rank], reason: reason_for(voters, proxies[rank], passed) }
+      PassedOver {
+        member_id: in_effect[rank],
+        reason: reason_for(voters, proxies[rank], passed),
+        via: seat.lists.via(in_effect[rank]),
+      }
     })
 
-    prove is_true_link(seats, voters, chain, at, Link { member_id: seat.member_id, passed_over })
-    found.push(Link { member_id: seat.member_id, passed_over })
+    via = if at > 0 { some(seats[chain[at - 1]].lists.via(seat.member_id)) } else { none }
+    latest = Link { member_id: seat.member_id, via, passed_over }
+    prove is_true_link(seats, voters, chain, at, latest)
+    found.push(latest)
   }
 
   found

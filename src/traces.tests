@@ -25,13 +25,17 @@ test "a trace gives the chain, and the reason for each proxy who was passed over
     traced = ann.client.get(path)
     expect traced.text_at("fate") == "no" and traced.int_at("cast_by") == eve.id
     expect traced.json_at("chain")
-      == `[{"member_id":2,"passed_over":[{"member_id":7,"reason":"not_on_roll"}]},`
-        + `{"member_id":3,"passed_over":[{"member_id":2,"reason":"loops_back"},`
-        + `{"member_id":4,"reason":"recused"},{"member_id":5,"reason":"dead_end"}]},`
-        + `{"member_id":6,"passed_over":[]}]`
+      == `[{"member_id":2,"via":null,"passed_over":[`
+        + `{"member_id":7,"reason":"not_on_roll","via":"topic"}]},`
+        + `{"member_id":3,"via":"topic","passed_over":[`
+        + `{"member_id":2,"reason":"loops_back","via":"topic"},`
+        + `{"member_id":4,"reason":"recused","via":"topic"},`
+        + `{"member_id":5,"reason":"dead_end","via":"topic"}]},`
+        + `{"member_id":6,"via":"topic","passed_over":[]}]`
 
     expect cy.client.get(path).body
-      == `{"is_final":true,"fate":"recused","cast_by":null,"chain":[{"member_id":4,"passed_over":[]}]}`
+      == `{"is_final":true,"fate":"recused","cast_by":null,`
+        + `"chain":[{"member_id":4,"via":null,"passed_over":[]}]}`
     expect dee.client.get(path).text_at("fate") == "unused"
     expect dee.client.get(path).text_at("chain.0.passed_over.0.reason") == "recused"
     expect late.client.get(path).status() == 403
