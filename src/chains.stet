@@ -7,8 +7,14 @@ pub Choice is Json
 pub Choice is Row
 
 // One member on a motion's roll. Here a member is known by their position in the list of voters.
-// `proxies` has the best rank first, and a position past the list's end is nobody.
-pub data Voter { ballot: Choice? = none, is_recused: Bool = false, proxies: List<Size> = [] }
+// `proxies` has the best rank first, and a position past the list's end is nobody. The last
+// `standing_count` of them are standing proxies.
+pub data Voter {
+  ballot: Choice? = none,
+  is_recused: Bool = false,
+  proxies: List<Size> = [],
+  standing_count: Size = 0,
+}
 
 // A vote may pass along these members: none is recused or comes twice, and each has cast no ballot
 // and has named the next.

@@ -318,5 +318,35 @@ pub Migrations is db.Schema {
       "add_use_standing_to_seat",
       "alter table seat add use_standing boolean not null default true",
     ).block_rollback(),
+
+    // Results from before there were standing lists get these figures from their saved votes. That
+    // takes an update, which the table's rules refuse. They're off for this transaction alone, and
+    // it has the table locked.
+    db.step(
+      "add_split_to_result",
+      """
+        alter table result
+          add direct integer not null default 0,
+          add by_topic integer not null default 0,
+          add by_standing integer not null default 0;
+        alter table result disable trigger user;
+        update result set (direct, by_topic, by_standing) = (
+          select count(*) filter (where vote.cast_by = vote.member_id),
+            count(*) filter (where vote.cast_by <> vote.member_id), 0
+          from vote where vote.motion_id = result.motion_id);
+        alter table result enable trigger user;
+        alter table result
+          add constraint split_adds_up check (direct + by_topic + by_standing = counted + abstaining)
+        """,
+    ).block_rollback(),
+    db_rules.on_insert(
+      "result_splits_its_votes",
+      "result",
+      """
+        new.by_topic >= 0 and new.by_standing >= 0 and new.direct = (
+          select count(*) from vote
+          where vote.motion_id = new.motion_id and vote.cast_by = vote.member_id)
+        """,
+    ),
   ]
 }

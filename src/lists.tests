@@ -2,6 +2,9 @@
 import json
 import keys
 import server/scenarios { Reply }
+import server/test_db
+import ./database
+import ./main
 import ./scenes {
   Person, admin, close, enroll, new_motion, new_topic, recuse, result_of, with_server,
 }
@@ -52,7 +55,9 @@ fn minutes(result: Reply) -> Text {
   expect result.int_at("eligible") == 4 and result.int_at("quorum_needed") == 2
   expect result.int_at("counted") == result.int_at("yes") + result.int_at("no")
   var words = ""
-  for name in ["yes", "no", "abstaining", "unused", "recused"] {
+  for name in [
+    "yes", "no", "abstaining", "unused", "recused", "direct", "by_topic", "by_standing",
+  ] {
     if result.int_at(name) != 0 { words.add("{name} {result.int_at(name)}, ") }
   }
 
@@ -65,7 +70,7 @@ test "a standing list covers a topic that's added later" {
     expect ann.names_standing([bo.id]).status() == 200
     on_travel = new_motion(new_topic("Travel"))
     _ = bo.votes(on_travel, "yes")
-    expect minutes(close(on_travel)) == "yes 2, unused 2, a quorum"
+    expect minutes(close(on_travel)) == "yes 2, unused 2, direct 1, by_standing 1, a quorum"
     expect traced(ann, on_travel) == "yes: ann > bo standing"
   })
 }
@@ -96,7 +101,7 @@ test "my first proxy's standing proxies are tried before my own second proxy" {
     _ = bo.names_standing([cy.id])
     _ = cy.votes(on_budget, "no")
     _ = di.votes(on_budget, "yes")
-    expect minutes(close(on_budget)) == "yes 1, no 3, a quorum"
+    expect minutes(close(on_budget)) == "yes 1, no 3, direct 2, by_standing 2, a quorum"
     expect traced(ann, on_budget) == "no: ann > bo topic > cy standing"
   })
 }
@@ -109,7 +114,7 @@ test "a loop may run through both kinds of list" {
     _ = bo.names_standing([ann.id, di.id])
     _ = cy.votes(on_budget, "yes")
     _ = di.votes(on_budget, "abstain")
-    expect minutes(close(on_budget)) == "yes 2, abstaining 2, a quorum"
+    expect minutes(close(on_budget)) == "yes 2, abstaining 2, direct 2, by_standing 2, a quorum"
     expect traced(ann, on_budget)
       == "abstain: ann > bo topic [ann loops_back standing] > di standing"
     expect traced(bo, on_budget) == "yes: bo > ann standing [bo loops_back topic] > cy standing"
@@ -130,8 +135,9 @@ test "a change of lists reaches the open motions, and leaves a closed one as it 
     _ = ann.names(budget, [])
     _ = ann.names_standing([bo.id])
     _ = cy.names_standing([di.id])
-    expect minutes(close(on_bylaws)) == "yes 2, no 2, a quorum"
-    expect minutes(result_of(on_budget)) == "yes 3, no 1, a quorum"
+    expect minutes(close(on_bylaws)) == "yes 2, no 2, direct 2, by_standing 2, a quorum"
+    expect minutes(result_of(on_budget))
+      == "yes 3, no 1, direct 2, by_topic 1, by_standing 1, a quorum"
     expect traced(ann, on_budget) == "yes: ann > bo topic"
     expect traced(cy, on_budget) == "yes: cy > bo standing"
   })
@@ -158,9 +164,9 @@ test "a standing list that's turned off for a topic takes no vote there, not eve
     expect ann.names(budget, [], use_standing: false).body == turned_off
     expect ann.names(budget, []).body == turned_off
 
-    expect minutes(close(on_budget)) == "yes 1, unused 3, no quorum"
+    expect minutes(close(on_budget)) == "yes 1, unused 3, direct 1, no quorum"
     expect traced(ann, on_budget) == "unused: ann"
-    expect minutes(close(on_bylaws)) == "yes 2, unused 2, a quorum"
+    expect minutes(close(on_bylaws)) == "yes 2, unused 2, direct 1, by_standing 1, a quorum"
   })
 }
 
@@ -201,5 +207,41 @@ test "a refused request doesn't turn a standing list off" {
 
     expect reads(ann, budget) == `{"proxies":[],"use_standing":true,"in_effect":[3,4]}`
     expect scenes.stored_rows() == before
+  })
+}
+
+// As the earlier build left them: Ann has named Bo for Budget, Bo has voted yes on both motions, Cy
+// has abstained on the first, and that has been counted.
+const old_rows: List<Sql> = [
+  """
+    insert into account (name, role, is_member)
+    select name, 'member', true from unnest(array['ann', 'bo', 'cy', 'di']) name;
+    insert into topic (name) values ('Budget'), ('Bylaws');
+    insert into proxy values (2, 1, 1, 3);
+    insert into motion (topic_id, title, text, put_by, quorum_percent, closes_at)
+    select id, name, '', 1, 50, now() + interval '1 day' from topic order by id;
+    insert into seat (motion_id, member_id, proxies, ballot) values
+      (1, 2, '\{3}', null), (1, 3, '\{}', 'yes'), (1, 4, '\{}', 'abstain'), (1, 5, '\{}', null),
+      (2, 2, '\{}', null), (2, 3, '\{}', 'yes'), (2, 4, '\{}', null), (2, 5, '\{}', null)
+    """,
+  "update motion set stage = 'closed', closes_at = now() where id = 1",
+  """
+    with totals as (insert into result values (1, 4, 2, 2, 0, 1, 1, 0, 2, true)),
+      votes as (insert into vote values
+        (1, 2, 'yes', 3), (1, 3, 'yes', 3), (1, 4, 'abstain', 4), (1, 5, 'unused', null))
+    update motion set stage = 'counted' where id = 1
+    """,
+]
+
+test "a motion that was counted before there were standing lists gains their figures" {
+  before_standing_lists = database.Migrations.steps[..32]
+  test_db.run(main.main, before_standing_lists, inserts: old_rows, () => {
+    (ann, di) = (scenes.sign_in(2, "ann"), scenes.sign_in(5, "di"))
+    expect di.names_standing([3]).status() == 200
+    expect minutes(close(on_bylaws)) == "yes 2, unused 2, direct 1, by_standing 1, a quorum"
+    expect minutes(result_of(on_budget))
+      == "yes 2, abstaining 1, unused 1, direct 2, by_topic 1, a quorum"
+    expect traced(ann, on_budget) == "yes: ann > bo topic"
+    expect scenes.breaks("result_never_changes", "update result set has_quorum = false")
   })
 }

@@ -124,6 +124,19 @@ fn Motion.fate(self, id: Int) -> Text {
 
 fn Motion.votes(self, fate: Str) -> Int { @roll.count((id, _) => @fate(id) == fate) }
 
+// Which of the result's three figures has this member's vote.
+fn Motion.figure(self, id: Int) -> Text? {
+  chain = try @first_chain([id])
+  if @member(id).ballot is not none { return "direct" }
+  for at, proxy in chain[1..] {
+    if not @member(chain[at]).proxies.has(proxy) { return "by_standing" }
+  }
+
+  "by_topic"
+}
+
+fn Motion.votes_in(self, figure: Str) -> Int { @roll.count((id, _) => @figure(id) == figure) }
+
 fn Motion.result_json(self) -> Text {
   (yes, no, abstaining) = (@votes("yes"), @votes("no"), @votes("abstain"))
   eligible = @roll.count((_, member) => not member.is_recused)
@@ -139,6 +152,9 @@ fn Motion.result_json(self) -> Text {
     .put("recused", @votes("recused"))
     .put("quorum_needed", needed)
     .put("has_quorum", yes + no + abstaining >= needed)
+    .put("direct", @votes_in("direct"))
+    .put("by_topic", @votes_in("by_topic"))
+    .put("by_standing", @votes_in("by_standing"))
     .finish()
 }
 

@@ -48,6 +48,7 @@ pub fn outcome_of(sealed: Sealed) -> Outcome {
   claim sums.eligible == members.count(seat => not seat.is_recused)
   claim sums.counted == sums.yes + sums.no
   claim sums.counted + sums.abstaining + sums.unused == sums.eligible
+  claim sums.direct + sums.by_topic + sums.by_standing == sums.counted + sums.abstaining
 
   // Nobody is recorded as voting against their own ballot, or as voting while they're recused.
   claim every at, seat in members {

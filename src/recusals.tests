@@ -101,7 +101,7 @@ test "a recused secretary can't steer the motion" {
     _ = close(motion)
     expect sam.client.get("/motions/{motion}/result").body
       == `{"eligible":2,"counted":2,"yes":1,"no":1,"abstaining":0,"unused":0,"recused":2,`
-        + `"quorum_needed":1,"has_quorum":true}`
+        + `"quorum_needed":1,"has_quorum":true,"direct":2,"by_topic":0,"by_standing":0}`
   })
 }
 
@@ -152,7 +152,7 @@ test "a recused secretary's limits end at the motion's deadline" {
     expect sam.client.delete("/members/{bo.id}").status() == 204
     expect result_of(motion).body
       == `{"eligible":3,"counted":0,"yes":0,"no":0,"abstaining":0,"unused":3,"recused":1,`
-        + `"quorum_needed":2,"has_quorum":false}`
+        + `"quorum_needed":2,"has_quorum":false,"direct":0,"by_topic":0,"by_standing":0}`
   })
 }
 

@@ -25,7 +25,8 @@ test "a secretary gets the totals, the quorum and where each vote went" {
 
     expect close(motion).body
       == `{"eligible":5,"counted":3,"yes":3,"no":0,"abstaining":1,`
-        + `"unused":1,"recused":1,"quorum_needed":4,"has_quorum":true}`
+        + `"unused":1,"recused":1,"quorum_needed":4,"has_quorum":true,`
+        + `"direct":2,"by_topic":2,"by_standing":0}`
     expect admin().get("/motions/{motion}/votes").json_at("items")
       == `[{"member_id":2,"fate":"yes","cast_by":5},{"member_id":3,"fate":"yes","cast_by":5},`
         + `{"member_id":4,"fate":"recused","cast_by":null},{"member_id":5,"fate":"yes","cast_by":5},`
@@ -72,13 +73,17 @@ test "the database refuses any change to a result, and one that doesn't add up" 
     expect breaks("result_never_changes", "update result set has_quorum = true")
     expect breaks("vote_never_changes", "update vote set fate = 'recused'")
     expect breaks("vote_is_kept", "delete from vote")
-    expect breaks("adds_up", "insert into result values (2, 1, 0, 0, 0, 0, 0, 0, 1, false)")
+    expect breaks(
+      "adds_up",
+      "insert into result values (2, 1, 0, 0, 0, 0, 0, 0, 1, false, 0, 0, 0)",
+    )
   })
 }
 
 // A count that's written by hand. As it stands, it's the right one for `with_uncounted_motion`.
 data Forged {
   totals: Sql = "4, 3, 2, 1, 0, 1, 1, 2, true",
+  split: Sql = "2, 1, 0",
   ann: Sql = "'yes', 2",
   bo: Sql = "'yes', 2",
   cy: Sql = "'no', 4",
@@ -88,7 +93,7 @@ data Forged {
 
 fn Forged.statements(self) -> List<Sql> {
   [
-    "insert into result values (1, {@totals})",
+    "insert into result values (1, {@totals}, {@split})",
     "insert into vote values (1, 2, {@ann}), (1, 3, {@bo}), (1, 4, {@cy}), (1, 5, {@dee})",
     "insert into vote values (1, 6, {@eve})",
     "update motion set stage = 'counted'",
@@ -121,13 +126,17 @@ test "the database refuses totals that aren't those of the saved votes, or a wro
     wrong_totals: List<Sql> = [
       "4, 3, 1, 2, 0, 1, 1, 2, true",
       "4, 2, 2, 0, 1, 1, 1, 2, true",
-      "4, 3, 2, 1, 1, 0, 1, 2, true",
       "3, 3, 2, 1, 0, 0, 2, 2, true",
     ]
 
     for totals in wrong_totals {
       expect is_refused("result_totals_its_votes", Forged { totals })
     }
+
+    expect is_refused("result_totals_its_votes", Forged {
+      totals: "4, 3, 2, 1, 1, 0, 1, 2, true",
+      split: "2, 2, 0",
+    })
 
     expect is_refused("result_follows_its_motion", Forged {
       totals: "4, 3, 2, 1, 0, 1, 1, 3, true",
@@ -138,6 +147,17 @@ test "the database refuses totals that aren't those of the saved votes, or a wro
     })
 
     scenes.write(Forged {}.statements())
+  })
+}
+
+test "the database refuses a split that doesn't add up, or that miscounts the direct votes" {
+  with_uncounted_motion(() => {
+    expect is_refused("split_adds_up", Forged { split: "2, 1, 1" })
+    expect is_refused("split_adds_up", Forged { split: "2, 0, 0" })
+    wrong_splits: List<Sql> = ["1, 2, 0", "3, 0, 0", "2, 2, -1", "2, -1, 2"]
+    for split in wrong_splits {
+      expect is_refused("result_splits_its_votes", Forged { split })
+    }
   })
 }
 
@@ -157,12 +177,12 @@ test "the database refuses a count that's only partly saved" {
 test "the database refuses a vote that overrules a ballot or a recusal, or invents one" {
   with_uncounted_motion(() => {
     rule = "votes_agree_with_the_roll"
-    expect is_refused(rule, Forged { ann: "'no', 4", cy: "'yes', 2" })
-    expect is_refused(rule, Forged { cy: "'unused', null", eve: "'no', 4" })
+    expect is_refused(rule, Forged { ann: "'no', 4", cy: "'yes', 2", split: "0, 3, 0" })
+    expect is_refused(rule, Forged { cy: "'unused', null", eve: "'no', 4", split: "1, 2, 0" })
     expect is_refused(rule, Forged { dee: "'unused', null", eve: "'recused', null" })
     expect is_refused(rule, Forged { bo: "'yes', 5" })
     expect is_refused(rule, Forged { bo: "'yes', 4" })
-    expect is_refused(rule, Forged { bo: "'yes', 3" })
+    expect is_refused(rule, Forged { bo: "'yes', 3", split: "3, 0, 0" })
   })
 }
 

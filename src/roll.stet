@@ -41,9 +41,13 @@ pub fn voters_of(seats: [Seat]) -> List<Voter> {
     positions[seat.member_id] = at
   }
 
-  seats.map(seat => Voter {
-    ballot: seat.ballot,
-    is_recused: seat.is_recused,
-    proxies: seat.lists.in_effect().map(id => positions.get(id) else seats.size),
+  seats.map(seat => {
+    in_effect = seat.lists.in_effect()
+    Voter {
+      ballot: seat.ballot,
+      is_recused: seat.is_recused,
+      proxies: in_effect.map(id => positions.get(id) else seats.size),
+      standing_count: in_effect.size - seat.lists.proxies.size,
+    }
   })
 }

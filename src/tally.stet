@@ -14,14 +14,27 @@ pub table fate_of(choice: Choice) -> Fate {
   :abstain => :abstain
 }
 
+// How a vote reached the ballot that took it.
+pub type Way = direct | by_topic | by_standing
+
+fn way_of(voters: [Voter], chain: [Size]) -> Way {
+  for at in 1..chain.size {
+    holder = voters[chain[at - 1]]
+    if holder.proxies.last_items(holder.standing_count).has(chain[at]) { return :by_standing }
+  }
+
+  if chain.size == 1 { :direct } else { :by_topic }
+}
+
 // `cast_by` is the position of the member whose ballot took the vote.
-pub data Destination { fate: Fate, cast_by: Size? = none }
+pub data Destination { fate: Fate, cast_by: Size? = none, way: Way? = none }
 
 pub fn destination(voters: [Voter], member: Size) -> Destination {
   require member < voters.size
 
   claim (result.fate == :recused) == voters[member].is_recused
   claim (result.cast_by is none) == (result.fate is :unused | :recused)
+  claim (result.way is none) == (result.cast_by is none)
   claim if result.fate == :unused { chains.is_cut_off(voters, member, []) }
   claim result.cast_by == chains.follow(voters, member)?.last()
 
@@ -42,7 +55,7 @@ pub fn destination(voters: [Voter], member: Size) -> Destination {
   chain = chains.follow(voters, member) else return Destination { fate: :unused }
   caster = chain[chain.size - 1]
   choice = voters[caster].ballot else panic("a chain ends at a ballot")
-  Destination { fate: fate_of(choice), cast_by: caster }
+  Destination { fate: fate_of(choice), cast_by: caster, way: way_of(voters, chain) }
 }
 
 pub type Percent = Int where 0 <= it <= 100
@@ -58,7 +71,8 @@ pub fn quorum_of(eligible: Size, percent: Percent) -> Int {
   max((eligible * percent).ceil_div(100), 1)
 }
 
-// `counted` is the votes for and against. Recused members aren't among the `eligible`.
+// `counted` is the votes for and against. Recused members aren't among the `eligible`. The last
+// three split the counted and abstaining votes.
 pub data Totals is Json, Row {
   eligible: Int,
   counted: Int,
@@ -69,6 +83,9 @@ pub data Totals is Json, Row {
   recused: Int,
   quorum_needed: Int,
   has_quorum: Bool,
+  direct: Int,
+  by_topic: Int,
+  by_standing: Int,
 }
 
 // `destinations` has one for each voter, in the same order.
@@ -89,8 +106,12 @@ pub fn count(voters: [Voter], quorum: Percent) -> Count {
   claim sums.no == result.destinations.count(vote => vote.fate == :no)
   claim sums.abstaining == result.destinations.count(vote => vote.fate == :abstain)
   claim sums.unused == result.destinations.count(vote => vote.fate == :unused)
+  claim sums.direct == result.destinations.count(vote => vote.way == :direct)
+  claim sums.by_topic == result.destinations.count(vote => vote.way == :by_topic)
+  claim sums.by_standing == result.destinations.count(vote => vote.way == :by_standing)
 
   spec taking_part = sums.counted + sums.abstaining
+  claim sums.direct + sums.by_topic + sums.by_standing == taking_part
   claim sums.has_quorum == (taking_part > 0 and taking_part * 100 >= sums.eligible * quorum)
   claim sums.has_quorum == (taking_part >= sums.quorum_needed)
 
@@ -118,6 +139,9 @@ pub fn count(voters: [Voter], quorum: Percent) -> Count {
     recused,
     quorum_needed,
     has_quorum: yes + no + abstaining >= quorum_needed,
+    direct: destinations.count(vote => vote.way == :direct),
+    by_topic: destinations.count(vote => vote.way == :by_topic),
+    by_standing: destinations.count(vote => vote.way == :by_standing),
   }
 
   Count { destinations, totals }
