@@ -92,6 +92,59 @@ test "proxies who are named as a motion is put are on its roll" {
   })
 }
 
+test "a member's changes that race each other and a new motion all reach every open roll" {
+  set_time_limit(5m)
+  with_server(() => {
+    (ann, bo, cy, budget) = (enroll("ann"), enroll("bo"), enroll("cy"), new_topic("Budget"))
+    (is_on, head_start) = (each(true, false), each(0ms, 2ms, 5ms, 10ms))
+    _ = ann.names(budget, [], use_standing: not is_on)
+    earlier = new_motion(budget)
+    replies = tasks.map_index(4, i => match i {
+      0 => ann.names_standing([cy.id])
+      1 => ann.names(budget, [bo.id], use_standing: is_on)
+      2 => ann.names(budget, [bo.id])
+      else => {
+        wait(head_start)
+        admin().post("/motions", motion_json(budget))
+      }
+    })
+
+    expect replies.map(reply => reply.status()) == [200, 200, 200, 201]
+    for motion in [earlier, replies[3].int_at("id")] {
+      _ = cy.votes(motion, "yes")
+      traced = ann.client.get("/motions/{motion}/trace")
+      expect traced.int_at("chain.0.passed_over.0.member_id") == bo.id
+      expect traced.text_at("fate") == if is_on { "sealed" } else { "unused" }
+    }
+  })
+}
+
+test "standing lists that race one motion's closing reach the others, and its figures fit its traces" {
+  set_time_limit(5m)
+  with_server(() => {
+    (people, flo) = (List.filled_by(3, i => enroll("member{i}")), enroll("flo"))
+    other = new_motion(new_topic("Bylaws"))
+    motion = new_motion(new_topic("Budget"), open_for: 2s)
+    for id in [motion, other] { _ = flo.votes(id, "yes") }
+    (is_closed_early, lead) = (each(true, false), each(0ms, 3ms, 6ms, 12ms, 50ms))
+    closes_at =
+      time.parse(admin().get("/motions/{motion}").text_at("closes_at")) else panic("not a time")
+    if not is_closed_early { wait(closes_at - Clock.now() - lead) }
+
+    statuses = tasks.map_index(4, i => {
+      wait(if i < 3 { 3ms * i } else { lead })
+      if i < 3 { return people[i].names_standing([flo.id]).status() }
+      if is_closed_early { admin().post("/motions/{motion}/close", "").status() } else { 200 }
+    })
+
+    expect statuses == [200, 200, 200, 200]
+    result = result_of(motion)
+    fates = people.map(person => person.client.get("/motions/{motion}/trace").text_at("fate"))
+    expect result.int_at("by_standing") == fates.count(fate => fate == "yes")
+    expect scenes.close(other).int_at("by_standing") == 3
+  })
+}
+
 test "whatever fails as a motion closes, it's counted once and rightly" {
   set_time_limit(5m)
   with_server(() => {
@@ -119,13 +172,14 @@ test "a retry doesn't put a motion twice, even if a reply is lost" {
   })
 }
 
-// Finds those of `members` who have lost their seat, their yes or their one proxy on this motion. A
+// Finds those of `members` who have lost their seat, their yes or their lists on this motion. A
 // secretary may end a membership, so it allows for that.
 fn tampered_with(members: [Int], motion: Int, proxy: Int) -> Sql {
   """
     select id from account where id = any({members}) and is_member and not exists (
       select 1 from seat where member_id = account.id and motion_id = {motion}
-        and ballot = 'yes' and proxies = array[{proxy}::bigint])
+        and ballot = 'yes' and proxies = array[{proxy}::bigint]
+        and standing = proxies and not use_standing)
     """
 }
 
@@ -154,7 +208,12 @@ fn set_up_foundation(name: Str) -> Customer {
   _ = board.client.post("/topics", json.object().put("name", "{name} board").finish())
   _ = board.client.post("/motions", motion_json(topic))
   _ = secretary.names(topic, [board.id])
-  for person in [board, member, other] { _ = person.names(topic, [secretary.id]) }
+  _ = secretary.names_standing([board.id])
+  for person in [board, member, other] {
+    _ = person.names(topic, [secretary.id], use_standing: false)
+    _ = person.names_standing([secretary.id])
+  }
+
   for person in [secretary, board, member, other] { _ = person.votes(current, "yes") }
   for person in [recused, other, board, secretary] {
     _ = recuse(secretary.client, current, person.id)
@@ -164,6 +223,7 @@ fn set_up_foundation(name: Str) -> Customer {
   _ = member.client.get(
     "{recusals}?after={member.client.get("{recusals}?limit=1").text_at("next")}"
   )
+  _ = member.client.get("/topics?after={member.client.get("/topics?limit=1").text_at("next")}")
   for person in [secretary, board] { _ = admin().delete("{recusals}/{person.id}") }
   _ = recuse(secretary.client, current, member.id)
   _ = secretary.client.delete("{recusals}/{member.id}")
@@ -186,6 +246,11 @@ fn set_up_foundation(name: Str) -> Customer {
       ([member.client], "select account::text from account where id <> {member.id}"),
       ([member.client], "select motion::text from motion"),
       ([secretary.client, board.client], "select * from proxy where member_id = {member.id}"),
+      (
+        [secretary.client, board.client],
+        "select * from standing_proxy where member_id = {member.id}",
+      ),
+      ([secretary.client, board.client], "select * from opt_out where member_id = {member.id}"),
       (
         [board.client],
         "select seat::text from seat where member_id = {member.id} and motion_id = {current}",

@@ -512,6 +512,24 @@ test "whoever tries a secretary's duties gets just as far as the model lets them
   play(50, actions, is_closed_early: false, after: [])
 }
 
+// A founder's topic list, their standing list, and whether they use that.
+type Wishes = List<(Few, Few, Bool)> where it.size == founders
+
+test "any mix of topic and standing lists is counted and traced as the model says" (
+  wishes: Wishes,
+  voter: Who,
+) {
+  set_time_limit(10m)
+  var actions: List<Action> = [:put(:licenses, 50), :vote(voter, 0, :yes), :vote(voter, 1, :no)]
+  for who in 0..founders {
+    (proxies, standing, is_on) = wishes[who]
+    actions.push(:name_and_switch(who, :budget, proxies, is_on))
+    actions.push(:name_standing(who, standing))
+  }
+
+  play(50, actions, is_closed_early: true, after: [])
+}
+
 // A quick run tries few generated histories, so this one has all that a trace can show.
 test "three motions that overlap agree with the model, as members join and leave" {
   before: List<Action> = [

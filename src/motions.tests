@@ -83,6 +83,8 @@ fn expect_roll_is_frozen() {
   )
   expect breaks("seat_changed_before_closing", "update seat set ballot = 'yes'")
   expect breaks("seat_changed_before_closing", "update seat set proxies = array[1]")
+  expect breaks("seat_changed_before_closing", "update seat set standing = array[1]")
+  expect breaks("seat_changed_before_closing", "update seat set use_standing = false")
   expect breaks("seat_changed_before_closing", "update seat set recusal = 'Too late'")
   expect breaks("seat_removed_before_closing", "delete from seat")
 }

@@ -91,6 +91,7 @@ def try_stalled_requests(topic, voter, token):
     """Each waits for a lock until after the deadline, and is then answered as a late one would be."""
     with server(), ThreadPoolExecutor(6) as pool:
         (_, ann), (_, bo), (cy, _), (dee, _) = [enroll(name) for name in ("Ann", "Bo", "Cy", "Dee")]
+        _, eve = enroll("Eve")
         motion = put_motion(topic, 8)
         call(token, "PUT", f"/motions/{motion}/ballot", {"choice": "yes"})
         seats = int(psql(f"select count(*) from seat where motion_id = {motion}")[0][0])
@@ -103,10 +104,11 @@ def try_stalled_requests(topic, voter, token):
         replies = pool.map(lambda request: send(*request)[0], [
             (ann, "PUT", f"/motions/{motion}/ballot", {"choice": "no"}),
             (bo, "PUT", f"/topics/{topic}/proxies", {"proxies": [voter]}),
+            (eve, "PUT", "/me/proxies", {"proxies": [voter]}),
             (ADMIN, "PUT", f"/motions/{motion}/recusals/{cy}", {"reason": "Too late"}),
             (ADMIN, "DELETE", f"/members/{dee}"),
         ])
-        assert (statuses := list(replies)) == [409, 200, 409, 204], statuses
+        assert (statuses := list(replies)) == [409, 200, 200, 409, 204], statuses
         assert holder.result() == ""
         result = result_of(motion)
         assert result["yes"] == 1 and result["unused"] == result["eligible"] - 1 == seats - 1, result
