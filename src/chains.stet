@@ -16,6 +16,12 @@ pub data Voter {
   standing_count: Size = 0,
 }
 
+pub spec fn is_standing_proxy(holder: Voter, proxy: Size) -> Bool {
+  any rank in 0..holder.proxies.size {
+    holder.proxies[rank] == proxy and rank >= holder.proxies.size - holder.standing_count
+  }
+}
+
 // A vote may pass along these members: none is recused or comes twice, and each has cast no ballot
 // and has named the next.
 spec fn is_path(voters: [Voter], path: [Size]) -> Bool {

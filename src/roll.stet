@@ -25,6 +25,7 @@ spec fn stands_for(seats: [Seat], seat: Seat, voter: Voter) -> Bool {
   voter.ballot == seat.ballot
     and voter.is_recused == seat.is_recused
     and voter.proxies.size == seat.lists.in_effect().size
+    and voter.standing_count == voter.proxies.size - seat.lists.proxies.size
     and every rank, id in seat.lists.in_effect() { is_position_of(seats, id, voter.proxies[rank]) }
 }
 
@@ -50,4 +51,20 @@ pub fn voters_of(seats: [Seat]) -> List<Voter> {
       standing_count: in_effect.size - seat.lists.proxies.size,
     }
   })
+}
+
+// So the count, which goes by rank, and a trace, which goes by id, agree on who is a standing
+// proxy.
+pub proof fn standing_proxies_come_last(seats: [Seat], holder: Size, proxy: Size) {
+  require holder < seats.size, proxy < seats.size
+  claim if voters_of(seats)[holder].proxies.has(proxy) {
+    chains.is_standing_proxy(voters_of(seats)[holder], proxy)
+      == not seats[holder].lists.proxies.has(seats[proxy].member_id)
+  }
+
+  (seat, voter) = (seats[holder], voters_of(seats)[holder])
+  prove stands_for(seats, seat, voter)
+  prove every rank, id in seat.lists.in_effect() {
+    seat.lists.proxies.has(id) == (rank < seat.lists.proxies.size)
+  }
 }

@@ -18,6 +18,12 @@ pub table fate_of(choice: Choice) -> Fate {
 pub type Way = direct | by_topic | by_standing
 
 fn way_of(voters: [Voter], chain: [Size]) -> Way {
+  proved require every member in chain { member < voters.size }
+
+  claim (result == :direct) == (chain.size == 1)
+  claim (result == :by_standing)
+    == any at in 1..chain.size { chains.is_standing_proxy(voters[chain[at - 1]], chain[at]) }
+
   for at in 1..chain.size {
     holder = voters[chain[at - 1]]
     if holder.proxies.last_items(holder.standing_count).has(chain[at]) { return :by_standing }
@@ -37,6 +43,7 @@ pub fn destination(voters: [Voter], member: Size) -> Destination {
   claim (result.way is none) == (result.cast_by is none)
   claim if result.fate == :unused { chains.is_cut_off(voters, member, []) }
   claim result.cast_by == chains.follow(voters, member)?.last()
+  claim if chains.follow(voters, member) is some(path) { result.way == some(way_of(voters, path)) }
 
   // A vote counts as its caster's ballot says, and a recused member casts nobody's.
   claim if result.cast_by is some(caster) {
