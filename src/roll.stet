@@ -61,10 +61,4 @@ pub proof fn standing_proxies_come_last(seats: [Seat], holder: Size, proxy: Size
     chains.is_standing_proxy(voters_of(seats)[holder], proxy)
       == not seats[holder].lists.proxies.has(seats[proxy].member_id)
   }
-
-  (seat, voter) = (seats[holder], voters_of(seats)[holder])
-  prove stands_for(seats, seat, voter)
-  prove every rank, id in seat.lists.in_effect() {
-    seat.lists.proxies.has(id) == (rank < seat.lists.proxies.size)
-  }
 }

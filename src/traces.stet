@@ -172,11 +172,7 @@ fn trace_of(seats: [Seat], member_id: Int, is_final: Bool) -> Trace? {
   chain = links(seats, voters, member)
 
   spec followed = chains.follow(voters, member) else [member]
-  prove every at in 1..chain.size {
-    may_pass(seats[followed[at - 1]], chain[at - 1], chain[at])
-  } by {
-    prove is_true_link(seats, voters, followed, at - 1, chain[at - 1])
-  }
+  prove every at in 1..chain.size { may_pass(seats[followed[at - 1]], chain[at - 1], chain[at]) }
 
   Trace {
     is_final,
