@@ -65,6 +65,7 @@ The owner has decided these:
 The rest are the program's own:
 
 - A `use_standing` of `null` gets 400, like anything else but true or false.
+- Changing `use_standing` names the topic's proxies afresh, so any who have left have to be dropped.
 - A proxy is another current member, named once in a list, and needn't agree to it.
 - A proxy's abstention is a ballot, so no backup is tried after it.
 - Someone who joins after a motion is put neither votes on it nor carries votes.

@@ -1,9 +1,10 @@
 # Proxy Vote Chains
 
 A voting service for a software foundation. The board puts motions, and each member either casts a
-ballot or leaves their vote to ranked proxies for the motion's topic, who may pass it onward. Each
-vote is followed to a ballot, with backups tried around loops and recused members. Secretaries get
-the tally and the quorum result, and members can trace their own votes.
+ballot or leaves their vote to ranked proxies, who may pass it onward. A member's proxies for the
+motion's topic come first, and then their standing proxies, who cover every topic. Each vote is
+followed to a ballot, with backups tried around loops and recused members. Secretaries get the tally
+and the quorum result, and members can trace their own votes.
 
 It's an HTTP API on Postgres 14 or later, and any number of copies can share the database. SPEC.md
 has the brief, and NOTES.md the decisions that it left open.
@@ -19,15 +20,18 @@ That serves http://127.0.0.1:8080, on a development database. For production, bu
 and, as needed, `HOST`, `PORT` and `HOSTS` (the names that it answers to). The admin is a secretary
 who has no vote.
 
-Once it's listening, the admin invites Ann (member 2) and Bo (member 3). Each exchanges their
-invitation for a token, and Ann leaves her vote to Bo:
+Once it's listening, the admin invites Ann, Bo and Cy (members 2 to 4). Each exchanges their
+invitation for a token. Ann leaves her vote on the budget to Bo, and Cy names Ann as standing proxy:
 
     call() { curl -s -H "Authorization: Bearer $1" -X "$2" "127.0.0.1:8080$3" ${4:+--json} ${4:+"$4"}; echo; }
     token() { call $1 POST /members/$2/token | cut -d'"' -f4; }
     call $ADMIN_TOKEN POST /members '{"name": "Ann"}'
     call $ADMIN_TOKEN POST /members '{"name": "Bo", "role": "board"}'
+    call $ADMIN_TOKEN POST /members '{"name": "Cy"}'
     ann=$(token $(token $ADMIN_TOKEN 2) 2)
     bo=$(token $(token $ADMIN_TOKEN 3) 3)
+    cy=$(token $(token $ADMIN_TOKEN 4) 4)
+    call $cy PUT /me/proxies '{"proxies": [2]}'
     call $bo POST /topics '{"name": "Budget"}'
     call $ann PUT /topics/1/proxies '{"proxies": [3]}'
     call $bo POST /motions '{"topic_id": 1, "title": "Adopt the budget", "quorum_percent": 50, "closes_at": "2099-01-01T00:00:00Z"}'
@@ -35,12 +39,12 @@ invitation for a token, and Ann leaves her vote to Bo:
     call $ADMIN_TOKEN POST /motions/1/close
     sleep 2
     call $ADMIN_TOKEN GET /motions/1/result
-    call $ann GET /motions/1/trace
+    call $cy GET /motions/1/trace
 
 The last two print:
 
-    {"eligible":2,"counted":2,"yes":2,"no":0,"abstaining":0,"unused":0,"recused":0,"quorum_needed":1,"has_quorum":true}
-    {"is_final":true,"fate":"yes","cast_by":3,"chain":[{"member_id":2,"passed_over":[]},{"member_id":3,"passed_over":[]}]}
+    {"eligible":3,"counted":3,"yes":3,"no":0,"abstaining":0,"unused":0,"recused":0,"quorum_needed":2,"has_quorum":true,"direct":1,"by_topic":1,"by_standing":1}
+    {"is_final":true,"fate":"yes","cast_by":3,"chain":[{"member_id":4,"via":null,"passed_over":[]},{"member_id":2,"via":"standing","passed_over":[]},{"member_id":3,"via":"topic","passed_over":[]}]}
 
 ## Routes
 
@@ -60,7 +64,8 @@ it gets 403 `invitation_only`.
 | `DELETE /members/:id` | Secretary | Ends the membership |
 | `GET /topics`, `/motions`, `/motions/:id` | Anyone signed in | |
 | `POST /topics` | Board | `name` |
-| `GET`, `PUT /topics/:id/proxies` | A member, for themselves | `proxies`: members' ids, best first. `[]` withdraws them |
+| `GET`, `PUT /me/proxies` | A member, for themselves | Their standing `proxies`: members' ids, best first. `[]` withdraws them |
+| `GET`, `PUT /topics/:id/proxies` | A member, for themselves | The topic's `proxies`, likewise, and optionally `use_standing`. The reply has both, and `in_effect` |
 | `POST /motions` | Board | `topic_id`, `title`, `quorum_percent`, `closes_at`, and optionally `text` |
 | `GET`, `PUT`, `DELETE /motions/:id/ballot` | A member, for themselves | `choice`: `yes`, `no` or `abstain` |
 | `GET /motions/:id/recusals` | Anyone signed in | |
@@ -76,6 +81,11 @@ While a secretary is recused from an open motion, they get 403 `recused` if they
 recuse another member from it or lift another's recusal, or to invite or end the membership of another
 member on its roll. What they did before stands, and they keep their other powers.
 
+A member's list `in_effect` on a topic is their topic proxies and then their standing proxies, and
+someone in both comes once, as a topic proxy. While `use_standing` is false it's the topic list alone,
+also for votes that they carry. That starts true, and stays as it was if it's left out. Any change
+applies at once to open motions, and never to closed ones.
+
 A motion's `stage` goes from `open` to `closed`, and then to `counted`, usually within a second.
 Until then, the result and the votes get 409. A list has `items`, takes `?limit=`, and goes on with
 `?after=` and the last page's `next`. To retry a write safely, send an `Idempotency-Key` header.
@@ -85,9 +95,15 @@ A trace's `fate` is `yes`, `no`, `abstain`, `unused` or `recused`, or `sealed` i
 has the vote and the motion hasn't been counted. Each link in its `chain` lists the better-ranked
 proxies who were `passed_over`, as `recused`, `not_on_roll`, `loops_back` (they're on the chain
 already) or `dead_end` (every way from them stops short of a ballot, or leads back to the chain).
+Links and passed-over proxies have a `via`, `topic` or `standing`, for the list that named them. On the
+first link it's `null`.
 
-There may be 10,000 members, each with 10 proxies for a topic. The most tangled such roll that we
-tried took about five seconds to count.
+A result splits the counted and abstaining votes into `direct` (the member's own ballot), `by_topic`
+(through topic proxies alone) and `by_standing` (with at least one step to a standing proxy).
+
+There may be 10,000 members, each with 10 proxies for a topic and 10 standing ones. The most tangled
+such roll that we tried took about 11 seconds to count. A trace took about 0.1 s, even one that
+passes through every member, which is 11 MB.
 
 ## Limits that remain
 
@@ -101,12 +117,14 @@ tried took about five seconds to count.
 - Tokens from before there were invitations are still full tokens, so members should replace them.
   Stop every copy of a build from that time before you upgrade, since it would take an invitation for
   a full token. It won't start again on the upgraded database.
+- Likewise, stop every copy of a build from before there were standing lists, since it would put
+  motions without them. It won't start again either.
 
 ## What's proved, and what's tested
 
 ### Proved
 
-Of the count, for every roll that it's given:
+Of the count, for every roll in which nobody has two seats:
 
 - Counted, abstaining and unused votes add up exactly to the members who aren't recused.
 - The vote of a member who has a ballot, and isn't recused, counts as that ballot says.
@@ -114,16 +132,22 @@ Of the count, for every roll that it's given:
 - A vote only goes to named proxies, and stops at the first ballot. A backup gets it only if no
   better-ranked proxy can reach a ballot without looping back, and it's unused only if no chain
   reaches a ballot. Following it always ends.
+- A member's proxies are their topic list and then, if it's on, the rest of their standing list. So
+  with no standing list, they're just the topic list.
+- A vote passes from a member to a standing proxy only if that member has the list on, and none of
+  their topic proxies can reach a ballot without looping back.
+- `direct`, `by_topic` and `by_standing` add up exactly to the counted and abstaining votes.
 - There's a quorum exactly when the counted and abstaining votes reach the motion's percentage of
   the eligible members, and there's at least one. `quorum_needed` is the fewest that would do.
 - The rows that are made for saving are that count's. There's one vote for each member on the roll,
   under their own id, and the totals are the sums of those votes.
 
-Of a trace, for every roll in which nobody has two seats:
+Of a trace, for the same rolls:
 
 - Its chain is the one that the count follows, from the member to the caster. It lists exactly the
-  proxies who were passed over, each with a true reason.
+  proxies who were passed over, each with a true reason. Every `via` is true.
 - After the count, its fate and its caster are those of the vote that's made for saving.
+  `direct`, `by_topic` and `by_standing` are what you'd get by counting everyone's traces.
 - Before the count, it's the same whichever way the other members voted.
 
 Of roles: only an account that's read as a secretary's passes the check for a secretary, and
@@ -154,6 +178,7 @@ alter or truncate the tables can get round them.
 - A motion is never edited, deleted or reopened, and only an early closing moves its deadline.
 - A result is saved whole, with a vote for each seat, and neither is ever changed or deleted. Its
   totals add up and are those of its votes, and its quorum follows from the motion's percentage.
+  Of `by_topic` and `by_standing`, only their sum is checked here, and that neither is negative.
 - Each saved vote respects its member's recusal and own ballot, and counts as its caster's ballot
   says. The chain between them isn't checked here.
 
@@ -162,8 +187,12 @@ The server compares each trace of a counted motion with the saved vote's caster 
 ### Only tested
 
 - That the right roll reaches the count, and that replies show its answer rightly. Generated
-  histories are compared with a plain model. They have up to three motions, any percentage, and
-  members who join and leave, and compare whole results, votes and traces, both open and counted.
+  histories are compared with a plain model. They have up to three motions, any percentage, both kinds
+  of list, and members who join and leave, and compare whole results, votes and traces, both open and
+  counted.
+- That a change to a list or to `use_standing` reaches every open motion that it bears on, even in a
+  race with a new motion or a closing.
+- That a motion counted before there were standing lists keeps its figures, and gains the right three.
 - That an accepted ballot or recusal is never lost to a race with the closing. The tests include
   crashes, two real copies of the server, requests that stall past the deadline, and other programs
   that write or commit late.
