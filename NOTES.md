@@ -2,7 +2,10 @@
 
 ## Open questions about the spec
 
-None.
+- **May a recused secretary extend the motion?** The ticket says that any secretary may, but rule 11
+  says that a recused one never changes when it closes. The rule stands, so they get 403 `recused`.
+- **May a motion be extended once it has closed, but before it's counted?** The ticket only says that
+  a counted one can't. That would reopen it and break rule 4, so it gets 409 `closed` too.
 
 ## Rules that must always hold
 
@@ -26,6 +29,9 @@ None.
 13. `direct`, `by_topic` and `by_standing` add up exactly to the counted and abstaining votes, and
     agree with the traces.
 14. Where nobody has a standing list, every vote goes where the topic lists alone would send it.
+15. Once an extension has been accepted, the old deadline never closes the motion or makes a ballot
+    late.
+16. An extension changes only that motion's deadline, and never brings it forward.
 
 ## Other rules
 
@@ -46,8 +52,8 @@ The owner has decided these:
 - **The quorum.** A percentage of the eligible members, set for each motion and rounded up. Counted
   and abstaining votes make it up, whether they're direct or by proxy. A motion on which nobody votes
   never has a quorum. The service doesn't say whether a motion carried.
-- **When a motion closes.** At the deadline that it was put with, or earlier if a secretary closes
-  it. Nothing reopens it.
+- **When a motion closes.** At the deadline that it was put with or last extended to, or earlier if a
+  secretary closes it. Nothing reopens it.
 - **What an open trace shows.** Until the count, only its caster sees a ballot. Otherwise a member
   could read every ballot, by naming each colleague as proxy in turn. After the count, a member sees
   the ballot that took their vote, and secretaries see them all. Who has voted isn't secret: even
@@ -73,9 +79,13 @@ The rest are the program's own:
 - Recusing someone again keeps the first reason.
 - Someone who leaves loses their token, and their place and ballot on open motions. It can't be
   undone. They stay in others' lists, where they're passed over, and can't be named again.
-- A motion can't be edited or withdrawn. Closing it early sets its `closes_at` to that moment.
+- A motion can't be withdrawn, or edited but for its deadline. Closing it early sets its `closes_at`
+  to that moment.
+- An extension gets 404, 409 `closed` or 403 `recused` ahead of 400 `bad_deadline`.
 - A write that's still waiting for the database at the deadline is late, though it arrived in time.
   One that's being committed at the closing may be answered just after it, and counts if accepted.
+- The same goes for an extension and the old deadline. While one is being committed just after that,
+  a read may show the motion as `closed`, but a write waits for it.
 - A request is judged by its sender's token and role as they are once all of it has arrived.
 - Recusing a secretary waits for a request of theirs that it would forbid, if that has already passed
   its checks.
