@@ -348,5 +348,21 @@ pub Migrations is db.Schema {
           where vote.motion_id = new.motion_id and vote.cast_by = vote.member_id)
         """,
     ),
+
+    // This takes over from motion_keeps_its_terms. A deadline that's still to come may also be
+    // moved later.
+    db_rules.on_update(
+      "motion_is_only_closed_or_extended",
+      "motion",
+      """
+        new.id = old.id and new.topic_id = old.topic_id and new.title = old.title
+          and new.text = old.text and new.put_by = old.put_by
+          and new.quorum_percent = old.quorum_percent
+          and (new.closes_at = old.closes_at
+            or (new.stage = 'closed' and new.closes_at = now() and old.closes_at > now())
+            or (new.stage = 'open' and new.closes_at > old.closes_at and old.closes_at > now()))
+        """,
+    ),
+    db_rules.drop("motion_keeps_its_terms"),
   ]
 }

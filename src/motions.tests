@@ -76,6 +76,8 @@ test "only a secretary closes a motion early, and only once" {
   })
 }
 
+const terms_rule: Str = "motion_is_only_closed_or_extended"
+
 fn expect_roll_is_frozen() {
   expect breaks(
     "seat_added_before_closing",
@@ -98,6 +100,7 @@ test "the database refuses any change to a closed motion or its roll" {
       "closed_motion_is_final",
       "update motion set stage = 'counted', quorum_percent = 1",
     )
+    expect breaks("closed_motion_is_final", "update motion set closes_at = now() + interval '1h'")
     expect_roll_is_frozen()
   })
 }
@@ -112,9 +115,9 @@ test "the database freezes a roll at the deadline, before any server has marked 
     wait(10s)
     expect test_db.rows("select stage from motion")[0][0] == "open"
     expect_roll_is_frozen()
-    expect breaks("motion_keeps_its_terms", "update motion set closes_at = now() + interval '1h'")
-    expect breaks("motion_keeps_its_terms", "update motion set stage = 'closed', closes_at = now()")
-    expect breaks("motion_keeps_its_terms", "update motion set quorum_percent = 1")
+    expect breaks(terms_rule, "update motion set closes_at = now() + interval '1h'")
+    expect breaks(terms_rule, "update motion set stage = 'closed', closes_at = now()")
+    expect breaks(terms_rule, "update motion set quorum_percent = 1")
 
     start([])
     expect scenes.result_of(motion).int_at("no") == 1
@@ -134,16 +137,30 @@ test "the database refuses to edit or withdraw an open motion, or to hand a seat
       "update motion set text = 'Another'",
       "update motion set put_by = {ann.id}",
       "update motion set quorum_percent = 1",
-      "update motion set closes_at = closes_at + interval '1s'",
+      "update motion set closes_at = closes_at - interval '1s'",
+      "update motion set closes_at = closes_at + interval '1s', quorum_percent = 1",
+      "update motion set closes_at = closes_at + interval '1s', stage = 'closed'",
       "update motion set stage = 'closed', closes_at = now() - interval '1s'",
     ]
 
-    for statement in edits { expect breaks("motion_keeps_its_terms", statement) }
+    for statement in edits { expect breaks(terms_rule, statement) }
     expect breaks("motion_is_kept", "delete from motion where id = {empty}")
     expect breaks("seat_changed_before_closing", "update seat set member_id = 1")
     expect breaks(
       "seat_changed_before_closing",
       "update seat set motion_id = {empty} where motion_id = {other}",
     )
+  })
+}
+
+test "the database lets an open motion's deadline move later, and its roll change until then" {
+  with_server(() => {
+    _ = enroll("ann")
+    _ = new_motion(new_topic("Budget"), open_for: 10s)
+    scenes.write(["update motion set closes_at = closes_at + interval '10s'"])
+    wait(10s)
+    scenes.write(["update seat set ballot = 'no'"])
+    wait(10s)
+    expect_roll_is_frozen()
   })
 }
