@@ -72,14 +72,21 @@ it gets 403 `invitation_only`.
 | `PUT /motions/:id/recusals/:member_id` | That member, or a secretary | `reason` |
 | `DELETE /motions/:id/recusals/:member_id` | Another who is a secretary | |
 | `POST /motions/:id/close` | Secretary | Closes it before its deadline |
+| `POST /motions/:id/extend` | Secretary | A later `closes_at`. The reply is the motion |
 | `GET /motions/:id/result` | Secretary | The totals and the quorum |
 | `GET /motions/:id/votes` | Secretary | Each member's vote, and whose ballot took it |
 | `GET /motions/:id/votes/:member_id` | Secretary | That member's trace |
 | `GET /motions/:id/trace` | A member, for themselves | Their trace |
 
-While a secretary is recused from an open motion, they get 403 `recused` if they try to close it, to
-recuse another member from it or lift another's recusal, or to invite or end the membership of another
-member on its roll. What they did before stands, and they keep their other powers.
+While a secretary is recused from an open motion, they get 403 `recused` if they try to close or
+extend it, to recuse another member from it or lift another's recusal, or to invite or end the
+membership of another member on its roll. What they did before stands, and they keep their other
+powers.
+
+An open motion can be extended as often as needed, and goes on as if it had been put with the later
+deadline, with the same roll and ballots. A time that isn't later than the present deadline, or is
+past the year 9999, gets 400 `bad_deadline`. Once the motion has closed, counted or not, the reply is
+409 `closed`.
 
 A member's list `in_effect` on a topic is their topic proxies and then their standing proxies, and
 someone in both comes once, as a topic proxy. While `use_standing` is false it's the topic list alone,

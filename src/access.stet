@@ -294,7 +294,8 @@ pub fn motions(_: Caller) -> sql.Rows<Motions> { Motions.rows().read_only() }
 
 pub fn motions_for_board(_: Board) -> sql.Writable<Motions, sql.Everyone> { Motions.rows() }
 
-pub fn motion_to_close(
+// The motion to close early, or to extend.
+pub fn motion_for_secretary(
   secretary: Secretary,
   edit tx: Tx,
   id: Int,

@@ -1,7 +1,7 @@
 import keys
 import server/scenarios { wait }
 import server/two_worlds
-import ./scenes { admin, close, enroll, new_motion, new_topic, recuse, with_server }
+import ./scenes { admin, close, enroll, extend, new_motion, new_topic, recuse, with_server }
 
 with scenarios
 with Keys, keys.KeyChecks = scenes.test_keys()
@@ -59,6 +59,8 @@ test "before the count, no reply to anyone else depends on which way a member vo
         () => ann.votes(motion, one),
         () => ann.votes(motion, other),
       )
+
+      for person in [bo, cy, dee] { _ = extend(person.client, motion, "{Clock.now() + 2h}") }
 
       // Dee also looks while Ann's ballot is set aside, and once it has her own vote.
       _ = recuse(dee.client, motion, ann.id)

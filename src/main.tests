@@ -9,7 +9,7 @@ import server/request_search
 import server/scenarios { wait }
 import server/test_db
 import ./scenes {
-  Person, admin, enroll, motion_json, new_motion, new_topic, recuse, result_of, with_server,
+  Person, admin, enroll, extend, motion_json, new_motion, new_topic, recuse, result_of, with_server,
 }
 
 with scenarios
@@ -227,6 +227,7 @@ fn set_up_foundation(name: Str) -> Customer {
   for person in [secretary, board] { _ = admin().delete("{recusals}/{person.id}") }
   _ = recuse(secretary.client, current, member.id)
   _ = secretary.client.delete("{recusals}/{member.id}")
+  _ = extend(secretary.client, current, "{Clock.now() + 2h}")
   _ = secretary.client.post("/motions/{past}/close", "")
   _ = result_of(past)
   _ = secretary.client.get("/motions/{past}/votes/{member.id}")
@@ -245,6 +246,7 @@ fn set_up_foundation(name: Str) -> Customer {
       ([member.client], "select seat::text from seat where member_id <> {member.id}"),
       ([member.client], "select account::text from account where id <> {member.id}"),
       ([member.client], "select motion::text from motion"),
+      ([secretary.client, board.client], "select motion::text from motion where id = {past}"),
       ([secretary.client, board.client], "select * from proxy where member_id = {member.id}"),
       (
         [secretary.client, board.client],
@@ -264,10 +266,10 @@ fn set_up_foundation(name: Str) -> Customer {
       ([secretary.client, board.client, member.client], new_or_invited_secretaries),
     ],
     refused: [
-      (member.client, "POST /motions /topics /members /motions/:id/close"),
+      (member.client, "POST /motions /topics /members /motions/:id/close /motions/:id/extend"),
       (board.client, "GET /motions/:id/result /motions/:id/votes"),
       (member.client, "GET /motions/:id/result /motions/:id/votes"),
-      (board.client, "POST /members /motions/:id/close"),
+      (board.client, "POST /members /motions/:id/close /motions/:id/extend"),
     ],
   }
 }

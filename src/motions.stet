@@ -16,6 +16,7 @@ pub fn add_routes(edit router: http.Router<access.Bearer>) {
   router.query("GET /motions/:id", show_motion)
   router.change("POST /motions", put_motion)
   router.change("POST /motions/:id/close", close_early)
+  router.change("POST /motions/:id/extend", extend)
 }
 
 pub type Stage = open | closed | counted
@@ -50,10 +51,10 @@ pub fn show_motion(caller: Caller, edit tx: Tx, id: Int) -> Motion {
   error.found(tx.find<Motion>(as_of_now(caller), id))
 }
 
-pub fn must_be_open(caller: Caller, edit tx: Tx, id: Int) {
-  if show_motion(caller, edit tx, id).stage != :open {
-    fail error.conflict("the motion has closed", code: "closed")
-  }
+pub fn must_be_open(caller: Caller, edit tx: Tx, id: Int) -> ignorable Motion {
+  motion = show_motion(caller, edit tx, id)
+  if motion.stage != :open { fail error.conflict("the motion has closed", code: "closed") }
+  motion
 }
 
 type Title = Text where 1 <= it.char_count() <= 200
@@ -98,8 +99,27 @@ fn put_motion(board: Board, edit tx: Tx, new: NewMotion) -> Created<Motion> {
 
 fn close_early(secretary: Secretary, edit tx: Tx, id: Int) -> Motion {
   must_be_open(secretary.caller, edit tx, id)
-  motion = access.motion_to_close(secretary, edit tx, id)
+  motion = access.motion_for_secretary(secretary, edit tx, id)
   row.required(
     tx.execute_one<Motion>("update {motion} set stage = 'closed', closes_at = now() returning *")
+  )
+}
+
+data NewDeadline is Json { closes_at: Moment }
+
+// The count and the rules on seats read the deadline from the motion's row, so nothing else
+// changes.
+fn extend(secretary: Secretary, edit tx: Tx, id: Int, new: NewDeadline) -> Motion {
+  present = must_be_open(secretary.caller, edit tx, id).closes_at
+  motion = access.motion_for_secretary(secretary, edit tx, id)
+  if new.closes_at <= present or new.closes_at > last_deadline {
+    fail error.bad_request(
+      "closes_at has to be between the present deadline and the year 9999",
+      code: "bad_deadline",
+    )
+  }
+
+  row.required(
+    tx.execute_one<Motion>("update {motion} set closes_at = {new.closes_at} returning *")
   )
 }

@@ -3,7 +3,7 @@ import tasks
 import server/scenarios { wait }
 import server/test_db
 import ./scenes {
-  admin, close, enroll, enroll_four, is_forbidden, new_motion, new_topic, recuse, result_of,
+  admin, close, enroll, enroll_four, extend, is_forbidden, new_motion, new_topic, recuse, result_of,
   with_server,
 }
 
@@ -92,6 +92,7 @@ test "a recused secretary can't steer the motion" {
     expect is_forbidden(recuse(sam.client, motion, bo.id), "recused")
     expect is_forbidden(sam.client.delete("/motions/{motion}/recusals/{tess.id}"), "recused")
     expect is_forbidden(sam.client.post("/motions/{motion}/close", ""), "recused")
+    expect is_forbidden(extend(sam.client, motion, "2099-01-01T00:00:00Z"), "recused")
     for person in [bo, tess] {
       expect is_forbidden(sam.client.delete("/members/{person.id}"), "recused")
       expect is_forbidden(sam.client.post("/members/{person.id}/token", ""), "recused")
@@ -112,6 +113,7 @@ test "a recused secretary keeps their other powers" {
     (motion, other) = (new_motion(pay), new_motion(pay))
     _ = recuse(admin(), motion, sam.id)
     expect recuse(sam.client, other, bo.id).status() == 204
+    expect extend(sam.client, other, "2099-01-01T00:00:00Z").status() == 200
     expect sam.client.post("/motions/{other}/close", "").status() == 200
 
     added = sam.client.post("/members", `{"name":"cy"}`)

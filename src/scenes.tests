@@ -85,6 +85,10 @@ pub fn recuse(client: TestClient, motion: Int, member: Int) -> Reply {
   client.put("/motions/{motion}/recusals/{member}", `{"reason":"Works for the bidder"}`)
 }
 
+pub fn extend(client: TestClient, motion: Int, closes_at: Str) -> Reply {
+  client.post("/motions/{motion}/extend", json.object().put("closes_at", closes_at).finish())
+}
+
 // All that a request can change.
 pub fn stored_rows() -> List<List<Text?>> {
   test_db.rows("""

@@ -1,0 +1,213 @@
+// A secretary moves a motion's deadline.
+import json
+import keys
+import sql
+import server/scenarios { Reply, anonymous, kill, start, wait }
+import server/test_db
+import ./database
+import ./main
+import ./scenes {
+  Person, admin, enroll, extend, is_forbidden, new_topic, recuse, result_of, stored_rows,
+  with_server,
+}
+
+with scenarios
+with Keys, keys.KeyChecks = scenes.test_keys()
+
+const budget = 1
+const motion = 1
+const january: Str = "2099-01-01T00:00:00.000Z"
+const february: Str = "2099-02-01T00:00:00.000Z"
+
+fn Person.puts(self, closes_at: Str) -> Reply {
+  body = json.object()
+    .put("topic_id", budget)
+    .put("title", "Adopt the budget")
+    .put("quorum_percent", 50)
+    .put("closes_at", closes_at)
+  @client.post("/motions", body.finish())
+}
+
+// Returns Ann, Bo, Cy and Sam. Bo puts the motion, which closes in January 2099 by default.
+fn set_up(open_for: Duration? = none) -> (Person, Person, Person, Person) {
+  (ann, bo, cy, sam) =
+    (enroll("ann"), enroll("bo", "board"), enroll("cy"), enroll("sam", "secretary"))
+  _ = new_topic("Budget")
+  closes_at = if open_for is some(time) { "{Clock.now() + time}" } else { copy january }
+  expect bo.puts(closes_at).int_at("id") == motion
+  (ann, bo, cy, sam)
+}
+
+fn shown() -> Reply { admin().get("/motions/{motion}") }
+
+fn is_refused(reply: Reply, status: Int, code: Str) -> Bool {
+  reply.status() == status and reply.text_at("code") == code
+}
+
+test "a secretary or the admin moves one motion's deadline, and nothing else" {
+  with_server(() => {
+    (ann, bo, _, sam) = set_up()
+    _ = ann.votes(motion, "yes")
+    (before, other, rows) = (shown().body, bo.puts(january).body, stored_rows())
+    extended = extend(sam.client, motion, "2099-02-01T05:30:00+05:30")
+    expect extended.status() == 200 and extended.text_at("closes_at") == february
+    expect extended.body == before.replace(january, february)
+    expect ann.client.get("/motions/{motion}").body == extended.body
+    expect ann.client.get("/motions").json_at("items") == "[{other},{extended.body}]"
+
+    expect extend(admin(), motion, "2099-03-01T00:00:00Z").status() == 200
+    expect shown().text_at("closes_at") == "2099-03-01T00:00:00.000Z"
+    expect ann.client.get("/motions/2").body == other
+    expect stored_rows().size == rows.size and stored_rows().count(row => not rows.has(row)) == 1
+  })
+}
+
+test "an extended motion stays open past its old deadline, and is counted at the new one" {
+  with_server(() => {
+    (ann, bo, cy, sam) = set_up(open_for: 3s)
+    put_at = Clock.now()
+    _ = ann.votes(motion, "yes")
+    expect extend(sam.client, motion, "{put_at + 8s}").status() == 200
+
+    wait(put_at + 5s - Clock.now())
+    expect shown().text_at("stage") == "open"
+    expect is_refused(sam.client.get("/motions/{motion}/result"), 409, "open")
+    expect bo.votes(motion, "no").status() == 200
+
+    wait(put_at + 9s - Clock.now())
+    expect shown().text_at("stage") == "counted"
+    expect is_refused(cy.votes(motion, "yes"), 409, "closed")
+    expect result_of(motion).body
+      == `{"eligible":4,"counted":2,"yes":1,"no":1,"abstaining":0,"unused":2,"recused":0,`
+        + `"quorum_needed":2,"has_quorum":true,"direct":2,"by_topic":0,"by_standing":0}`
+  })
+}
+
+test "an extended motion keeps its roll, follows new proxies, and can be closed early" {
+  with_server(() => {
+    (ann, bo, cy, sam) = set_up(open_for: 3s)
+    put_at = Clock.now()
+    _ = ann.names(budget, [bo.id])
+    _ = bo.votes(motion, "yes")
+    _ = recuse(cy.client, motion, cy.id)
+    di = enroll("di")
+    expect extend(sam.client, motion, "{put_at + 3s + 1h}").status() == 200
+
+    wait(put_at + 5s - Clock.now())
+    expect is_forbidden(di.votes(motion, "no"), "not_on_roll")
+    expect is_forbidden(cy.votes(motion, "no"), "recused")
+    traced = ann.client.get("/motions/{motion}/trace")
+    expect traced.text_at("fate") == "sealed" and traced.int_at("cast_by") == bo.id
+
+    _ = sam.names_standing([ann.id])
+    expect sam.client.post("/motions/{motion}/close", "").is_time_near("closes_at", 0s)
+    expect result_of(motion).body
+      == `{"eligible":3,"counted":3,"yes":3,"no":0,"abstaining":0,"unused":0,"recused":1,`
+        + `"quorum_needed":2,"has_quorum":true,"direct":1,"by_topic":1,"by_standing":1}`
+  })
+}
+
+test "a new deadline has to be later than the present one, and within the year 9999" {
+  with_server(() => {
+    (_, _, _, sam) = set_up()
+    before = stored_rows()
+    for time in [
+      "2099-01-01T00:00:00Z", "2098-12-31T00:00:00Z", "2020-01-01T00:00:00Z",
+      "9999-12-31T23:59:59-01:00", "2099-01-01T05:30:00+05:30", "2099-01-01T00:00:00.0000001Z",
+    ] {
+      expect is_refused(extend(sam.client, motion, time), 400, "bad_deadline")
+    }
+
+    for body in [
+      `{}`,
+      `{"closes_at":"2099-02-01"}`,
+      `{"closes_at":"2099-02-01T00:00:00Z","quorum_percent":1}`,
+    ] {
+      expect sam.client.post("/motions/{motion}/extend", body).status() == 400
+    }
+
+    expect stored_rows() == before
+    for time in ["2099-01-01T00:00:00.000001Z", "9999-12-31T23:59:59.000Z"] {
+      expect extend(sam.client, motion, time).text_at("closes_at") == time
+    }
+  })
+}
+
+test "only a secretary with a full token extends a motion, and only one that exists" {
+  with_server(() => {
+    (ann, bo, _, sam) = set_up()
+    before = shown().body
+    for person in [ann, bo] {
+      expect extend(person.client, motion, february).status() == 403
+    }
+
+    expect extend(anonymous(), motion, february).status() == 401
+    expect extend(sam.client, 999, february).status() == 404
+    invited = scenes.issue(admin(), sam.id)
+    expect is_forbidden(extend(invited.client, motion, february), "invitation_only")
+    expect shown().body == before
+  })
+}
+
+test "a motion that has been counted can't be extended" {
+  with_server(() => {
+    (_, _, _, sam) = set_up()
+    expect sam.client.post("/motions/{motion}/close", "").status() == 200
+    _ = result_of(motion)
+    before = stored_rows()
+    expect is_refused(extend(sam.client, motion, february), 409, "closed")
+    expect stored_rows() == before
+  })
+}
+
+test "nor can one that has closed, and is still to be counted" {
+  with_server(() => {
+    (_, _, _, sam) = set_up(open_for: 1h)
+    if each(true, false) {
+      expect sam.client.post("/motions/{motion}/close", "").status() == 200
+    } else {
+      scenarios.move_clock(1h)
+    }
+
+    expect is_refused(extend(sam.client, motion, february), 409, "closed")
+    expect shown().text_at("stage") == "closed"
+  })
+}
+
+test "a recused secretary's limits last until the new deadline" {
+  with_server(() => {
+    (ann, _, _, sam) = set_up(open_for: 3s)
+    _ = recuse(sam.client, motion, sam.id)
+    expect extend(admin(), motion, january).status() == 200
+
+    wait(5s)
+    expect is_forbidden(extend(sam.client, motion, february), "recused")
+    expect is_forbidden(sam.client.delete("/members/{ann.id}"), "recused")
+    expect admin().delete("/motions/{motion}/recusals/{sam.id}").status() == 204
+    expect extend(sam.client, motion, february).status() == 200
+  })
+}
+
+// As the earlier build left them: the motion is open, and Ann has voted no.
+const old_rows: Sql = """
+  insert into account (name, role, is_member) values
+    ('ann', 'member', true), ('bo', 'board', true), ('cy', 'member', true),
+    ('sam', 'secretary', true);
+  insert into topic (name) values ('Budget');
+  insert into motion (topic_id, title, text, put_by, quorum_percent, closes_at)
+  values (1, 'Adopt the budget', '', 3, 50, '2099-01-01T00:00:00Z');
+  insert into seat (motion_id, member_id, proxies, ballot)
+  values (1, 2, '\{}', 'no'), (1, 3, '\{}', null), (1, 4, '\{}', null), (1, 5, '\{}', null)
+  """
+
+test "a motion that was open before the upgrade can be extended, and that outlasts a restart" {
+  before_extensions = database.Migrations.steps[..38]
+  test_db.run(main.main, before_extensions, inserts: [old_rows], () => {
+    (ann, sam) = (scenes.sign_in(2, "ann"), scenes.sign_in(5, "sam"))
+    expect extend(sam.client, motion, february).status() == 200
+    kill()
+    start([])
+    expect shown().text_at("closes_at") == february
+    expect ann.client.get("/motions/{motion}/ballot").text_at("choice") == "no"
+  })
+}
