@@ -364,5 +364,29 @@ pub Migrations is db.Schema {
         """,
     ),
     db_rules.drop("motion_keeps_its_terms"),
+
+    // This does for an extension what written_before_the_deadline does for a seat. Otherwise one
+    // that began in time could reopen a motion that had closed since.
+    db.step(
+      "written_before_the_old_deadline",
+      """
+        create function written_before_the_old_deadline() returns trigger language plpgsql as $$
+        begin
+          if old.closes_at <= clock_timestamp() then
+            raise serialization_failure using message = 'the motion closed during this transaction';
+          end if;
+          return null;
+        end $$;
+        create constraint trigger written_before_the_old_deadline
+          after update on motion deferrable initially deferred
+          for each row when (new.closes_at > old.closes_at)
+          execute function written_before_the_old_deadline();
+        do $$ begin
+          execute format(
+            'alter function written_before_the_old_deadline() set search_path = %I, pg_temp',
+            current_schema());
+        end $$
+        """,
+    ).ignorable(),
   ]
 }

@@ -87,6 +87,25 @@ def try_hiding_behind_a_closing(topic):
         assert result_of(motion)["no"] == 0
 
 
+def try_reopening(topic):
+    """Each extends a motion before the deadline or after it, and commits after. No server is up."""
+    cases = list(itertools.product(LEVELS, (False, True)))
+    with server():
+        motions = [put_motion(topic, 10) for _ in cases]
+
+    def attempt(case, motion):
+        level, is_made_late = case
+        change = f"update motion set closes_at = closes_at + interval '1h' where id = {motion}"
+        deadline = psql(f"select extract(epoch from closes_at) from motion where id = {motion}")[0][0]
+        wait = f"select pg_sleep_until(to_timestamp({deadline} + 1))"
+        steps = f"{wait}; {change}" if is_made_late else f"{change}; {wait}"
+        return psql(f"begin isolation level {level}; {steps}; commit;")[1]
+
+    with ThreadPoolExecutor(len(cases)) as pool:
+        errors = list(pool.map(attempt, cases, motions))
+    assert all("40001" in error and "the motion closed" in error for error in errors), errors
+
+
 def try_stalled_requests(topic, voter, token):
     """Each waits for a lock until after the deadline, and is then answered as a late one would be."""
     with server(), ThreadPoolExecutor(6) as pool:
@@ -119,4 +138,5 @@ with server():
     flo = enroll("Flo")
 try_other_programs(budget, *flo)
 try_hiding_behind_a_closing(budget)
+try_reopening(budget)
 try_stalled_requests(budget, *flo)
