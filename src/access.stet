@@ -177,6 +177,7 @@ pub fn MayGive.set_role(self, edit tx: Tx, member_id: Int) -> Account {
 // The account stays, since closed motions refer to it. Others' lists of proxies may still name it,
 // and a count passes over it.
 pub fn end_membership(secretary: Secretary, edit tx: Tx, member_id: Int) {
+  wait_for_extensions(edit tx)
   if member_id != secretary.caller.id {
     must_not_be_recused(edit tx, secretary.caller.id, open_rolls_with(member_id))
   }
@@ -213,6 +214,7 @@ pub fn may_issue(holder: TokenHolder, member_id: Int) -> MayIssue {
 pub fn MayIssue.issue(self, edit tx: Tx, token_hash: [u8; 32]) {
   members = Accounts.rows().where("is_member")
   if @is_invitation {
+    wait_for_extensions(edit tx)
     must_not_be_recused(edit tx, @issuer_id, open_rolls_with(@member_id))
     invited = error.found(tx.find<Account>(members, @member_id))
     must_be_theirs_to_hand_out(invited.role, @issuer_id)
@@ -302,6 +304,15 @@ pub fn motion_for_secretary(
 ) -> sql.Writable<Motions, sql.Everyone> {
   must_not_be_recused(edit tx, secretary.caller.id, open_roll(id))
   Motions.rows().where("id = {id}")
+}
+
+// An extension that was in time may still be committing just after the old deadline. So a change
+// calls this before it takes a motion to have closed. If there is one, it waits and is run again.
+// Nothing else conflicts with this lock, so it doesn't hold up the count.
+pub fn wait_for_extensions(edit tx: Tx) {
+  _ = tx.all<Int>(
+    "select id from {Motions.rows()} where stage = 'open' and closes_at <= now() for key share"
+  )
 }
 
 pub type Seats {}

@@ -163,14 +163,19 @@ test "a motion that has been counted can't be extended" {
 test "nor can one that has closed, and is still to be counted" {
   with_server(() => {
     (_, _, _, sam) = set_up(open_for: 1h)
+    scenes.hold_back_the_count()
     if each(true, false) {
       expect sam.client.post("/motions/{motion}/close", "").status() == 200
     } else {
       scenarios.move_clock(1h)
     }
 
-    expect is_refused(extend(sam.client, motion, february), 409, "closed")
-    expect shown().text_at("stage") == "closed"
+    // The second try comes once its row has been marked as closed.
+    for _ in 0..2 {
+      expect is_refused(extend(sam.client, motion, february), 409, "closed")
+      expect shown().text_at("stage") == "closed"
+      wait(1s)
+    }
   })
 }
 

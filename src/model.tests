@@ -19,6 +19,9 @@ type Few = List<Who> where it.size <= 4
 type Topic = budget | licenses
 type Pick = yes | no | abstain
 type Quorum = Int where 0 <= it <= 100
+
+// How many hours a deadline is asked to move.
+type Shift = Int where -1 <= it <= 2
 type Role = member | board | secretary
 
 // Sam and Tess are the first two founders, who begin as secretaries. Ann is the third, and doesn't.
@@ -33,6 +36,7 @@ type Duty =
   | recuse(Who, Which)
   | lift(Who, Which)
   | close(Which)
+  | extend(Which, Shift)
 
 type Action =
   | name(Who, Topic, Few)
@@ -78,13 +82,26 @@ fn Member.lists_json(self) -> Text {
     .finish()
 }
 
-data Motion { id: Int, topic: Topic, quorum: Quorum, hours_left: Int, roll: Map<Int, Member> }
+data Motion {
+  id: Int,
+  topic: Topic,
+  quorum: Quorum,
+  closes_at: Moment,
+  hours_left: Int,
+  roll: Map<Int, Member>,
+}
 
 fn Motion.is_open(self) -> Bool { @hours_left > 0 }
 
 fn Motion.member(self, id: Int) -> Member { @roll.get(id) else panic("not on the roll") }
 
 fn Motion.bars(self, id: Int) -> Bool { @is_open() and @roll.has(id) and @member(id).is_recused }
+
+fn Motion.status_of_extension(self, secretary: Int, hours: Shift) -> Int {
+  if not @is_open() { return 409 }
+  if @bars(secretary) { return 403 }
+  if hours > 0 { 200 } else { 400 }
+}
 
 // These two return the status that the server should answer with.
 fn Motion.set_ballot(edit self, id: Int, pick: Pick?) -> Int {
@@ -330,6 +347,17 @@ fn World.close(edit self, sender: Person, which: Which) {
   if status == 200 { motion.hours_left = 0 }
 }
 
+fn World.extend(edit self, sender: Person, which: Which, hours: Shift) {
+  refusal = @refusal(sender)
+  edit motion = @motion(which)
+  status = refusal else motion.status_of_extension(sender.id, hours)
+  closes_at = motion.closes_at + 1h * hours
+  expect scenes.extend(sender.client, motion.id, "{closes_at}").status() == status
+  if status != 200 { return }
+  motion.closes_at = closes_at
+  motion.hours_left += hours
+}
+
 // The member as they would be on a new motion's roll.
 fn World.member_on(self, topic: Topic, id: Int) -> Member {
   Member {
@@ -395,7 +423,7 @@ fn World.put(edit self, topic: Topic, quorum: Quorum) {
     roll[person.id] = @member_on(topic, person.id)
   }
 
-  @motions.push(Motion { id, topic, quorum, hours_left, roll })
+  @motions.push(Motion { id, topic, quorum, closes_at: scenes.deadline_of(id), hours_left, roll })
 }
 
 fn World.do_duty(edit self, sender: Person, duty: Duty) {
@@ -407,6 +435,7 @@ fn World.do_duty(edit self, sender: Person, duty: Duty) {
     :recuse(who, which) => @set_recused(sender, @person(who).id, which, true)
     :lift(who, which) => @set_recused(sender, @person(who).id, which, false)
     :close(which) => @close(sender, which)
+    :extend(which, hours) => @extend(sender, which, hours)
   }
 }
 
@@ -441,7 +470,9 @@ fn World.expect_own_traces(self, motion: Motion) {
 
 fn World.expect_open_traces(self) {
   for motion in @motions {
-    if motion.is_open() { @expect_own_traces(motion) }
+    if not motion.is_open() { continue }
+    expect scenes.deadline_of(motion.id) == motion.closes_at
+    @expect_own_traces(motion)
   }
 }
 
@@ -465,7 +496,8 @@ fn World.expect_counted(self, motion: Motion) {
   }
 }
 
-// The first motion closes between `before` and `after`, unless it has already.
+// The first motion closes between `before` and `after`, unless it has already, or an extension
+// carries it past that hour.
 fn play(quorum: Quorum, before: [Action], is_closed_early: Bool, after: [Action]) {
   with_server(() => {
     var world = World { topics: [new_topic("Budget"), new_topic("Licenses")] }
@@ -486,7 +518,7 @@ fn play(quorum: Quorum, before: [Action], is_closed_early: Bool, after: [Action]
     for action in after { world.act(action) }
     world.expect_open_traces()
 
-    for _ in 0..max_motions { world.act(:pass_an_hour) }
+    while world.motions.any(motion => motion.is_open()) { world.act(:pass_an_hour) }
     for motion in world.motions { world.expect_counted(motion) }
     world.expect_roles()
   })
@@ -560,4 +592,31 @@ test "three motions that overlap agree with the model, as members join and leave
     :by(:admin, :leave(3)),
   ]
   play(80, before, each(true, false), after)
+}
+
+test "a motion that's extended past another's deadline agrees with the model" {
+  before: List<Action> = [
+    :put(:budget, 50),
+    :vote(4, 0, :yes),
+    :vote(4, 1, :yes),
+    :by(:admin, :recuse(0, 0)),
+    :by(:sam, :extend(0, 1)),
+    :by(:ann, :extend(0, 1)),
+    :by(:tess, :extend(0, -1)),
+    :by(:tess, :extend(0, 2)),
+    :by(:admin, :join(:member)),
+    :pass_an_hour,
+  ]
+
+  after: List<Action> = [
+    :by(:tess, :extend(1, 2)),
+    :by(:admin, :extend(0, 1)),
+    :pass_an_hour,
+    :vote(5, 0, :no),
+    :vote(2, 0, :no),
+    :name(1, :budget, [2]),
+    :by(:tess, :lift(0, 0)),
+    :by(:sam, :leave(3)),
+  ]
+  play(50, before, each(true, false), after)
 }

@@ -53,8 +53,9 @@ pub fn show_motion(caller: Caller, edit tx: Tx, id: Int) -> Motion {
 
 pub fn must_be_open(caller: Caller, edit tx: Tx, id: Int) -> ignorable Motion {
   motion = show_motion(caller, edit tx, id)
-  if motion.stage != :open { fail error.conflict("the motion has closed", code: "closed") }
-  motion
+  if motion.stage == :open { return motion }
+  access.wait_for_extensions(edit tx)
+  fail error.conflict("the motion has closed", code: "closed")
 }
 
 type Title = Text where 1 <= it.char_count() <= 200
@@ -119,6 +120,8 @@ fn extend(secretary: Secretary, edit tx: Tx, id: Int, new: NewDeadline) -> Motio
     )
   }
 
+  // `access.wait_for_extensions` waits for this lock. The update's own is too weak.
+  _ = tx.one<Int>("select id from {motion} for update")
   row.required(
     tx.execute_one<Motion>("update {motion} set closes_at = {new.closes_at} returning *")
   )

@@ -13,6 +13,9 @@ test "the board puts a motion, and members see it open until its deadline" {
     id = bo.client.post("/motions", motion_json(budget, open_for: 10s)).int_at("id")
     expect ann.client.get("/motions").int_at("items.0.put_by") == bo.id
     expect ann.client.get("/motions/{id}").text_at("stage") == "open"
+
+    // This keeps the count from marking its row, so the deadline alone has to close it.
+    scenes.write(["alter table motion add check (stage = 'open')"])
     wait(10s)
     expect ann.client.get("/motions/{id}").text_at("stage") == "closed"
   })
@@ -94,6 +97,7 @@ fn expect_roll_is_frozen() {
 test "the database refuses any change to a closed motion or its roll" {
   with_server(() => {
     _ = enroll("ann")
+    scenes.hold_back_the_count()
     _ = admin().post("/motions/{new_motion(new_topic("Budget"))}/close", "")
     expect breaks("closed_motion_is_final", "update motion set stage = 'open'")
     expect breaks(

@@ -3,6 +3,7 @@
 import json
 import keys { FakeKeys }
 import sql
+import time
 import server/db { Schema }
 import server/scenarios { Reply, TestClient, as_user, becomes_true }
 import server/test_db
@@ -77,6 +78,10 @@ pub fn new_motion(topic: Int, quorum_percent: Int = 50, open_for: Duration = 1h)
   admin().post("/motions", motion_json(topic, quorum_percent, open_for)).int_at("id")
 }
 
+pub fn deadline_of(motion: Int) -> Moment {
+  time.parse(admin().get("/motions/{motion}").text_at("closes_at")) else panic("not a time")
+}
+
 pub fn Person.votes(self, motion: Int, choice: Str) -> Reply {
   @client.put("/motions/{motion}/ballot", json.object().put("choice", choice).finish())
 }
@@ -107,6 +112,9 @@ pub fn write(statements: [sql.Sql]) {
     })
   }
 }
+
+// From now on no motion gets counted, so a test of one that's only closed doesn't race the count.
+pub fn hold_back_the_count() { write(["alter table result add check (false)"]) }
 
 // Sends statements that no route would, and says whether the rule or constraint `name` stopped
 // them.

@@ -49,7 +49,44 @@ def try_stalled_extension(pool, topic):
     assert call(ADMIN, "GET", f"/motions/{motion}")["closes_at"] == deadline
 
 
+def try_slow_commit(pool, topic):
+    """It has passed every check in time, but nobody can see it until after the old deadline."""
+    (flo, flos), (_, ann), (_, bo), (_, cy) = [enroll(name) for name in ("Flo", "Ann", "Bo", "Cy")]
+    (dee, _), (eve, _), (gus, _) = [enroll(name) for name in ("Dee", "Eve", "Gus")]
+    sam, sams = enroll("Sam", "secretary")
+
+    # This fires after the service's own triggers, and stands in for a slow disk.
+    psql("""
+        create function slow_disk() returns trigger language plpgsql as $$
+        begin perform pg_sleep_until(old.closes_at + interval '4s'); return null; end $$;
+        create constraint trigger zz_slow_disk after update on motion deferrable initially deferred
+          for each row when (new.closes_at > old.closes_at) execute function slow_disk()""")
+    motion = put_motion(topic, 8)
+    path = f"/motions/{motion}"
+    deadline = call(ADMIN, "GET", path)["closes_at"]
+    call(flos, "PUT", f"{path}/ballot", {"choice": "yes"})
+    call(sams, "PUT", f"{path}/recusals/{sam}", {"reason": "It's his own pay"})
+    extension = pool.submit(call, ADMIN, "POST", f"{path}/extend", LATER)
+    wait_until(lambda: has_passed(deadline), 60)
+
+    replies = pool.map(lambda request: send(*request)[0], [
+        (ann, "PUT", f"{path}/ballot", {"choice": "no"}),
+        (bo, "PUT", f"/topics/{topic}/proxies", {"proxies": [flo]}),
+        (cy, "PUT", "/me/proxies", {"proxies": [flo]}),
+        (ADMIN, "PUT", f"{path}/recusals/{dee}", {"reason": "Works for the bidder"}),
+        (ADMIN, "DELETE", f"/members/{eve}"),
+        (sams, "DELETE", f"/members/{gus}"),
+        (sams, "POST", f"/members/{gus}/token"),
+    ])
+    assert (statuses := list(replies)) == [200, 200, 200, 204, 204, 403, 403], statuses
+    assert extension.result() == call(ADMIN, "GET", path) and extension.result()["stage"] == "open"
+    call(ADMIN, "POST", f"{path}/close")
+    result = result_of(motion)
+    expected = {"yes": 3, "no": 1, "unused": 1, "recused": 2, "by_topic": 1, "by_standing": 1}
+    assert {name: result[name] for name in expected} == expected, result
+
+
 with server(), ThreadPoolExecutor(8) as threads:
     budget = call(ADMIN, "POST", "/topics", {"name": "Budget"})["id"]
-    enroll("Flo")
     try_stalled_extension(threads, budget)
+    try_slow_commit(threads, budget)
