@@ -2,13 +2,14 @@
 import json
 import keys
 import sql
+import tasks
 import server/scenarios { Reply, anonymous, kill, start, wait }
 import server/test_db
 import ./database
 import ./main
 import ./scenes {
-  Person, admin, enroll, extend, is_forbidden, new_topic, recuse, result_of, stored_rows,
-  with_server,
+  Person, admin, deadline_of, enroll, extend, is_forbidden, new_topic, recuse, result_of,
+  stored_rows, with_server,
 }
 
 with scenarios
@@ -190,6 +191,86 @@ test "a recused secretary's limits last until the new deadline" {
     expect is_forbidden(sam.client.delete("/members/{ann.id}"), "recused")
     expect admin().delete("/motions/{motion}/recusals/{sam.id}").status() == 204
     expect extend(sam.client, motion, february).status() == 200
+  })
+}
+
+test "an extension that races the deadline either keeps the motion open or changes nothing" {
+  set_time_limit(5m)
+  with_server(() => {
+    (ann, bo, cy, sam) = set_up(open_for: 2s)
+    _ = ann.votes(motion, "yes")
+    (deadline, lead) = (deadline_of(motion), each(0ms, 5ms, 10ms, 15ms, 20ms, 30ms, 100ms))
+    wait(deadline - Clock.now() - lead)
+    statuses = tasks.map_index(3, i => {
+      if i == 0 { return extend(sam.client, motion, february).status() }
+      wait(lead)
+      if i == 1 { bo.votes(motion, "no").status() } else { cy.names_standing([ann.id]).status() }
+    })
+
+    wait(2s)
+    is_extended = statuses[0] == 200
+    expect statuses == if is_extended { [200, 200, 200] } else { [409, 409, 200] }
+    if lead is 0ms { expect not is_extended }
+    if lead is 100ms { expect is_extended }
+    expect if is_extended {
+      shown().text_at("closes_at") == february
+    } else {
+      deadline_of(motion) == deadline
+    }
+
+    result = if is_extended { scenes.close(motion) } else { result_of(motion) }
+    expect result.int_at("counted") == if is_extended { 3 } else { 1 }
+  })
+}
+
+test "of several extensions at once, the latest stands" {
+  with_server(() => {
+    (_, _, _, sam) = set_up()
+    (months, gap) = (each([2, 3, 4, 4], [4, 3, 4, 2]), each(0ms, 1ms, 3ms))
+    statuses = tasks.map_index(4, i => {
+      wait(gap * i)
+      client = if i % 2 == 0 { sam.client } else { admin() }
+      extend(client, motion, "2099-0{months[i]}-01T00:00:00Z").status()
+    })
+
+    expect statuses.all(status => status is 200 | 400)
+    expect List.filled_by(4, i => months[i] == 4 and statuses[i] == 200).count(won => won) == 1
+    expect shown().text_at("closes_at") == "2099-04-01T00:00:00.000Z"
+  })
+}
+
+test "an extension that races an early closing never undoes it" {
+  with_server(() => {
+    (_, _, _, sam) = set_up()
+    (is_extension_first, gap) = (each(true, false), each(0ms, 3ms, 10ms))
+    (extended, closed) = tasks.all(
+      () => {
+        if not is_extension_first { wait(gap) }
+        extend(sam.client, motion, february)
+      },
+      () => {
+        if is_extension_first { wait(gap) }
+        admin().post("/motions/{motion}/close", "")
+      },
+    )
+
+    expect extended.status() is 200 | 409 and closed.is_time_near("closes_at", 0s)
+    _ = result_of(motion)
+    expect shown().text_at("closes_at") == closed.text_at("closes_at")
+  })
+}
+
+test "whatever fails as a motion is extended, an accepted extension outlasts the old deadline" {
+  set_time_limit(5m)
+  with_server(() => {
+    (ann, _, _, sam) = set_up(open_for: 1h)
+    deadline = deadline_of(motion)
+    reply = simulate(() => extend(sam.client, motion, february))
+    scenarios.move_clock(1h)
+    wait(1s)
+    is_extended = deadline_of(motion) != deadline
+    expect is_extended or reply.end is not :status(200)
+    expect ann.votes(motion, "yes").status() == if is_extended { 200 } else { 409 }
   })
 }
 

@@ -64,6 +64,8 @@ with server():
 
     with timed("put the motion"):
         motion = put_motion(topic, 3600)
+    with timed("extend it"):
+        call(voter, "POST", f"/motions/{motion}/extend", {"closes_at": "9999-12-31T23:59:59Z"})
     with timed("cast a ballot"):
         call(voter, "PUT", f"/motions/{motion}/ballot", {"choice": "yes"})
     with timed("name proxies"):

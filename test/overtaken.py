@@ -15,6 +15,7 @@ from service import ADMIN, call, put_motion, send, server, token_for, wait_until
 
 PSQL = ["psql", "-qXAt", "-v", "ON_ERROR_STOP=1", os.environ["DATABASE_URL"]]
 REASON = {"reason": "It's his own pay"}
+LATER = {"closes_at": "2099-01-01T00:00:00Z"}
 SEAT = "seat where motion_id = {motion} and member_id = {bo}"
 
 # Each has a request, the row that it waits for, and its status and the recusal's.
@@ -24,6 +25,7 @@ CASES = [
     ("DELETE", "/members/{bo}", None, "account where id = {bo}", [204, 204]),
     ("POST", "/members/{bo}/token", None, "account where id = {bo}", [201, 204]),
     ("POST", "/motions/{motion}/close", None, "motion where id = {motion}", [200, 409]),
+    ("POST", "/motions/{motion}/extend", LATER, "motion where id = {motion}", [200, 204]),
 ]
 
 
