@@ -52,6 +52,11 @@ pub fn show_motion(caller: Caller, edit tx: Tx, id: Int) -> Motion {
 }
 
 pub fn must_be_open(caller: Caller, edit tx: Tx, id: Int) -> ignorable Motion {
+  claim if succeeds {
+    result.stage == :open
+      and any show_motion(_, _, read_id) returned found { read_id == id and found == result }
+  }
+
   motion = show_motion(caller, edit tx, id)
   if motion.stage == :open { return motion }
   access.wait_for_extensions(edit tx)
@@ -111,6 +116,13 @@ data NewDeadline is Json { closes_at: Moment }
 // The count and the rules on seats read the deadline from the motion's row, so nothing else
 // changes.
 fn extend(secretary: Secretary, edit tx: Tx, id: Int, new: NewDeadline) -> Motion {
+  // An extension never reopens a motion, or brings its deadline forward.
+  claim if succeeds {
+    any must_be_open(_, _, read_id) returned found {
+      read_id == id and found.stage == :open and found.closes_at < new.closes_at
+    }
+  }
+
   present = must_be_open(secretary.caller, edit tx, id).closes_at
   motion = access.motion_for_secretary(secretary, edit tx, id)
   if new.closes_at <= present or new.closes_at > last_deadline {
