@@ -126,6 +126,8 @@ passes through every member, which is 11 MB.
   a full token. It won't start again on the upgraded database.
 - Likewise, stop every copy of a build from before there were standing lists, since it would put
   motions without them. It won't start again either.
+- A build from before there were extensions keeps to an extended deadline, but doesn't wait for an
+  extension that's still being committed at the old one. So upgrade every copy before you use them.
 
 ## What's proved, and what's tested
 
@@ -167,6 +169,9 @@ Of invitations: a token that's read as an invitation never passes the check for 
 The check for issuing a token passes just that member, and secretaries who have a full token. It
 marks the new token as an invitation exactly when it's for someone else.
 
+Of extensions: one is accepted only if its motion was read as open, with a deadline that's earlier
+than the new one. What it then writes is checked by the database, and tested.
+
 The proofs stop at the SQL and at the server library. They show that the count asks for its own
 motion's roll and percentage, and inserts the rows that it's given unchanged. They don't show what a
 statement reads or writes, that the job runner passes each step's answer to the next, or that a route
@@ -182,7 +187,8 @@ alter or truncate the tables can get round them.
   recusal on it. That goes by the clock as a transaction commits, however early it began. One that
   passed the check in time may still finish until the motion is marked as closed, which happens
   before its roll is counted.
-- A motion is never edited, deleted or reopened, and only an early closing moves its deadline.
+- A motion is never deleted or reopened, and nothing but its deadline is edited. Only an early closing
+  brings that forward. It only moves later while the motion is open, by the clock as that commits.
 - A result is saved whole, with a vote for each seat, and neither is ever changed or deleted. Its
   totals add up and are those of its votes, and its quorum follows from the motion's percentage.
   Of `by_topic` and `by_standing`, only their sum is checked here, and that neither is negative.
@@ -203,6 +209,9 @@ The server compares each trace of a counted motion with the saved vote's caster 
 - That an accepted ballot or recusal is never lost to a race with the closing. The tests include
   crashes, two real copies of the server, requests that stall past the deadline, and other programs
   that write or commit late.
+- That an extension changes only its own motion's deadline, and that the old one then never closes
+  the motion or makes a write late. The tests include the model's histories, crashes, two real copies
+  of the server, and extensions that stall or commit slowly across the old deadline.
 - That no other reply before the count depends on which way another member voted. Every route but
   the one that closes a motion is tried in two worlds that differ only in one ballot. How long a
   reply takes isn't compared.
