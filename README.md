@@ -157,25 +157,39 @@ Of a trace, for the same rolls:
   proxies who were passed over, each with a true reason. Every `via` is true.
 - After the count, its fate and its caster are those of the vote that's made for saving.
   `direct`, `by_topic` and `by_standing` are what you'd get by counting everyone's traces.
-- Before the count, it's the same whichever way the other members voted.
+- Before the count, it's the same whichever way the other members voted. That it then shows the right
+  fate is only tested.
 
-Of roles: only an account that's read as a secretary's passes the check for a secretary, and
-likewise for the board. The check for recusing someone passes just that member and secretaries, and
-the one for lifting a recusal passes any secretary but that member. Whether that secretary is recused
-is a further check, which is only tested. The check for giving a role passes only the admin for
-`secretary`, and any secretary for the other roles.
+Of who may do what, given the caller's id and role:
 
-Of invitations: a token that's read as an invitation never passes the check for a signed-in member.
-The check for issuing a token passes just that member, and secretaries who have a full token. It
-marks the new token as an invitation exactly when it's for someone else.
+- Only a secretary passes the check for a secretary. Only the board and secretaries pass the one for
+  the board.
+- Members may recuse themselves, and secretaries may recuse anyone. Only a secretary may lift a
+  recusal, and never their own.
+- Only the admin may give the role `secretary`. Any secretary may give the other roles.
+- Members may get a token for themselves, and secretaries with a full token may get one for someone
+  else. The new token is marked as an invitation exactly when it's for someone else.
+- An invitation never passes the check for a signed-in member. That it also fails the checks for the
+  board and for a secretary is only tested.
 
-Of extensions: one is accepted only if its motion was read as open, with a deadline that's earlier
-than the new one. What it then writes is checked by the database, and tested.
+It's only tested that the id and role are really those of the token's owner, that a recused secretary
+is refused, and that only the admin invites a secretary. Nothing stops a secretary from redeeming an
+invitation that they issued (see "Limits that remain").
+
+Of an extension:
+
+- It's accepted only if the motion was open when it was read, and the new deadline is later than the
+  one that it had. Saving the new deadline is checked by the database, and tested.
 
 The proofs stop at the SQL and at the server library. They show that the count asks for its own
-motion's roll and percentage, and inserts the rows that it's given unchanged. They don't show what a
-statement reads or writes, that the job runner passes each step's answer to the next, or that a route
-uses the right check and passes the real caller and stage. They cover the calls that return.
+motion's roll and percentage, and hands its rows to the database unchanged. They don't show:
+
+- What a statement reads or writes, or that each step of the count gets the last one's answer.
+- That a route uses the right check, or passes on the real caller and the motion's real stage.
+- What a repeat under an `Idempotency-Key` is told. Today that can give away a member's ballot or
+  proxies to someone who has an invitation for them and guesses the key (REVIEWS.md). So use random
+  keys.
+- That every call finishes. They cover the calls that return.
 
 ### Checked as it runs
 
