@@ -55,3 +55,40 @@ I saw each of these. README.md or NOTES.md allows for them, but they could hurt 
 - **A ballot that arrives in time can be late.** One that was sent a second before the deadline, and
   waited for a lock, got 409 `closed`. The service causes such waits itself: at 10,000 members, with
   others writing, putting a motion or saving a count held up their writes for as long as 0.8 s.
+
+## 2027-01-07, at 0d5fcdc
+
+I read the code, and tried what the review above didn't, on Postgres 15:
+
+- Upgrades from the builds before invitations (516d3e2) and before extensions (9d241db), with two
+  copies starting at once. They had open, overdue and counted motions, old tokens and used keys. I
+  also ran 9d241db beside today's build, across an extension.
+- A database that's down or silent across a deadline, lost replies to commits, a copy that's frozen
+  during a count, and a dump and restore.
+- 40 motions with one deadline at 10,000 members, while 32 callers voted, changed lists, recused,
+  invited and removed members. All 10,736 ballots were counted as last accepted. Also 300 small
+  motions with one deadline.
+- An empty roll, a roll that's all recused, 64 callers adding members, 16 at once under one key, and
+  deadlines that have a leap second or nanoseconds.
+
+**I found no new bug.** The code hasn't changed, so the two above still stand. I didn't try a
+connection pooler, another version of Postgres or a build from `stet release`.
+
+### Gaps for the owner to decide
+
+- **A ballot that arrives in time can be late on a small roll too, if the database is far away.** I
+  had 100 members and 10 open motions, and added 5 ms to each trip to the database. Fifty members
+  changed their standing lists, and just after that the other 50 voted, 2 seconds before the
+  deadline. 15 of those ballots got 409 `closed`. None did with 1 ms added, or with no lists changing.
+  NOTES.md allows this, but the wait can be much longer than the 0.8 s above: with a local database,
+  10,000 members and over 80 open motions, one ballot took 5 seconds.
+- **Putting several motions at once can fail on the largest roll.** With 10,000 members who each had
+  3 topic and 3 standing proxies, I put 16 motions, 8 at a time. In each of three runs, 2 to 4 got
+  503, and weren't saved. One at a time, none failed. README.md doesn't say to retry a 503.
+- **`GET /healthz` says `ok` while the database is down,** and other requests get 503. So a monitor
+  wouldn't notice that nobody can vote, and the deadline passes all the same.
+- **A key can keep far more than the 400 bytes that NOTES.md gives,** where it says that there's no
+  rate limit. A motion with 60 KB of text kept 60 KB. Only the board and secretaries can put one.
+- **Topics can look alike.** `Budget`, `budget` and `Budget` with a space after it were three topics.
+  A motion that's put under the wrong one goes by none of the proxies that members named for the
+  right one, and it can't be edited or withdrawn.
