@@ -2,13 +2,13 @@ import keys
 import sql
 import tasks
 import server/db { Schema }
-import server/scenarios { anonymous, wait }
+import server/scenarios { anonymous, kill, start, wait }
 import server/test_db
 import ./database
 import ./main
 import ./scenes {
-  admin, close, enroll, enroll_four, is_forbidden, issue, new_motion, new_topic, with_server,
-  with_token,
+  admin, ask_for_token, close, enroll, enroll_four, is_forbidden, issue, new_motion, new_topic,
+  recuse, three_on_a_roll, with_server, with_token,
 }
 
 with scenarios
@@ -97,6 +97,62 @@ test "the admin's invitation ends the last one, and has none of a secretary's po
 
     exchanged = issue(second.client, sam.id)
     expect issue(exchanged.client, sam.id).client.post("{path}/close", "").status() == 200
+  })
+}
+
+test "only the admin invites a member who is enrolled" {
+  with_server(() => {
+    (ann, bo, sam, motion) = three_on_a_roll()
+    _ = ann.votes(motion, "no")
+    (ballot, before) = ("/motions/{motion}/ballot", scenes.stored_rows())
+    expect is_forbidden(ask_for_token(sam.client, ann.id), "already_enrolled")
+    expect scenes.stored_rows() == before
+    expect ann.client.get(ballot).text_at("choice") == "no"
+
+    expect ask_for_token(ann.client, ann.id).status() == 201
+    invited = issue(admin(), ann.id)
+    expect is_forbidden(ask_for_token(sam.client, ann.id), "already_enrolled")
+    expect issue(invited.client, ann.id).client.get(ballot).text_at("choice") == "no"
+
+    expect is_forbidden(ask_for_token(sam.client, enroll("tess", "secretary").id), "forbidden")
+    _ = recuse(admin(), motion, sam.id)
+    expect is_forbidden(ask_for_token(sam.client, bo.id), "recused")
+  })
+}
+
+test "a secretary invites a newcomer as often as needed, until they're enrolled" {
+  with_server(() => {
+    (_, _, sam, _) = three_on_a_roll()
+    cy = sam.client.post("/members", `{"name":"cy"}`).int_at("id")
+    (first, second) = (issue(sam.client, cy), issue(sam.client, cy))
+    expect ask_for_token(first.client, cy).status() == 401
+    expect issue(second.client, cy).client.get("/me").int_at("id") == cy
+    expect is_forbidden(ask_for_token(sam.client, cy), "already_enrolled")
+
+    kill()
+    start([])
+    expect is_forbidden(ask_for_token(sam.client, cy), "already_enrolled")
+  })
+}
+
+test "whoever holds a token or an invitation at the upgrade is enrolled, and it still works" {
+  // Each token is its holder's name. Cy's is an invitation, and Di has never been invited.
+  accounts: Sql = """
+    insert into account (name, role, is_member, token_hash, has_invitation) values
+      ('ann', 'member', true, sha256('ann'), false), ('sam', 'secretary', true, sha256('sam'), false),
+      ('cy', 'member', true, sha256('cy'), true), ('di', 'member', true, null, false)
+    """
+  (ann, cy, di) = (2, 4, 5)
+  before_enrollment = database.Migrations.steps[..41]
+  test_db.run(main.main, before_enrollment, inserts: [accounts], () => {
+    sam = with_token("sam", "sam")
+    for id in [ann, cy] {
+      expect is_forbidden(ask_for_token(sam, id), "already_enrolled")
+    }
+
+    expect ask_for_token(sam, di).status() == 201
+    expect with_token("ann", "ann").get("/me").int_at("id") == ann
+    expect issue(with_token("cy", "cy"), cy).client.get("/me").int_at("id") == cy
   })
 }
 

@@ -27,9 +27,13 @@ pub fn admin() -> TestClient { with_token("admin", admin_token) }
 
 pub data Person { id: Int, client: TestClient }
 
+pub fn ask_for_token(issuer: TestClient, id: Int) -> Reply {
+  issuer.post("/members/{id}/token", "")
+}
+
 // Has `issuer` ask for a member's token, and returns that member with what was issued.
 pub fn issue(issuer: TestClient, id: Int, name: Str = "holder") -> Person {
-  reply = issuer.post("/members/{id}/token", "")
+  reply = ask_for_token(issuer, id)
   expect reply.status() == 201
   Person { id, client: with_token(name, reply.text_at("token")) }
 }
@@ -37,10 +41,12 @@ pub fn issue(issuer: TestClient, id: Int, name: Str = "holder") -> Person {
 // The member exchanges what the admin hands them for a token of their own.
 pub fn sign_in(id: Int, name: Str) -> Person { issue(issue(admin(), id).client, id, name) }
 
-pub fn enroll(name: Str, role: Str = "member") -> Person {
-  body = json.object().put("name", name).put("role", role).finish()
-  sign_in(admin().post("/members", body).int_at("id"), name)
+// Returns the id of a member who has never had a token.
+pub fn new_member(name: Str, role: Str = "member") -> Int {
+  admin().post("/members", json.object().put("name", name).put("role", role).finish()).int_at("id")
 }
+
+pub fn enroll(name: Str, role: Str = "member") -> Person { sign_in(new_member(name, role), name) }
 
 // Sam and Tess are secretaries, and Ann and Bo are members.
 pub fn enroll_four() -> (Person, Person, Person, Person) {
@@ -76,6 +82,11 @@ pub fn motion_json(topic: Int, quorum_percent: Int = 50, open_for: Duration = 1h
 
 pub fn new_motion(topic: Int, quorum_percent: Int = 50, open_for: Duration = 1h) -> Int {
   admin().post("/motions", motion_json(topic, quorum_percent, open_for)).int_at("id")
+}
+
+// Returns Ann, Bo and Sam, who is a secretary, and an open motion on Budget that has just them.
+pub fn three_on_a_roll() -> (Person, Person, Person, Int) {
+  (enroll("ann"), enroll("bo"), enroll("sam", "secretary"), new_motion(new_topic("Budget")))
 }
 
 pub fn deadline_of(motion: Int) -> Moment {
