@@ -1,6 +1,7 @@
 import keys
 import tasks
 import server/scenarios { Reply, fill_in_path, served_routes, wait }
+import server/test_db
 import ./scenes { Person, admin, enroll, is_forbidden, issue, new_motion, new_topic, with_server }
 
 with scenarios
@@ -87,6 +88,29 @@ test "every route is open to just the roles that README.md gives it" {
           expect reply.status() is 200 | 400 | 404
         } else {
           expect reply.status() == 403
+        }
+      }
+    }
+  })
+}
+
+// This finds each route by itself, including any that's added later. Only ending Ann's membership
+// may end what she holds.
+test "no route lets anyone but the admin replace what an enrolled member holds" {
+  (role, is_invited_again) = (each(Role.all), each(false, true))
+  with_server(() => {
+    (ann, sender) = (enroll("ann"), enroll("sender", role.name))
+    _ = new_motion(new_topic("Budget"))
+    if is_invited_again { _ = issue(admin(), ann.id) }
+    held: Sql = "select token_hash::text, has_invitation from account where id = {ann.id}"
+    (routes, before) = (served_routes(), test_db.rows(held))
+    expect not routes.is_empty()
+    for (method, pattern) in routes {
+      if "{method} {pattern}" == "DELETE /members/:id" { continue }
+      for path in fill_in_path(pattern, ["1", "{ann.id}"]) {
+        for body in ["\{}", `{"role":"board"}`, `{"reason":"A bidder"}`] {
+          _ = sender.client.call(method, path, body)
+          expect test_db.rows(held) == before
         }
       }
     }

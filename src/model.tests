@@ -244,7 +244,7 @@ fn World.refusal(self, sender: Person) -> Int? {
   if sender.id == admin_id or @roles.get(sender.id) == :secretary { none } else { 403 }
 }
 
-// The same, for giving someone this role, or inviting someone who has it.
+// The same, for giving someone this role.
 fn World.refusal_of_role(self, sender: Person, role: Role) -> Int? {
   @refusal(sender) else if role == :secretary and sender.id != admin_id { 403 } else { none }
 }
@@ -273,10 +273,16 @@ fn World.set_role(edit self, sender: Person, id: Int, role: Role) {
   if status == 200 { @roles[id] = role }
 }
 
+// Everyone here has had a full token.
 fn World.status_of_issue(self, sender: Person, id: Int) -> Int {
   if @left.has(id) { return @refusal(sender) else 404 }
-  if id == sender.id { return 201 }
-  @refusal_of_role(sender, @role(id)) else if @is_barred_from(sender, id) { 403 } else { 201 }
+  if id == sender.id or sender.id == admin_id { 201 } else { @refusal(sender) else 403 }
+}
+
+// Why a secretary may not invite this member.
+fn World.code_of_issue(self, sender: Person, id: Int) -> Str {
+  if @is_barred_from(sender, id) { return "recused" }
+  if @role(id) == :secretary { "forbidden" } else { "already_enrolled" }
 }
 
 // A member who's invited exchanges the invitation at once.
@@ -284,6 +290,10 @@ fn World.issue(edit self, sender: Person, who: Who) {
   id = @person(who).id
   reply = sender.client.post("/members/{id}/token", "")
   expect reply.status() == @status_of_issue(sender, id)
+  if reply.status() == 403 and @refusal(sender) is none {
+    expect reply.text_at("code") == @code_of_issue(sender, id)
+  }
+
   if reply.status() != 201 { return }
 
   expect @person(who).client.get("/me").status() == 401
