@@ -32,6 +32,8 @@
 15. Once an extension has been accepted, the old deadline never closes the motion or makes a ballot
     late.
 16. An extension changes only that motion's deadline, and never brings it forward.
+17. Once I've had a full token, nobody but me and the admin can issue a token or an invitation for my
+    account. Whoever held a token or an invitation when this rule came in counts as having had one.
 
 ## Other rules
 
@@ -65,8 +67,8 @@ The owner has decided these:
 - **An invitation outlasts its issuer's recusal, demotion or removal.** They can still redeem it,
   until its member does.
 - **A secretary may demote or remove another.** Once demoted, the other can be invited like any
-  member. A recused secretary may demote too, and so leave only the admin able to close the motion
-  early.
+  member, so by a secretary only if they've never had a full token. A recused secretary may demote
+  too, and so leave only the admin able to close the motion early.
 
 The rest are the program's own:
 

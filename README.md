@@ -55,6 +55,10 @@ A token that's issued for someone else is an invitation. It serves only for `POS
 on its own member, which gives a full token and ends the invitation. Any other signed-in request with
 it gets 403 `invitation_only`.
 
+Once a member has ever had a full token, only the admin may invite them, as when they've lost it. A
+secretary gets 403 `already_enrolled`, unless another refusal such as `recused` applies. Until then,
+a secretary may invite them as often as needed.
+
 | Route | Who | Body, or what it gives |
 |-|-|-|
 | `GET /me`, `/members`, `/members/:id` | Anyone signed in | |
@@ -114,8 +118,10 @@ passes through every member, which is 11 MB.
 
 ## Limits that remain
 
-- A secretary can redeem an invitation themselves. The member then has no working token, or is handed
-  a full one, so members should always exchange what they're handed.
+- A secretary can redeem a member's first invitation themselves, and then act as that member. The
+  member then has no working token, or is handed a full one. So members should always exchange what
+  they're handed, and then check their ballots and proxies. One with no working token should ask the
+  admin.
 - The admin should invite whoever they promote to secretary. Promotion doesn't end a member's token or
   invitation, so a secretary who held one would otherwise have a second secretary's account.
 - The admin is fully trusted.
@@ -128,6 +134,9 @@ passes through every member, which is 11 MB.
   motions without them. It won't start again either.
 - A build from before there were extensions keeps to an extended deadline, but doesn't wait for an
   extension that's still being committed at the old one. So upgrade every copy before you use them.
+- Stop every copy of a build from before `already_enrolled` too, since it would let a secretary invite
+  anyone. It won't start again. Whoever holds a token or an invitation at that upgrade counts as having
+  had a full token. What they hold still works, even for a secretary who kept a copy.
 
 ## What's proved, and what's tested
 
@@ -167,14 +176,14 @@ Of who may do what, given the caller's id and role:
 - Members may recuse themselves, and secretaries may recuse anyone. Only a secretary may lift a
   recusal, and never their own.
 - Only the admin may give the role `secretary`. Any secretary may give the other roles.
-- Members may get a token for themselves, and secretaries with a full token may get one for someone
-  else. The new token is marked as an invitation exactly when it's for someone else.
+- Members may get a token for themselves, and only a secretary with a full token may get one for
+  someone else. The new token is marked as an invitation exactly when it's for someone else.
 - An invitation never passes the check for a signed-in member. That it also fails the checks for the
   board and for a secretary is only tested.
 
 It's only tested that the id and role are really those of the token's owner, that a recused secretary
-is refused, and that only the admin invites a secretary. Nothing stops a secretary from redeeming an
-invitation that they issued (see "Limits that remain").
+is refused, and that only the admin invites a secretary or someone who has had a full token. Nothing
+stops a secretary from redeeming a first invitation that they issued (see "Limits that remain").
 
 Of an extension:
 
@@ -208,6 +217,7 @@ alter or truncate the tables can get round them.
   Of `by_topic` and `by_standing`, only their sum is checked here, and that neither is negative.
 - Each saved vote respects its member's recusal and own ballot, and counts as its caster's ballot
   says. The chain between them isn't checked here.
+- An account that has a full token is marked as enrolled, and that mark is never taken off.
 
 The server compares each trace of a counted motion with the saved vote's caster before it sends it.
 
@@ -233,6 +243,9 @@ The server compares each trace of a counted motion with the saved vote's caster 
   src/access.stet can write to another member's seat.
 - That every other route refuses an invitation, that it works only once even in a race, and that
   tokens from before there were invitations still work.
+- That no route lets anyone but the admin invite a member who has had a full token. The tests include
+  generated histories of invitations, exchanges, roles and restarts, a race with the first exchange,
+  and the upgrade.
 - That no route lets anyone but the admin make or invite a secretary, or lets a recused secretary
   change the motion or the others on its roll. The model's histories have these duties tried by the
   admin, two secretaries and a member. Other tests race each such request with its sender's recusal.

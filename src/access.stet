@@ -210,18 +210,29 @@ pub fn may_issue(holder: TokenHolder, member_id: Int) -> MayIssue {
   MayIssue { issuer_id: holder.id, member_id, is_invitation }
 }
 
-// The member's last token or invitation stops working.
+data Invitee is Row { id: Int, role: Role, is_enrolled: Bool }
+
+// The member's last token or invitation stops working. Whoever issues an invitation could redeem
+// it, so only the admin may invite someone who has ever had a full token.
 pub fn MayIssue.issue(self, edit tx: Tx, token_hash: [u8; 32]) {
   members = Accounts.rows().where("is_member")
   if @is_invitation {
     wait_for_extensions(edit tx)
     must_not_be_recused(edit tx, @issuer_id, open_rolls_with(@member_id))
-    invited = error.found(tx.find<Account>(members, @member_id))
+    invited = error.found(tx.find<Invitee>(members, @member_id))
     must_be_theirs_to_hand_out(invited.role, @issuer_id)
+    if invited.is_enrolled and @issuer_id != admin_id {
+      fail error.forbidden(
+        "only the admin may invite a member who has had a token",
+        code: "already_enrolled",
+      )
+    }
   }
 
   tx.must_change("""
-    update {members} set token_hash = {token_hash}, has_invitation = {@is_invitation}
+    update {members}
+    set token_hash = {token_hash}, has_invitation = {@is_invitation},
+      is_enrolled = is_enrolled or not {@is_invitation}
     where id = {@member_id}
     """)
 }

@@ -124,19 +124,20 @@ test "a token that someone else issued is refused by every route but its own exc
   (role, is_from_admin) =
     each(("member", false), ("board", false), ("member", true), ("secretary", true))
   with_server(() => {
-    (tess, ann) = (enroll("tess", "secretary"), enroll("ann", role))
-    _ = ann.votes(new_motion(new_topic("Budget")), "no")
-    invited = issue(if is_from_admin { admin() } else { tess.client }, ann.id)
+    (tess, ann) = (enroll("tess", "secretary"), scenes.new_member("ann", role))
+    motion = new_motion(new_topic("Budget"))
+    if is_from_admin { _ = scenes.sign_in(ann, "ann").votes(motion, "no") }
+    invited = issue(if is_from_admin { admin() } else { tess.client }, ann)
     (routes, before) = (served_routes(), scenes.stored_rows())
     expect not routes.is_empty()
     for (method, pattern) in routes {
-      for path in fill_in_path(pattern, ["1", "{tess.id}", "{ann.id}", "999"]) {
-        if path == "/healthz" or "{method} {path}" == "POST /members/{ann.id}/token" { continue }
+      for path in fill_in_path(pattern, ["1", "{tess.id}", "{ann}", "999"]) {
+        if path == "/healthz" or "{method} {path}" == "POST /members/{ann}/token" { continue }
         expect is_forbidden(invited.client.call(method, path, "\{}"), "invitation_only")
       }
     }
 
     expect scenes.stored_rows() == before
-    expect issue(invited.client, ann.id).client.get("/me").text_at("role") == role
+    expect issue(invited.client, ann).client.get("/me").text_at("role") == role
   })
 }

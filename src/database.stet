@@ -388,5 +388,19 @@ pub Migrations is db.Schema {
         end $$
         """,
     ).ignorable(),
+
+    // An account is enrolled from its first full token. Nothing says whether an earlier invitation
+    // replaced one, so those count too. An older build would let a secretary invite anyone, so it
+    // mustn't start.
+    db.step(
+      "add_is_enrolled",
+      """
+        alter table account add is_enrolled boolean not null default false;
+        update account set is_enrolled = true where token_hash is not null;
+        alter table account
+          add constraint full_token_enrolls check (is_enrolled or has_invitation or token_hash is null)
+        """,
+    ).block_rollback(),
+    db_rules.on_update("enrollment_is_final", "account", "new.is_enrolled or not old.is_enrolled"),
   ]
 }

@@ -1,6 +1,7 @@
 // Who can get into an account, whatever has happened to it since it was added.
 import keys
-import server/scenarios { TestClient, kill, start }
+import tasks
+import server/scenarios { TestClient, kill, start, wait }
 import ./scenes {
   admin, ask_for_token, enroll, is_forbidden, issue, new_member, stored_rows, with_server,
   with_token,
@@ -33,7 +34,7 @@ fn Member.is_invited_by(edit self, secretary: TestClient) {
   before = stored_rows()
   reply = ask_for_token(secretary, @id)
   if @role == :secretary or @has_had_full_token {
-    expect is_forbidden(reply, if @role == :secretary { "forbidden" } else { "already_enrolled" })
+    expect is_forbidden(reply, if @role == :secretary { none } else { "already_enrolled" })
     expect stored_rows() == before
   } else {
     expect reply.status() == 201
@@ -74,5 +75,42 @@ test "a secretary can invite a member until they've had a full token, and never 
       member.is_invited_by(sam)
       member.renews()
     }
+  })
+}
+
+test "of a first exchange and a secretary's new invitation at once, just one succeeds" {
+  with_server(() => {
+    (sam, cy) = (enroll("sam", "secretary").client, new_member("cy"))
+    invitation = issue(sam, cy).client
+    (is_exchange_first, gap) = (each(true, false), each(0ms, 3ms, 10ms, 30ms, 60ms, 200ms))
+    (exchanged, invited) = tasks.all(
+      () => {
+        if not is_exchange_first { wait(gap) }
+        ask_for_token(invitation, cy)
+      },
+      () => {
+        if is_exchange_first { wait(gap) }
+        ask_for_token(sam, cy)
+      },
+    )
+
+    if exchanged.status() == 201 {
+      expect is_forbidden(invited, "already_enrolled")
+      expect with_token("cy", exchanged.text_at("token")).get("/me").status() == 200
+    } else {
+      expect exchanged.status() == 401 and invited.status() == 201
+    }
+  })
+}
+
+test "the database refuses to forget that someone has had a full token" {
+  with_server(() => {
+    (ann, cy) = (enroll("ann").id, new_member("cy"))
+    _ = issue(admin(), ann)
+    expect scenes.breaks("enrollment_is_final", "update account set is_enrolled = false")
+    expect scenes.breaks(
+      "full_token_enrolls",
+      "update account set token_hash = sha256('cy') where id = {cy}",
+    )
   })
 }

@@ -204,6 +204,7 @@ fn set_up_foundation(name: Str) -> Customer {
   recused = enroll("{name} recused secretary", "secretary")
   (board, member) = (enroll("{name} board", "board"), enroll("{name} member"))
   (other, topic) = (enroll("{name} other"), new_topic(name))
+  newcomer = scenes.new_member("{name} newcomer")
   (past, current) = (new_motion(topic), new_motion(topic))
   _ = board.client.post("/topics", json.object().put("name", "{name} board").finish())
   _ = board.client.post("/motions", motion_json(topic))
@@ -235,7 +236,7 @@ fn set_up_foundation(name: Str) -> Customer {
   // The tests copy a route's first request that works. Left to themselves, they would only have the
   // secretary change her own account, and so could never see her harm another member's seat.
   _ = secretary.client.put("/members/{other.id}/role", `{"role":"board"}`)
-  _ = secretary.client.post("/members/{other.id}/token", "")
+  _ = scenes.issue(secretary.client, newcomer)
   _ = secretary.client.delete("/members/{enroll("{name} leaver").id}")
   tampered = tampered_with([board.id, member.id, other.id], current, secretary.id)
   expect test_db.rows(tampered).is_empty()

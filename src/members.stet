@@ -57,7 +57,7 @@ fn end_membership(secretary: Secretary, edit tx: Tx, id: Int) {
   access.end_membership(secretary, edit tx, id)
 }
 
-// A secretary could redeem an invitation and take over the account, so this is logged.
+// A secretary could redeem a first invitation and take over the account, so this is logged.
 fn replace_token(holder: TokenHolder, edit tx: Tx, id: Int) -> http.Response {
   allowed = access.may_issue(holder, id)
   token = auth.new_token()

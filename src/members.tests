@@ -68,11 +68,10 @@ test "a member replaces only their own token, and that ends the last one" {
 
 test "a token that a secretary issued only gets its member their own, once" {
   with_server(() => {
-    (_, tess, ann, bo) = enroll_four()
-    budget = new_topic("Budget")
+    (_, tess, _, bo) = enroll_four()
+    (cy, budget) = (scenes.new_member("cy"), new_topic("Budget"))
     motion = new_motion(budget)
-    invited = issue(tess.client, ann.id)
-    expect ann.client.get("/me").status() == 401
+    invited = issue(tess.client, cy)
 
     expect is_forbidden(invited.votes(motion, "yes"), "invitation_only")
     expect is_forbidden(invited.client.get("/motions/{motion}/ballot"), "invitation_only")
@@ -80,9 +79,9 @@ test "a token that a secretary issued only gets its member their own, once" {
     expect is_forbidden(invited.names(budget, [tess.id]), "invitation_only")
     expect is_forbidden(invited.client.post("/members/{bo.id}/token", ""), "invitation_only")
 
-    expect issue(invited.client, ann.id).votes(motion, "no").status() == 200
+    expect issue(invited.client, cy).votes(motion, "no").status() == 200
     expect invited.client.get("/motions/{motion}/ballot").status() == 401
-    expect invited.client.post("/members/{ann.id}/token", "").status() == 401
+    expect invited.client.post("/members/{cy}/token", "").status() == 401
   })
 }
 
@@ -91,6 +90,7 @@ test "the admin's invitation ends the last one, and has none of a secretary's po
     (sam, _, _, _) = enroll_four()
     path = "/motions/{new_motion(new_topic("Budget"))}"
     (first, second) = (issue(admin(), sam.id), issue(admin(), sam.id))
+    expect sam.client.get("/me").status() == 401
     expect first.client.post("/members/{sam.id}/token", "").status() == 401
     expect is_forbidden(second.client.post("{path}/close", ""), "invitation_only")
     expect admin().get(path).text_at("stage") == "open"
@@ -114,7 +114,7 @@ test "only the admin invites a member who is enrolled" {
     expect is_forbidden(ask_for_token(sam.client, ann.id), "already_enrolled")
     expect issue(invited.client, ann.id).client.get(ballot).text_at("choice") == "no"
 
-    expect is_forbidden(ask_for_token(sam.client, enroll("tess", "secretary").id), "forbidden")
+    expect is_forbidden(ask_for_token(sam.client, enroll("tess", "secretary").id), none)
     _ = recuse(admin(), motion, sam.id)
     expect is_forbidden(ask_for_token(sam.client, bo.id), "recused")
   })

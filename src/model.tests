@@ -280,9 +280,9 @@ fn World.status_of_issue(self, sender: Person, id: Int) -> Int {
 }
 
 // Why a secretary may not invite this member.
-fn World.code_of_issue(self, sender: Person, id: Int) -> Str {
+fn World.code_of_issue(self, sender: Person, id: Int) -> Str? {
   if @is_barred_from(sender, id) { return "recused" }
-  if @role(id) == :secretary { "forbidden" } else { "already_enrolled" }
+  if @role(id) == :secretary { none } else { "already_enrolled" }
 }
 
 // A member who's invited exchanges the invitation at once.
@@ -291,7 +291,7 @@ fn World.issue(edit self, sender: Person, who: Who) {
   reply = sender.client.post("/members/{id}/token", "")
   expect reply.status() == @status_of_issue(sender, id)
   if reply.status() == 403 and @refusal(sender) is none {
-    expect reply.text_at("code") == @code_of_issue(sender, id)
+    expect scenes.is_forbidden(reply, @code_of_issue(sender, id))
   }
 
   if reply.status() != 201 { return }

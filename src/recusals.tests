@@ -74,7 +74,12 @@ test "nothing that a secretary does to a member, or for themselves, alters the m
         else => ann.client.post("/motions/{motion}/close", "")
       }
 
-      expect reply.status() is 200 | 201 | 204
+      expect if step == 6 {
+        is_forbidden(reply, "already_enrolled")
+      } else {
+        reply.status() is 200 | 204
+      }
+
       seat = test_db.rows("select ballot, proxies from seat where member_id = {bo.id}")[0]
       expect seat[0] == "no" and seat[1] == "\{{cy.id},{ann.id}}"
     }

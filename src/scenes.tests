@@ -53,8 +53,9 @@ pub fn enroll_four() -> (Person, Person, Person, Person) {
   (enroll("sam", "secretary"), enroll("tess", "secretary"), enroll("ann"), enroll("bo"))
 }
 
-pub fn is_forbidden(reply: Reply, code: Str) -> Bool {
-  reply.status() == 403 and reply.text_at("code") == code
+// A refusal that's only about roles has no code.
+pub fn is_forbidden(reply: Reply, code: Str?) -> Bool {
+  reply.status() == 403 and json.parse(reply.body).at("code").opt_text() == code
 }
 
 pub fn new_topic(name: Str) -> Int {

@@ -52,7 +52,8 @@ def try_stalled_extension(pool, topic):
 def try_slow_commit(pool, topic):
     """It has passed every check in time, but nobody can see it until after the old deadline."""
     (flo, flos), (_, ann), (_, bo), (_, cy) = [enroll(name) for name in ("Flo", "Ann", "Bo", "Cy")]
-    (dee, _), (eve, _), (gus, _) = [enroll(name) for name in ("Dee", "Eve", "Gus")]
+    (dee, _), (eve, _) = [enroll(name) for name in ("Dee", "Eve")]
+    gus = call(ADMIN, "POST", "/members", {"name": "Gus"})["id"]  # Only a recusal stops Sam inviting him.
     sam, sams = enroll("Sam", "secretary")
 
     # This fires after the service's own triggers, and stands in for a slow disk.
