@@ -1,7 +1,7 @@
 // What a request under an `Idempotency-Key` is told, when its account has used that key before.
 import keys
 import tasks
-import server/scenarios { wait }
+import server/scenarios { Reply, TestClient, served_routes, wait }
 import ./scenes { Person, admin, is_forbidden, issue, three_on_a_roll, with_server }
 
 with scenarios
@@ -53,5 +53,77 @@ test "a token that's replaced while its guess is half sent isn't told whether it
     )
 
     expect guess.status() == 401
+  })
+}
+
+// A request that Sam can make of each route that writes. Ann is member 2, and the topic and the
+// motion are both 1.
+const writes: List<(Text, Text, Text)> = [
+  ("POST /members", "", `{"name":"cy"}`),
+  ("PUT /members/:id/role", "2", `{"role":"board"}`),
+  ("DELETE /members/:id", "2", "\{}"),
+  ("POST /topics", "", `{"name":"Bylaws"}`),
+  ("PUT /topics/:id/proxies", "1", `{"proxies":[2]}`),
+  ("PUT /me/proxies", "", `{"proxies":[2]}`),
+  (
+    "POST /motions",
+    "",
+    `{"topic_id":1,"title":"Pay","quorum_percent":50,"closes_at":"2099-01-01T00:00:00Z"}`,
+  ),
+  ("POST /motions/:id/close", "1", "\{}"),
+  ("POST /motions/:id/extend", "1", `{"closes_at":"2099-01-01T00:00:00Z"}`),
+  ("PUT /motions/:id/ballot", "1", `{"choice":"no"}`),
+  ("DELETE /motions/:id/ballot", "1", "\{}"),
+  ("PUT /motions/:id/recusals/:member_id", "1", `{"reason":"A bidder"}`),
+  ("DELETE /motions/:id/recusals/:member_id", "1", "\{}"),
+]
+
+fn send(client: TestClient, write: (Text, Text, Text), key: Str) -> Reply {
+  (route, id, body) = write
+  (method, pattern) = route.cut(' ')
+  path = (pattern else panic("a route has a path")).replace(":id", id).replace(":member_id", "2")
+  client.with_header("idempotency-key", key).call(method, path, body)
+}
+
+test "the tests below have every route that takes a key" {
+  with_server(() => {
+    routes = served_routes().map(((method, pattern)) => "{method} {pattern}")
+    expect routes.filter(route => not route.starts_with("GET ")).sorted()
+      == (writes.map(write => copy write.0) + ["POST /members/:id/token"]).sorted()
+  })
+}
+
+test "whatever a member has sent under a key, an invitation is told the same as for an unused one" {
+  write = writes[each(0..writes.size)]
+  with_server(() => {
+    (_, _, sam, _) = three_on_a_roll()
+    expect send(sam.client, write, "used").status() is 200 | 201 | 204
+    invited = issue(admin(), sam.id)
+    for guess in writes {
+      (used, unused) = (send(invited.client, guess, "used"), send(invited.client, guess, "unused"))
+      expect is_forbidden(used, "invitation_only") and used.body == unused.body
+      expect not used.contains("x-already-done") and not used.contains("x-key-conflict")
+    }
+
+    expect issue(invited.under("used").client, sam.id).client.get("/me").status() == 200
+  })
+}
+
+test "a token that's replaced during its request is told the same for a used key as for an unused one" {
+  (write, takes) = (writes[each(0..writes.size)], each(2s, 10s))
+  with_server(() => {
+    (_, _, sam, _) = three_on_a_roll()
+    thief = sam.client.with_slow_body(takes)
+    (used, unused, done) = tasks.all(
+      () => send(thief, write, "used"),
+      () => send(thief, write, "unused"),
+      () => {
+        wait(200ms)
+        send(issue(sam.client, sam.id).client, write, "used")
+      },
+    )
+
+    expect done.status() is 200 | 201 | 204
+    expect used.status() == 401 and used.body == unused.body
   })
 }
