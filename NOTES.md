@@ -34,6 +34,8 @@
 16. An extension changes only that motion's deadline, and never brings it forward.
 17. Once I've had a full token, nobody but me and the admin can issue a token or an invitation for my
     account. Whoever held a token or an invitation when this rule came in counts as having had one.
+18. Nothing that an invitation is told depends on its member's ballots or proxies, or on the keys that
+    they've used.
 
 ## Other rules
 
@@ -93,7 +95,8 @@ The rest are the program's own:
   its checks.
 - A recused secretary who invites another secretary on the roll gets the code `recused`.
 - Lifting one's own recusal gets 403, even on a closed motion.
-- If the reply to an exchange is lost, the member needs a new invitation.
+- If the reply to an exchange is lost, the member needs a new invitation, from the admin.
+- A member's idempotency keys carry over from one of their full tokens to the next.
 - A request for a token whose `:id` isn't a number gets 404, even with an invitation.
 - If a later build would send a counted vote to another caster, the saved vote stands, and its trace
   gets a 500.

@@ -53,7 +53,7 @@ Only the admin may give the role `secretary`, or issue an invitation for a secre
 
 A token that's issued for someone else is an invitation. It serves only for `POST /members/:id/token`
 on its own member, which gives a full token and ends the invitation. Any other signed-in request with
-it gets 403 `invitation_only`.
+it gets 403 `invitation_only`, whatever `Idempotency-Key` it has.
 
 Once a member has ever had a full token, only the admin may invite them, as when they've lost it. A
 secretary gets 403 `already_enrolled`, unless another refusal such as `recused` applies. Until then,
@@ -195,9 +195,7 @@ motion's roll and percentage, and hands its rows to the database unchanged. They
 
 - What a statement reads or writes, or that each step of the count gets the last one's answer.
 - That a route uses the right check, or passes on the real caller and the motion's real stage.
-- What a repeat under an `Idempotency-Key` is told. Today that can give away a member's ballot or
-  proxies to someone who has an invitation for them and guesses the key (REVIEWS.md). So use random
-  keys.
+- What a repeat under an `Idempotency-Key` is told.
 - That every call finishes. They cover the calls that return.
 
 ### Checked as it runs
@@ -243,6 +241,8 @@ The server compares each trace of a counted motion with the saved vote's caster 
   src/access.stet can write to another member's seat.
 - That every other route refuses an invitation, that it works only once even in a race, and that
   tokens from before there were invitations still work.
+- That an invitation, or a token that's replaced during its request, is told the same for a key that
+  its member has used as for any other. Every route that takes a key is tried.
 - That no route lets anyone but the admin invite a member who has had a full token. The tests include
   generated histories of invitations, exchanges, roles and restarts, a race with the first exchange,
   and the upgrade.

@@ -27,9 +27,15 @@ pub data Account is Json, Row { id: Id<Accounts>, name: Text, role: Role, is_mem
 const admin_id = 1
 
 // Whose token a request came with, and its hash. The admin's token is a setting, and has none.
-pub type Bearer { id: Int, token_hash: [u8; 32]? }
+pub type Bearer { id: Int, token_hash: [u8; 32]?, is_invitation: Bool }
 
-data TokenOwner is Row { id: Int }
+// The server library keeps idempotency keys under this name. It tells even a caller whom `admit`
+// refuses that a request was already done, so an invitation mustn't share its member's.
+fn Bearer.key_owner(self) -> Text {
+  if @is_invitation { "invitation {@id}" } else { "{@id}" }
+}
+
+data TokenOwner is Row { id: Int, has_invitation: Bool }
 
 // This runs when a request's headers arrive, which can be seconds before its body does. So it gives
 // no rights. `TokenHolder.admit` reads the token and the role in the request's own transaction.
@@ -39,16 +45,20 @@ pub fn sign_in(request: http.SignInRequest, admin_token: keys.Key) -> auth.SignI
   }
 
   if proof is not none {
-    admin = Bearer { id: admin_id, token_hash: none }
-    return auth.by_proof_lookup_with_id(proof, _ => :found(admin, 0), bearer => "{bearer.id}")
+    admin = Bearer { id: admin_id, token_hash: none, is_invitation: false }
+    return auth.by_proof_lookup_with_id(proof, _ => :found(admin, 0), Bearer.key_owner)
   }
 
-  auth.by_hash_with_id(request.bearer(), hash => find_bearer(hash), bearer => "{bearer.id}")
+  auth.by_hash_with_id(request.bearer(), hash => find_bearer(request, hash), Bearer.key_owner)
 }
 
-fn find_bearer(token_hash: [u8; 32]) -> auth.LookupResult<Bearer> {
+fn find_bearer(request: http.SignInRequest, token_hash: [u8; 32]) -> auth.LookupResult<Bearer> {
   owner = Accounts.whole().find_by_token<TokenOwner>("token_hash", token_hash) else return :unknown
-  :found(Bearer { id: owner.id, token_hash }, 0)
+
+  // A token that's replaced before the body arrives mustn't reach its member's keys either. This
+  // has the server read the body, and sign the request in again.
+  if request.header("idempotency-key") is not none and request.with_body() is none { return :down }
+  :found(Bearer { id: owner.id, token_hash, is_invitation: owner.has_invitation }, 0)
 }
 
 // Someone with a current token, which may be only an invitation. It's good for `may_issue` alone.
@@ -61,7 +71,7 @@ pub TokenHolder is verbs.Caller<Bearer> {
   fn admit(take by: SignedIn<Bearer>, _given: (), edit tx: Tx) -> TokenHolder {
     claim if succeeds { result.account.is_member or result.id == admin_id }
 
-    Bearer { id, token_hash } = by.id
+    Bearer { id, token_hash, .. } = by.id
     holders = Accounts.rows().where("token_hash is not distinct from {token_hash}")
     HolderRow { account, has_invitation } =
       tx.find<HolderRow>(holders, id) else fail error.new(401, code: "token_ended")

@@ -127,3 +127,15 @@ test "a token that's replaced during its request is told the same for a used key
     expect used.status() == 401 and used.body == unused.body
   })
 }
+
+test "a write whose body comes slowly is done once under its key" {
+  with_server(() => {
+    (_, _, sam, _) = three_on_a_roll()
+    slow = sam.under("k").client.with_slow_body(each(1s, 10s))
+    for _ in 0..2 {
+      expect slow.post("/topics", `{"name":"Bylaws"}`).int_at("id") == 2
+    }
+
+    expect slow.post("/topics", "x".repeat(70_000)).status() == 413
+  })
+}
