@@ -4,7 +4,7 @@ import server/scenarios { wait }
 import server/test_db
 import ./scenes {
   admin, close, enroll, enroll_four, extend, is_forbidden, new_motion, new_topic, recuse, result_of,
-  with_server,
+  three_on_a_roll, with_server,
 }
 
 with scenarios
@@ -40,7 +40,7 @@ test "only another secretary lifts a recusal, and the member's ballot is still t
   })
 }
 
-test "recusals are for those on the roll, and can't change after the deadline" {
+test "a member who's off the roll has no recusal, and none can change after the deadline" {
   with_server(() => {
     (ann, bo) = (enroll("ann"), enroll("bo"))
     motion = new_motion(new_topic("Budget"), open_for: 10s)
@@ -177,5 +177,56 @@ test "of two secretaries who recuse each other at once, only one succeeds" {
 
     expect [of_tess, of_sam].sorted() == [204, 403]
     expect admin().get("/motions/{motion}/recusals").int_at("items.size") == 1
+  })
+}
+
+test "a secretary who joined late is recused like any other, and no result shows it" {
+  with_server(() => {
+    (ann, bo, sam, motion) = three_on_a_roll()
+    for person in [ann, bo] { _ = person.votes(motion, "yes") }
+    (tess, recusals) = (enroll("tess", "secretary"), "/motions/{motion}/recusals")
+    expect recuse(admin(), motion, tess.id).status() == 204
+    expect tess.client.put("{recusals}/{tess.id}", `{"reason":"No real reason"}`).status() == 204
+    listed = `[{"member_id":5,"reason":"Works for the bidder"}]`
+    expect ann.client.get(recusals).json_at("items") == listed
+
+    expect is_forbidden(recuse(tess.client, motion, ann.id), "recused")
+    expect is_forbidden(tess.client.delete("/members/{bo.id}"), "recused")
+    expect is_forbidden(extend(tess.client, motion, "2099-02-01T00:00:00Z"), "recused")
+    expect is_forbidden(tess.client.post("/motions/{motion}/close", ""), "recused")
+    expect tess.client.delete("{recusals}/{tess.id}").status() == 403
+    expect is_forbidden(tess.votes(motion, "no"), "not_on_roll")
+
+    expect sam.client.post("/motions/{motion}/close", "").status() == 200
+    expect result_of(motion).body
+      == `{"eligible":3,"counted":2,"yes":2,"no":0,"abstaining":0,"unused":1,"recused":0,`
+        + `"quorum_needed":2,"has_quorum":true,"direct":2,"by_topic":0,"by_standing":0}`
+    expect sam.client.get("/motions/{motion}/votes").json_at("items")
+      == `[{"member_id":2,"fate":"yes","cast_by":2},{"member_id":3,"fate":"yes","cast_by":3},`
+        + `{"member_id":4,"fate":"unused","cast_by":null}]`
+    expect ann.client.get(recusals).json_at("items") == listed
+    lifted = sam.client.delete("{recusals}/{tess.id}")
+    expect lifted.status() == 409 and lifted.text_at("code") == "closed"
+  })
+}
+
+test "of those who joined late only a secretary can be recused, and that outlasts a demotion" {
+  with_server(() => {
+    (ann, _, sam, motion) = three_on_a_roll()
+    (tess, cy, path) = (enroll("tess", "secretary"), enroll("cy"), "/motions/{motion}")
+    for id in [cy.id, 1] { expect recuse(sam.client, motion, id).status() == 404 }
+    expect recuse(ann.client, motion, tess.id).status() == 403
+    expect recuse(tess.client, motion, tess.id).status() == 204
+    for role in [`{"role":"member"}`, `{"role":"secretary"}`] {
+      expect admin().put("/members/{tess.id}/role", role).status() == 200
+    }
+
+    expect is_forbidden(tess.client.post("{path}/close", ""), "recused")
+    own = tess.client.post("/motions", scenes.motion_json(1)).int_at("id")
+    expect tess.client.post("/motions/{own}/close", "").status() == 200
+
+    expect sam.client.delete("{path}/recusals/{tess.id}").status() == 204
+    expect ann.client.get("{path}/recusals").int_at("items.size") == 0
+    expect tess.client.post("{path}/close", "").status() == 200
   })
 }
