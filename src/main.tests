@@ -206,6 +206,7 @@ fn set_up_foundation(name: Str) -> Customer {
   (other, topic) = (enroll("{name} other"), new_topic(name))
   newcomer = scenes.new_member("{name} newcomer")
   (past, current) = (new_motion(topic), new_motion(topic))
+  late = enroll("{name} late secretary", "secretary")
   _ = board.client.post("/topics", json.object().put("name", "{name} board").finish())
   _ = board.client.post("/motions", motion_json(topic))
   _ = secretary.names(topic, [board.id])
@@ -216,7 +217,7 @@ fn set_up_foundation(name: Str) -> Customer {
   }
 
   for person in [secretary, board, member, other] { _ = person.votes(current, "yes") }
-  for person in [recused, other, board, secretary] {
+  for person in [recused, late, other, board, secretary] {
     _ = recuse(secretary.client, current, person.id)
   }
 
@@ -242,7 +243,7 @@ fn set_up_foundation(name: Str) -> Customer {
   expect test_db.rows(tampered).is_empty()
 
   Customer {
-    people: [secretary.client, recused.client, board.client, member.client],
+    people: [secretary.client, recused.client, late.client, board.client, member.client],
     never_changes: [
       ([member.client], "select seat::text from seat where member_id <> {member.id}"),
       ([member.client], "select account::text from account where id <> {member.id}"),
@@ -264,6 +265,7 @@ fn set_up_foundation(name: Str) -> Customer {
       ),
       ([secretary.client], tampered),
       ([recused.client], out_of_reach(recused.id, current)),
+      ([late.client], out_of_reach(late.id, current)),
       ([secretary.client, board.client, member.client], new_or_invited_secretaries),
     ],
     refused: [

@@ -25,7 +25,8 @@ type Shift = Int where -1 <= it <= 2
 type Role = member | board | secretary
 
 // Sam and Tess are the first two founders, who begin as secretaries. Ann is the third, and doesn't.
-type Sender = sam | tess | ann | admin
+// `latest` is whoever joined last.
+type Sender = sam | tess | ann | latest | admin
 
 // What a secretary does.
 type Duty =
@@ -89,13 +90,18 @@ data Motion {
   closes_at: Moment,
   hours_left: Int,
   roll: Map<Int, Member>,
+  recused_off_roll: Set<Int> = Set(),
 }
 
 fn Motion.is_open(self) -> Bool { @hours_left > 0 }
 
 fn Motion.member(self, id: Int) -> Member { @roll.get(id) else panic("not on the roll") }
 
-fn Motion.bars(self, id: Int) -> Bool { @is_open() and @roll.has(id) and @member(id).is_recused }
+fn Motion.recused(self) -> List<Int> {
+  (@roll.keys().filter(id => @member(id).is_recused) + @recused_off_roll.keys()).sorted()
+}
+
+fn Motion.bars(self, id: Int) -> Bool { @is_open() and @recused().has(id) }
 
 fn Motion.status_of_extension(self, secretary: Int, hours: Shift) -> Int {
   if not @is_open() { return 409 }
@@ -112,11 +118,24 @@ fn Motion.set_ballot(edit self, id: Int, pick: Pick?) -> Int {
   if pick is none { 204 } else { 200 }
 }
 
-fn Motion.set_recused(edit self, id: Int, is_recused: Bool) -> Int {
+fn Motion.set_recused(edit self, id: Int, is_secretary: Bool, is_recused: Bool) -> Int {
   if not @is_open() { return 409 }
-  edit member = @roll.get(id) else return 404
-  member.is_recused = is_recused
+  if edit @roll.get(id) is some(member) {
+    member.is_recused = is_recused
+  } else if is_recused {
+    if not is_secretary { return 404 }
+    @recused_off_roll.add(id)
+  } else {
+    if not is_secretary and not @recused_off_roll.has(id) { return 404 }
+    @recused_off_roll.retain(other => other != id)
+  }
+
   204
+}
+
+fn Motion.recusals_json(self) -> Text {
+  listed = @recused().map(id => "\{\"member_id\":{id},\"reason\":\"Works for the bidder\"}")
+  "[{listed.join(",")}]"
 }
 
 // Tries every way on from the end of `path`, in rank order, and remembers nothing between them.
@@ -235,7 +254,11 @@ fn World.motion(self, which: Which) -> edit Motion { @motions[which % @motions.s
 const admin_id = 1
 
 fn World.sender(self, sender: Sender) -> Person {
-  if sender == :admin { Person { id: admin_id, client: admin() } } else { @people[Int(sender)] }
+  match sender {
+    :admin => Person { id: admin_id, client: admin() }
+    :latest => @people[@people.size - 1]
+    else => @people[Int(sender)]
+  }
 }
 
 // The status that refuses this sender, unless they're a secretary.
@@ -252,6 +275,12 @@ fn World.refusal_of_role(self, sender: Person, role: Role) -> Int? {
 // Whether the sender is recused from an open motion that has this other member on its roll.
 fn World.is_barred_from(self, sender: Person, id: Int) -> Bool {
   id != sender.id and @motions.any(motion => motion.bars(sender.id) and motion.roll.has(id))
+}
+
+// Leaving ends a member's recusals too, which a secretary who's recused mustn't change.
+fn World.is_barred_from_removing(self, sender: Person, id: Int) -> Bool {
+  @is_barred_from(sender, id)
+    or (id != sender.id and @motions.any(motion => motion.bars(sender.id) and motion.bars(id)))
 }
 
 fn World.role(self, id: Int) -> Role { @roles.get(id) else panic("never joined") }
@@ -326,6 +355,7 @@ fn World.refusal_of_recusal(self, sender: Person, id: Int, which: Which, is_recu
 
 fn World.set_recused(edit self, sender: Person, id: Int, which: Which, is_recused: Bool) {
   refusal = @refusal_of_recusal(sender, id, which, is_recused)
+  is_secretary = @role(id) == :secretary and not @left.has(id)
   edit motion = @motion(which)
   reply = if is_recused {
     recuse(sender.client, motion.id, id)
@@ -333,18 +363,20 @@ fn World.set_recused(edit self, sender: Person, id: Int, which: Which, is_recuse
     sender.client.delete("/motions/{motion.id}/recusals/{id}")
   }
 
-  status = refusal else motion.set_recused(id, is_recused)
+  status = refusal else motion.set_recused(id, is_secretary, is_recused)
   expect reply.status() == status
 }
 
 fn World.leave(edit self, sender: Person, id: Int) {
   status = @refusal(sender)
-    else if @left.has(id) { 404 } else if @is_barred_from(sender, id) { 403 } else { 204 }
+    else if @left.has(id) { 404 } else if @is_barred_from_removing(sender, id) { 403 } else { 204 }
   expect sender.client.delete("/members/{id}").status() == status
   if status != 204 { return }
   @left.add(id)
   for edit motion in @motions {
-    if motion.is_open() { motion.roll.retain((member, _) => member != id) }
+    if not motion.is_open() { continue }
+    motion.roll.retain((member, _) => member != id)
+    motion.recused_off_roll.retain(other => other != id)
   }
 }
 
@@ -466,7 +498,8 @@ fn World.act(edit self, action: Action) {
   }
 }
 
-fn World.expect_own_traces(self, motion: Motion) {
+fn World.expect_what_members_see(self, motion: Motion) {
+  expect admin().get("/motions/{motion.id}/recusals").json_at("items") == motion.recusals_json()
   for person in @people {
     if @left.has(person.id) { continue }
     traced = person.client.get("/motions/{motion.id}/trace")
@@ -482,7 +515,7 @@ fn World.expect_open_traces(self) {
   for motion in @motions {
     if not motion.is_open() { continue }
     expect scenes.deadline_of(motion.id) == motion.closes_at
-    @expect_own_traces(motion)
+    @expect_what_members_see(motion)
   }
 }
 
@@ -495,7 +528,7 @@ fn World.expect_roles(self) {
 fn World.expect_counted(self, motion: Motion) {
   expect result_of(motion.id).body == motion.result_json()
   expect admin().get("/motions/{motion.id}/votes").json_at("items") == motion.votes_json()
-  @expect_own_traces(motion)
+  @expect_what_members_see(motion)
   for person in @people {
     traced = admin().get("/motions/{motion.id}/votes/{person.id}")
     if motion.roll.has(person.id) {
@@ -552,6 +585,51 @@ test "whoever tries a secretary's duties gets just as far as the model lets them
   actions.push(:by(:admin, :recuse(0, 0)))  // Sam begins recused from one of the two motions.
   for (sender, duty) in duties { actions.push(:by(sender, duty)) }
   play(50, actions, is_closed_early: false, after: [])
+}
+
+// These come after the founders, and so are 5 and 6.
+const late_secretaries: List<Action> = [
+  :by(:admin, :join(:secretary)),
+  :by(:admin, :join(:secretary)),
+]
+
+test "so does a secretary who joined after the motions were put, and has been recused" (
+  duties: Duties,
+) {
+  set_time_limit(10m)
+  var actions: List<Action> = [:put(:licenses, 50), :vote(3, 0, :no), :vote(4, 1, :yes)]
+  actions.extend(late_secretaries)
+  actions.push(:by(:admin, :recuse(6, 0)))
+
+  // She tries each duty, whoever else does.
+  for (sender, duty) in duties {
+    actions.push(:by(:latest, duty))
+    if sender != :latest { actions.push(:by(sender, duty)) }
+  }
+
+  play(50, actions, is_closed_early: false, after: [])
+}
+
+test "recusals of secretaries who are off the roll agree with the model, as they're demoted or leave" {
+  before: List<Action> = [
+    :by(:sam, :lift(5, 0)),
+    :by(:sam, :recuse(5, 0)),
+    :by(:latest, :recuse(6, 0)),
+    :by(:tess, :recuse(0, 0)),
+    :name(3, :budget, [5, 4]),
+    :vote(4, 0, :yes),
+    :by(:latest, :lift(5, 0)),
+    :by(:latest, :leave(5)),
+    :by(:sam, :leave(5)),
+    :by(:sam, :set_role(5, :member)),
+    :by(:latest, :issue(5)),
+    :by(:tess, :recuse(5, 0)),
+    :by(:tess, each(Duty.lift(5, 0), Duty.leave(5))),
+    :by(:tess, :lift(5, 0)),
+  ]
+
+  after: List<Action> = [:by(:tess, :lift(6, 0)), :by(:latest, :leave(3)), :by(:sam, :leave(6))]
+  play(50, late_secretaries + before, each(true, false), after)
 }
 
 // A founder's topic list, their standing list, and whether they use that.

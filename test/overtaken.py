@@ -1,9 +1,11 @@
 #!/usr/bin/env python3
 """A secretary's request has passed its checks and is waiting for a lock, when he's recused.
 
-It mustn't take effect once the recusal has been answered, so the recusal has to wait for it.
+It mustn't take effect once the recusal has been answered, so the recusal has to wait for it. That
+goes for one who joined after the motion was put, too.
 """
 import contextlib
+import itertools
 import os
 import subprocess
 import sys
@@ -45,11 +47,11 @@ def waiting():
 
 with server(), ThreadPoolExecutor(2) as pool:
     topic = call(ADMIN, "POST", "/topics", {"name": "Pay"})["id"]
-    sam = call(ADMIN, "POST", "/members", {"name": "Sam", "role": "secretary"})["id"]
-    token = token_for(sam)
-    for method, path, body, row, expected in CASES:
+    for is_on_roll, (method, path, body, row, expected) in itertools.product((True, False), CASES):
         bo = call(ADMIN, "POST", "/members", {"name": "Bo"})["id"]
-        motion = put_motion(topic, 3600)
+        earlier = put_motion(topic, 3600)
+        sam = call(ADMIN, "POST", "/members", {"name": "Sam", "role": "secretary"})["id"]
+        motion, token = put_motion(topic, 3600) if is_on_roll else earlier, token_for(sam)
         with locked(row.format(motion=motion, bo=bo)):
             request = pool.submit(send, token, method, path.format(motion=motion, bo=bo), body)
             wait_until(lambda: waiting() == 1, 60)
@@ -57,4 +59,4 @@ with server(), ThreadPoolExecutor(2) as pool:
             wait_until(lambda: recusal.done() or waiting() == 2, 60)
             was_overtaken = recusal.done()
         statuses = [request.result()[0], recusal.result()[0]]
-        assert not was_overtaken and statuses == expected, (method, path, was_overtaken, statuses)
+        assert not was_overtaken and statuses == expected, (is_on_roll, method, path, statuses)
