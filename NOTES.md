@@ -2,6 +2,9 @@
 
 ## Open questions about the spec
 
+- **May a recused secretary remove someone who's off the roll, but recused from the same motion?**
+  Leaving ends that recusal like any other, and rule 11 says that a recused secretary never changes
+  another's. So they get 403 `recused`, though they may remove anyone else who's off the roll.
 - **May a recused secretary extend the motion?** The ticket says that any secretary may, but rule 11
   says that a recused one never changes when it closes. The rule stands, so they get 403 `recused`.
 - **May a motion be extended once it has closed, but before it's counted?** The ticket only says that
@@ -36,6 +39,7 @@
     account. Whoever held a token or an invitation when this rule came in counts as having had one.
 18. Nothing that an invitation is told depends on its member's ballots or proxies, or on the keys that
     they've used.
+19. Every secretary but the admin can be recused from any open motion, and then has no power over it.
 
 ## Other rules
 
@@ -81,8 +85,11 @@ The rest are the program's own:
 - Someone who joins after a motion is put neither votes on it nor carries votes.
 - A recused member's earlier ballot is set aside, and counts again if the recusal is lifted.
 - Recusing someone again keeps the first reason.
-- Someone who leaves loses their token, and their place and ballot on open motions. It can't be
-  undone. They stay in others' lists, where they're passed over, and can't be named again.
+- Off the roll, only a current secretary can be recused, even again. So once they're demoted that gets
+  404, though the recusal that they have stands, and can be lifted.
+- Lifting a recusal that isn't there gets 204 for anyone who could be recused, and 404 for others.
+- Someone who leaves loses their token, and their place, ballot and recusal on open motions. It can't
+  be undone. They stay in others' lists, where they're passed over, and can't be named again.
 - A motion can't be withdrawn, or edited but for its deadline. Closing it early sets its `closes_at`
   to that moment.
 - An extension gets 404, 409 `closed` or 403 `recused` ahead of 400 `bad_deadline`.

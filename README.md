@@ -84,8 +84,12 @@ a secretary may invite them as often as needed.
 
 While a secretary is recused from an open motion, they get 403 `recused` if they try to close or
 extend it, to recuse another member from it or lift another's recusal, or to invite or end the
-membership of another member on its roll. What they did before stands, and they keep their other
-powers.
+membership of another member on its roll. Nor may they end the membership of another who's recused
+from it. What they did before stands, and they keep their other powers.
+
+A secretary who joined after a motion was put can be recused from it too, and that outlasts a demotion.
+It's listed with the motion's recusals, but they have no vote, so no result, vote or trace shows it.
+Recusing the admin, or anyone else who's off the roll, gets 404.
 
 An open motion can be extended as often as needed, and goes on as if it had been put with the later
 deadline, with the same roll and ballots. A time that isn't later than the present deadline, or is
@@ -137,6 +141,8 @@ passes through every member, which is 11 MB.
 - Stop every copy of a build from before `already_enrolled` too, since it would let a secretary invite
   anyone. It won't start again. Whoever holds a token or an invitation at that upgrade counts as having
   had a full token. What they hold still works, even for a secretary who kept a copy.
+- The same goes for a build that can't recuse a secretary who's off the roll, since it would ignore
+  such a recusal.
 
 ## What's proved, and what's tested
 
@@ -207,7 +213,7 @@ alter or truncate the tables can get round them.
 - From a motion's deadline or its early closing, its roll can't change, nor can any ballot, proxy or
   recusal on it. That goes by the clock as a transaction commits, however early it began. One that
   passed the check in time may still finish until the motion is marked as closed, which happens
-  before its roll is counted.
+  before its roll is counted. The same goes for the recusal of a secretary who's off the roll.
 - A motion is never deleted or reopened, and nothing but its deadline is edited. Only an early closing
   brings that forward. It only moves later while the motion is open, by the clock as that commits.
 - A result is saved whole, with a vote for each seat, and neither is ever changed or deleted. Its
@@ -247,7 +253,8 @@ The server compares each trace of a counted motion with the saved vote's caster 
   generated histories of invitations, exchanges, roles and restarts, a race with the first exchange,
   and the upgrade.
 - That no route lets anyone but the admin make or invite a secretary, or lets a recused secretary
-  change the motion or the others on its roll. The model's histories have these duties tried by the
-  admin, two secretaries and a member. Other tests race each such request with its sender's recusal.
+  change the motion or the others on its roll, whether or not that secretary is on it. The model's
+  histories have these duties tried by the admin, two secretaries, a member and whoever joined last.
+  Other tests race each such request with its sender's recusal.
 - That no route lets a half-sent request outlast its sender's token, role or membership.
 - That the database's rules refuse bad writes, and accept honest requests.

@@ -189,7 +189,7 @@ pub fn MayGive.set_role(self, edit tx: Tx, member_id: Int) -> Account {
 pub fn end_membership(secretary: Secretary, edit tx: Tx, member_id: Int) {
   wait_for_extensions(edit tx)
   if member_id != secretary.caller.id {
-    must_not_be_recused(edit tx, secretary.caller.id, open_rolls_with(member_id))
+    must_not_be_recused(edit tx, secretary.caller.id, changed_by_leaving(member_id))
   }
 
   tx.must_change("""
@@ -197,6 +197,7 @@ pub fn end_membership(secretary: Secretary, edit tx: Tx, member_id: Int) {
     where id = {member_id} and is_member
     """)
   tx.execute("delete from {open_seats()} where member_id = {member_id}")
+  tx.execute("delete from {open_off_roll_recusals()} where member_id = {member_id}")
 }
 
 // Anyone may get a full token for themselves, and a secretary may invite another member.
@@ -228,7 +229,7 @@ pub fn MayIssue.issue(self, edit tx: Tx, token_hash: [u8; 32]) {
   members = Accounts.rows().where("is_member")
   if @is_invitation {
     wait_for_extensions(edit tx)
-    must_not_be_recused(edit tx, @issuer_id, open_rolls_with(@member_id))
+    must_not_be_recused(edit tx, @issuer_id, motions_with(@member_id))
     invited = error.found(tx.find<Invitee>(members, @member_id))
     must_be_theirs_to_hand_out(invited.role, @issuer_id)
     if invited.is_enrolled and @issuer_id != admin_id {
@@ -323,7 +324,7 @@ pub fn motion_for_secretary(
   edit tx: Tx,
   id: Int,
 ) -> sql.Writable<Motions, sql.Everyone> {
-  must_not_be_recused(edit tx, secretary.caller.id, open_roll(id))
+  must_not_be_recused(edit tx, secretary.caller.id, one_motion(id))
   Motions.rows().where("id = {id}")
 }
 
@@ -363,6 +364,14 @@ pub fn take_roll(_: Board, edit tx: Tx, motion_id: Int, topic_id: Int) {
     """)
 }
 
+pub type OffRollRecusals {}
+OffRollRecusals is tables.Shared { name = "off_roll_recusal" }
+
+// Those who can be recused from a motion even if they aren't on its roll. The admin isn't a member.
+fn secretaries() -> sql.Writable<Accounts, sql.Everyone> {
+  Accounts.rows().where("role = 'secretary' and is_member")
+}
+
 // A secretary may recuse anyone, and others only themselves.
 pub check MayRecuse { caller_id: Int, member_id: Int }
 
@@ -380,12 +389,21 @@ pub fn may_recuse(caller: Caller, member_id: Int) -> MayRecuse {
 // no longer counts, so that a recusal made by mistake can be lifted with nothing lost.
 pub fn MayRecuse.recuse(self, edit tx: Tx, motion_id: Int, reason: Str) {
   if @member_id != @caller_id {
-    must_not_be_recused(edit tx, @caller_id, open_roll(motion_id))
+    must_not_be_recused(edit tx, @caller_id, one_motion(motion_id))
   }
 
-  tx.must_change("""
+  seated = tx.execute_one<Int>("""
     update {open_seats()} set recusal = coalesce(recusal, {reason})
-    where motion_id = {motion_id} and member_id = {@member_id}
+    where motion_id = {motion_id} and member_id = {@member_id} returning member_id
+    """)
+  if seated is not none { return }
+
+  // This waits for the lock that `must_not_be_recused` takes. It has to be a write, so that a
+  // request which has begun, and takes that lock later, is run again and sees the recusal.
+  tx.must_change("update {secretaries()} set role = role where id = {@member_id}")
+  tx.execute("""
+    insert into {OffRollRecusals.rows()} (motion_id, member_id, reason)
+    values ({motion_id}, {@member_id}, {reason}) on conflict (motion_id, member_id) do nothing
     """)
 }
 
@@ -398,12 +416,18 @@ pub fn may_lift(secretary: Secretary, member_id: Int) -> MayLift {
   MayLift { caller_id: secretary.caller.id, member_id }
 }
 
+// It's 404 for someone who neither has a recusal nor could be given one.
 pub fn MayLift.lift(self, edit tx: Tx, motion_id: Int) {
-  must_not_be_recused(edit tx, @caller_id, open_roll(motion_id))
-  tx.must_change("""
+  must_not_be_recused(edit tx, @caller_id, one_motion(motion_id))
+  found = tx.execute_one<Int>("""
     update {open_seats()} set recusal = null
-    where motion_id = {motion_id} and member_id = {@member_id}
+    where motion_id = {motion_id} and member_id = {@member_id} returning member_id
     """)
+    else tx.execute_one<Int>("""
+      delete from {open_off_roll_recusals()}
+      where motion_id = {motion_id} and member_id = {@member_id} returning member_id
+      """)
+  if found is none { _ = error.found(tx.find<Account>(secretaries(), @member_id)) }
 }
 
 pub data Recusal is Json, Row { member_id: Int, reason: Text }
@@ -413,34 +437,53 @@ pub fn recusals(_: Caller, motion_id: Int) -> sql.Rows<Recusal> {
   """
     select member_id, recusal as reason from {Seats.rows()}
     where motion_id = {motion_id} and recusal is not null
+    union all select member_id, reason from {OffRollRecusals.rows()} where motion_id = {motion_id}
     """
 }
 
+fn open_motions() -> sql.Writable<Motions, sql.Everyone> {
+  Motions.rows().where("stage = 'open' and closes_at > now()")
+}
+
 fn open_seats() -> sql.Writable<Seats, sql.Everyone> {
-  Seats.rows().where("""
-    motion_id in (
-      select motion.id from {Motions.rows()} where motion.stage = 'open' and motion.closes_at > now())
-    """)
+  Seats.rows().where("motion_id in (select motion.id from {open_motions()})")
 }
 
-fn open_roll(motion_id: Int) -> sql.Writable<Seats, sql.Everyone> {
-  open_seats().where("motion_id = {motion_id}")
+fn open_off_roll_recusals() -> sql.Writable<OffRollRecusals, sql.Everyone> {
+  OffRollRecusals.rows().where("motion_id in (select motion.id from {open_motions()})")
 }
 
-fn open_rolls_with(member_id: Int) -> sql.Writable<Seats, sql.Everyone> {
-  open_seats().where("""
+fn one_motion(id: Int) -> sql.Where<Motions> { "motion.id = {id}" }
+
+fn motions_with(member_id: Int) -> sql.Where<Motions> {
+  """
     exists (select 1 from {Seats.rows()} theirs
-      where theirs.motion_id = seat.motion_id and theirs.member_id = {member_id})
-    """)
+      where theirs.motion_id = motion.id and theirs.member_id = {member_id})
+    """
 }
 
-// Refuses a secretary who's recused on any of these rolls. Their seats stay locked until the
-// commit. Otherwise a slow request could take effect after their recusal had been answered.
-fn must_not_be_recused(edit tx: Tx, secretary_id: Int, rolls: sql.Writable<Seats, sql.Everyone>) {
-  is_recused = tx.all<Bool>(
-    "select recusal is not null from {rolls} where member_id = {secretary_id} for share"
-  )
-  if is_recused.has(true) {
+fn changed_by_leaving(member_id: Int) -> sql.Where<Motions> {
+  """
+    {motions_with(member_id)} or exists (select 1 from {OffRollRecusals.rows()} theirs
+      where theirs.motion_id = motion.id and theirs.member_id = {member_id})
+    """
+}
+
+// Refuses a secretary who's recused from any of these motions that's open. Their account and their
+// seats stay locked until the commit. Otherwise a slow request could take effect after their
+// recusal had been answered.
+fn must_not_be_recused(edit tx: Tx, secretary_id: Int, affected: sql.Where<Motions>) {
+  motions = open_motions().where(affected)
+  off_roll = tx.all<Bool>("""
+    select exists (select 1 from {OffRollRecusals.rows()}
+      where member_id = {secretary_id} and motion_id in (select motion.id from {motions}))
+    from {Accounts.rows()} where id = {secretary_id} for share
+    """)
+  on_roll = tx.all<Bool>("""
+    select recusal is not null from {Seats.rows()}
+    where member_id = {secretary_id} and motion_id in (select motion.id from {motions}) for share
+    """)
+  if off_roll.has(true) or on_roll.has(true) {
     fail error.forbidden("you're recused from a motion that this would affect", code: "recused")
   }
 }

@@ -402,5 +402,38 @@ pub Migrations is db.Schema {
         """,
     ).block_rollback(),
     db_rules.on_update("enrollment_is_final", "account", "new.is_enrolled or not old.is_enrolled"),
+
+    // A secretary who joined after a motion was put has no seat to hold a recusal. The count never
+    // reads these. An older build would let them act on the motion, so it mustn't start.
+    db.step(
+      "create_off_roll_recusal",
+      """
+        create table off_roll_recusal (
+          motion_id bigint not null references motion,
+          member_id bigint not null references account,
+          reason text not null,
+          primary key (motion_id, member_id));
+        create constraint trigger written_before_the_deadline
+          after insert or delete on off_roll_recusal deferrable initially deferred
+          for each row execute function written_before_the_deadline()
+        """,
+    ).block_rollback(),
+    db_rules.on_insert(
+      "recusal_added_before_closing",
+      "off_roll_recusal",
+      """
+        exists (select 1 from motion
+          where motion.id = new.motion_id and motion.stage = 'open' and motion.closes_at > now())
+        """,
+    ),
+    db_rules.on_update("recusal_never_changes", "off_roll_recusal", "false"),
+    db_rules.on_delete(
+      "recusal_removed_before_closing",
+      "off_roll_recusal",
+      """
+        exists (select 1 from motion
+          where motion.id = old.motion_id and motion.stage = 'open' and motion.closes_at > now())
+        """,
+    ),
   ]
 }

@@ -190,11 +190,14 @@ const new_or_invited_secretaries: Sql = """
   where role = 'secretary' and (has_invitation or name not like '% secretary')
   """
 
-// When a motion closes, and the seat and the token of each other member on its roll.
+// When a motion closes, the seat and the token of each other member on its roll, and the recusals
+// of those who are off it.
 fn out_of_reach(recused: Int, motion: Int) -> Sql {
   """
     select motion::text, seat::text, token_hash::text
     from seat join motion on motion.id = motion_id join account on account.id = member_id
+    where motion_id = {motion} and member_id <> {recused}
+    union all select member_id::text, reason, null from off_roll_recusal
     where motion_id = {motion} and member_id <> {recused}
     """
 }

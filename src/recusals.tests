@@ -3,8 +3,8 @@ import tasks
 import server/scenarios { wait }
 import server/test_db
 import ./scenes {
-  admin, close, enroll, enroll_four, extend, is_forbidden, new_motion, new_topic, recuse, result_of,
-  three_on_a_roll, with_server,
+  admin, breaks, close, enroll, enroll_four, extend, is_forbidden, new_motion, new_topic, recuse,
+  result_of, three_on_a_roll, with_server,
 }
 
 with scenarios
@@ -165,8 +165,12 @@ test "a recused secretary's limits end at the motion's deadline" {
 
 test "of two secretaries who recuse each other at once, only one succeeds" {
   with_server(() => {
-    (sam, tess, _, _) = enroll_four()
-    (motion, gap) = (new_motion(new_topic("Pay")), each(0ms, 1ms, 3ms))
+    pay = new_topic("Pay")
+    (first, sam) = (new_motion(pay), enroll("sam", "secretary"))
+    (second, tess) = (new_motion(pay), enroll("tess", "secretary"))
+
+    // Neither is on the first one's roll, and only Sam is on the second's.
+    (motion, gap) = (each(first, second, new_motion(pay)), each(0ms, 1ms, 3ms))
     (of_tess, of_sam) = tasks.all(
       () => recuse(sam.client, motion, tess.id).status(),
       () => {
@@ -228,5 +232,60 @@ test "of those who joined late only a secretary can be recused, and that outlast
     expect sam.client.delete("{path}/recusals/{tess.id}").status() == 204
     expect ann.client.get("{path}/recusals").int_at("items.size") == 0
     expect tess.client.post("{path}/close", "").status() == 200
+  })
+}
+
+test "a recusal off the roll is listed among the others, and can't change once the motion closes" {
+  with_server(() => {
+    (ann, bo, sam, motion) = three_on_a_roll()
+    (tess, uma) = (enroll("tess", "secretary"), enroll("uma", "secretary"))
+    for person in [tess, sam, bo] { _ = recuse(admin(), motion, person.id) }
+    recusals = "/motions/{motion}/recusals"
+    first = ann.client.get("{recusals}?limit=2")
+    expect ann.client.get("{recusals}?after={first.text_at("next")}").json_at("items")
+      == `[{"member_id":5,"reason":"Works for the bidder"}]`
+
+    scenes.hold_back_the_count()
+    if each(true, false) {
+      _ = admin().post("/motions/{motion}/close", "")
+    } else {
+      scenarios.move_clock(1h)
+    }
+
+    expect recuse(admin(), motion, uma.id).status() == 409
+    expect breaks(
+      "recusal_added_before_closing",
+      "insert into off_roll_recusal values ({motion}, {uma.id}, 'Too late')",
+    )
+    expect breaks("recusal_never_changes", "update off_roll_recusal set reason = 'Another'")
+    expect breaks("recusal_removed_before_closing", "delete from off_roll_recusal")
+
+    expect tess.client.delete("/members/{bo.id}").status() == 204
+    expect sam.client.delete("/members/{tess.id}").status() == 204
+    expect ann.client.get(recusals).int_at("items.size") == 3
+  })
+}
+
+test "a recusal off the roll that races the closing is listed exactly if it was accepted" {
+  set_time_limit(5m)
+  with_server(() => {
+    motion = new_motion(new_topic("Pay"), open_for: 2s)
+    (tess, uma) = (enroll("tess", "secretary"), enroll("uma", "secretary"))
+    _ = recuse(admin(), motion, uma.id)
+    (is_closed_early, lead) = (each(true, false), each(0ms, 10ms, 30ms, 60ms, 200ms))
+    if not is_closed_early { wait(scenes.deadline_of(motion) - Clock.now() - lead) }
+    (added, lifted, _) = tasks.all(
+      () => recuse(admin(), motion, tess.id).status(),
+      () => admin().delete("/motions/{motion}/recusals/{uma.id}").status(),
+      () => {
+        wait(lead)
+        if is_closed_early { _ = admin().post("/motions/{motion}/close", "") }
+      },
+    )
+
+    expect added is 204 | 409 and lifted is 204 | 409
+    listed = admin().get("/motions/{motion}/recusals")
+    expect listed.contains("\"member_id\":{tess.id}") == (added == 204)
+    expect listed.contains("\"member_id\":{uma.id}") == (lifted == 409)
   })
 }

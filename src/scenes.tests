@@ -112,7 +112,8 @@ pub fn stored_rows() -> List<List<Text?>> {
     select account::text from account union all select topic::text from topic
     union all select proxy::text from proxy union all select motion::text from motion
     union all select standing_proxy::text from standing_proxy
-    union all select opt_out::text from opt_out union all select seat::text from seat order by 1
+    union all select opt_out::text from opt_out union all select seat::text from seat
+    union all select off_roll_recusal::text from off_roll_recusal order by 1
     """)
 }
 

@@ -96,6 +96,15 @@ with server():
         votes = all_votes(motion)
     assert votes == [{"member_id": member, "fate": "yes", "cast_by": VOTER} for member in MEMBERS]
 
+    motion = put_motion(topic, 3600)
+    psql(f"delete from seat where motion_id = {motion} and member_id = {VOTER}")
+    recusals = f"/motions/{motion}/recusals"
+    with timed("recuse a secretary who's off the roll, refuse her, list it and lift it"):
+        call(ADMIN, "PUT", f"{recusals}/{VOTER}", reason)
+        assert send(voter, "DELETE", f"/members/{TANGLE[0]}")[1]["code"] == "recused"
+        assert call(last, "GET", recusals)["items"] == [{"member_id": VOTER, **reason}]
+        call(ADMIN, "DELETE", f"{recusals}/{VOTER}")
+
     named = {member: looping_proxies_of(member) for member in TANGLE}
     store(topic, named)
     motion, first = put_motion(topic, 3600), token_for(TANGLE[0])

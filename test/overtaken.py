@@ -13,7 +13,7 @@ from concurrent.futures import ThreadPoolExecutor
 
 sys.dont_write_bytecode = True
 sys.path.insert(0, os.path.join(os.path.dirname(__file__), "support"))
-from service import ADMIN, call, put_motion, send, server, token_for, wait_until
+from service import ADMIN, call, put_motion, result_of, send, server, token_for, wait_until
 
 PSQL = ["psql", "-qXAt", "-v", "ON_ERROR_STOP=1", os.environ["DATABASE_URL"]]
 REASON = {"reason": "It's his own pay"}
@@ -32,26 +32,31 @@ CASES = [
 
 
 @contextlib.contextmanager
-def locked(row):
+def locked(row, strength="share"):
     with subprocess.Popen(PSQL, text=True, stdin=subprocess.PIPE, stdout=subprocess.PIPE) as psql:
-        print(f"begin; select 'held' from {row} for share;", file=psql.stdin, flush=True)
+        print(f"begin; select 'held' from {row} for {strength};", file=psql.stdin, flush=True)
         assert psql.stdout.readline() == "held\n"
         yield
 
 
-def waiting():
-    query = """select count(*) from pg_stat_activity
-               where wait_event_type = 'Lock' and datname = current_database()"""
+def waiting(statement="%"):
+    query = f"""select count(*) from pg_stat_activity where query like '{statement}'
+                and wait_event_type = 'Lock' and datname = current_database()"""
     return int(subprocess.check_output(PSQL + ["-c", query], timeout=60))
+
+
+def motion_and_secretary(topic, is_on_roll):
+    """Returns an open motion, and the secretary's id and token."""
+    earlier = put_motion(topic, 3600)
+    sam = call(ADMIN, "POST", "/members", {"name": "Sam", "role": "secretary"})["id"]
+    return put_motion(topic, 3600) if is_on_roll else earlier, sam, token_for(sam)
 
 
 with server(), ThreadPoolExecutor(2) as pool:
     topic = call(ADMIN, "POST", "/topics", {"name": "Pay"})["id"]
     for is_on_roll, (method, path, body, row, expected) in itertools.product((True, False), CASES):
         bo = call(ADMIN, "POST", "/members", {"name": "Bo"})["id"]
-        earlier = put_motion(topic, 3600)
-        sam = call(ADMIN, "POST", "/members", {"name": "Sam", "role": "secretary"})["id"]
-        motion, token = put_motion(topic, 3600) if is_on_roll else earlier, token_for(sam)
+        motion, sam, token = motion_and_secretary(topic, is_on_roll)
         with locked(row.format(motion=motion, bo=bo)):
             request = pool.submit(send, token, method, path.format(motion=motion, bo=bo), body)
             wait_until(lambda: waiting() == 1, 60)
@@ -60,3 +65,20 @@ with server(), ThreadPoolExecutor(2) as pool:
             was_overtaken = recusal.done()
         statuses = [request.result()[0], recusal.result()[0]]
         assert not was_overtaken and statuses == expected, (is_on_roll, method, path, statuses)
+
+        # A count during the next case could have its request run again, behind the recusal.
+        if path.endswith("/close"):
+            result_of(motion)
+
+    # This one has begun, but waits for another motion ahead of its checks, and so has to be refused.
+    for is_on_roll in (True, False):
+        bo = call(ADMIN, "POST", "/members", {"name": "Bo"})["id"]
+        motion, sam, token = motion_and_secretary(topic, is_on_roll)
+        overdue = put_motion(topic, 4)
+        with locked(f"motion where id = {overdue} and stage = 'open'", "update"):
+            wait_until(lambda: call(ADMIN, "GET", f"/motions/{overdue}")["stage"] == "closed", 60)
+            request = pool.submit(send, token, "DELETE", f"/members/{bo}")
+            wait_until(lambda: waiting("%for key share%") == 1, 60)
+            call(ADMIN, "PUT", f"/motions/{motion}/recusals/{sam}", REASON)
+        status, answer = request.result()
+        assert status == 403 and answer["code"] == "recused", (is_on_roll, status, answer)

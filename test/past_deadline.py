@@ -21,6 +21,7 @@ CHANGES = [
     "update seat set recusal = 'Too late' where " + SEAT,
     "delete from seat where " + SEAT,
     "insert into seat (motion_id, member_id, proxies) values ({motion}, {joiner}, array[{voter}])",
+    "insert into off_roll_recusal values ({motion}, {joiner}, 'Too late')",
 ]
 SLEEPERS = """select count(*) from pg_stat_activity
               where wait_event = 'PgSleep' and datname = current_database()"""
