@@ -1,5 +1,12 @@
+import json
 import keys
-import server/scenarios
+import sql
+import tasks
+import server/db { Schema }
+import server/scenarios { Reply, wait }
+import server/test_db
+import ./database
+import ./main
 import ./scenes { admin, enroll, is_forbidden, new_topic, with_server }
 
 with scenarios
@@ -12,6 +19,60 @@ test "the board adds topics, each with its own name" {
     expect bo.client.post("/topics", `{"name":"Budget"}`).status() == 201
     expect admin().post("/topics", `{"name":"Budget"}`).status() == 409
     expect ann.client.get("/topics").json_at("items") == `[{"id":1,"name":"Budget"}]`
+  })
+}
+
+fn propose(name: Str) -> Reply {
+  admin().post("/topics", json.object().put("name", name).finish())
+}
+
+fn is_taken(reply: Reply) -> Bool {
+  reply.status() == 409 and reply.text_at("code") == "name_taken"
+}
+
+test "a twin of a topic's name is taken, and a name is kept as it was sent" {
+  with_server(() => {
+    _ = new_topic("Budget")
+    for twin in ["budget", "Budget ", "BUD GET"] { expect is_taken(propose(twin)) }
+    expect propose("Budgets").status() == 201
+    added = propose("By Laws")
+    expect added.status() == 201 and added.text_at("name") == "By Laws"
+    expect is_taken(propose("bylaws"))
+  })
+}
+
+test "of several twins that are sent at once, exactly one is added" {
+  with_server(() => {
+    (twins, gap) = (["Audit", "audit", "AUDIT", " Audit"], each(0ms, 1ms, 3ms))
+    replies = tasks.map_index(4, i => {
+      wait(gap * i)
+      propose(twins[i])
+    })
+
+    expect replies.count(reply => reply.status() == 201) == 1 and replies.count(is_taken) == 3
+  })
+}
+
+test "twins from before the upgrade stay separate, and there can't be another" {
+  old_rows: Sql = """
+    insert into account (name, role, is_member) values ('ann', 'member', true), ('bo', 'member', true);
+    insert into topic (name) values ('Budget'), ('budget'), ('Bud get'), ('Pay');
+    insert into proxy (member_id, topic_id, rank, proxy_id) values (2, 2, 1, 3)
+    """
+  test_db.run(main.main, database.Migrations.steps[..41], inserts: [old_rows], () => {
+    (ann, bo) = (scenes.sign_in(2, "ann"), scenes.sign_in(3, "bo"))
+    expect ann.client.get("/topics").json_at("items")
+      == `[{"id":1,"name":"Budget"},{"id":2,"name":"budget"},{"id":3,"name":"Bud get"},`
+        + `{"id":4,"name":"Pay"}]`
+    expect ann.client.get("/topics/1/proxies").json_at("proxies") == "[]"
+    expect ann.client.get("/topics/2/proxies").json_at("proxies") == "[3]"
+    for name in ["BUDGET", "Budget", "budget", "pay"] { expect is_taken(propose(name)) }
+
+    for (topic, votes) in [(1, 1), (2, 2)] {
+      motion = scenes.new_motion(topic)
+      _ = bo.votes(motion, "yes")
+      expect scenes.close(motion).int_at("yes") == votes
+    }
   })
 }
 
