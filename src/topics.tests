@@ -41,6 +41,40 @@ test "a twin of a topic's name is taken, and a name is kept as it was sent" {
   })
 }
 
+// So few that names often match. The last four only look like others, and are distinct.
+const pieces: List<Text> = ["a", "A", "z", "Z", " ", "é", "É", "\t", "\u{a0}"]
+type Piece = Int where 0 <= it < 9
+type Spelling = List<Piece> where 1 <= it.size <= 3
+type Spellings = List<Spelling> where 8 <= it.size <= 40
+
+fn expect_only_twins_are_refused(names: [Text]) {
+  with_server(() => {
+    var seen = Set<Text>()
+    for name in names {
+      (reply, plain) = (propose(name), name.replace(" ", "").lower_ascii())
+      if seen.has(plain) {
+        expect is_taken(reply)
+      } else {
+        expect reply.status() == 201 and reply.text_at("name") == name
+      }
+
+      seen.add(plain)
+    }
+  })
+}
+
+test "a name is taken exactly if it matches an earlier one but for spaces and the case of A to Z" (
+  spellings: Spellings,
+) {
+  expect_only_twins_are_refused(spellings.map(parts => parts.map(at => copy pieces[at]).join("")))
+}
+
+test "that goes for every printable ASCII character, and for the longest names" {
+  names = List.filled_by(95, i => "{Char(u8(32 + i))}")
+  longest = ["😀".repeat(200), "😀".repeat(199), " " + "😀".repeat(199)]
+  expect_only_twins_are_refused(names + ["\u{212a}", "\u{130}"] + longest)
+}
+
 test "of several twins that are sent at once, exactly one is added" {
   with_server(() => {
     (twins, gap) = (["Audit", "audit", "AUDIT", " Audit"], each(0ms, 1ms, 3ms))
