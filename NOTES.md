@@ -107,5 +107,5 @@ The rest are the program's own:
 - A request for a token whose `:id` isn't a number gets 404, even with an invitation.
 - If a later build would send a counted vote to another caster, the saved vote stands, and its trace
   gets a 500.
-- Topics' names are unique. A name or a title has up to 200 characters, a recusal's reason up to
-  1,000, and a request's body up to 64 KiB.
+- A name or a title has up to 200 characters, a recusal's reason up to 1,000, and a request's body up
+  to 64 KiB.

@@ -96,6 +96,10 @@ deadline, with the same roll and ballots. A time that isn't later than the prese
 past the year 9999, gets 400 `bad_deadline`. Once the motion has closed, counted or not, the reply is
 409 `closed`.
 
+A new topic gets 409 `name_taken` if its name matches an existing one's, ignoring all spaces (U+0020)
+and the case of A to Z. Names are kept as they were sent, and twins from before this rule stay
+separate topics.
+
 A member's list `in_effect` on a topic is their topic proxies and then their standing proxies, and
 someone in both comes once, as a topic proxy. While `use_standing` is false it's the topic list alone,
 also for votes that they carry. That starts true, and stays as it was if it's left out. Any change
@@ -129,6 +133,9 @@ passes through every member, which is 11 MB.
 - The admin should invite whoever they promote to secretary. Promotion doesn't end a member's token or
   invitation, so a secretary who held one would otherwise have a second secretary's account.
 - The admin is fully trusted.
+- Other look-alikes among topics aren't caught, such as `Été` and `été`, a tab or a no-break space, or
+  letters from another alphabet. A motion that's put under the wrong one misses the proxies that
+  members named for the right one.
 - Only the service should hold the database's password, and a rate limit belongs in front of the
   service.
 - Tokens from before there were invitations are still full tokens, so members should replace them.
@@ -222,6 +229,7 @@ alter or truncate the tables can get round them.
 - Each saved vote respects its member's recusal and own ballot, and counts as its caster's ballot
   says. The chain between them isn't checked here.
 - An account that has a full token is marked as enrolled, and that mark is never taken off.
+- No two topics' names differ only in spaces and the case of A to Z, but for those marked as old twins.
 
 The server compares each trace of a counted motion with the saved vote's caster before it sends it.
 

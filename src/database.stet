@@ -435,5 +435,20 @@ pub Migrations is db.Schema {
           where motion.id = old.motion_id and motion.stage = 'open' and motion.closes_at > now())
         """,
     ),
+
+    // Names are twins if they only differ in spaces and in the case of A to Z. lower() would fold
+    // other letters too, depending on the database's locale. Where there were twins already, the
+    // first stands for them all in the index.
+    db.step(
+      "topics_have_no_twins",
+      """
+        create function plain_name(name text) returns text language sql immutable
+          return translate(name, 'ABCDEFGHIJKLMNOPQRSTUVWXYZ ', 'abcdefghijklmnopqrstuvwxyz');
+        alter table topic add is_old_twin boolean not null default false;
+        update topic set is_old_twin = true
+        where id not in (select min(id) from topic group by plain_name(name));
+        create unique index topic_has_no_twin on topic (plain_name(name)) where not is_old_twin
+        """,
+    ),
   ]
 }

@@ -29,11 +29,12 @@ fn list_topics(caller: Caller, edit tx: Tx, paging: owned.Wanted<1_000>) -> Page
 type Name = Text where 1 <= it.char_count() <= 200
 data NewTopic is Json { name: Name }
 
+// The database's index says which names count as the same.
 fn add_topic(board: Board, edit tx: Tx, new: NewTopic) -> Created<Topic> {
   Created(
     tx.execute_one<Topic>("""
       insert into {access.topics_for_board(board)} (name) values ({new.name})
-      on conflict (name) do nothing returning *
+      on conflict do nothing returning *
       """)
       else fail error.conflict("there's a topic of that name already", code: "name_taken")
   )
