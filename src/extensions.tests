@@ -134,6 +134,23 @@ test "a new deadline has to be later than the present one, and within the year 9
   })
 }
 
+test "a deadline may be in the last second of 9999, whether it's put or extended to" {
+  with_server(() => {
+    (_, bo, _, sam) = set_up()
+    put = bo.puts("9999-12-31T23:59:59.999Z")
+    expect put.status() == 201
+    expect admin().get("/motions/2").text_at("closes_at") == "9999-12-31T23:59:59.999Z"
+    extended = extend(sam.client, motion, "9999-12-31T23:59:59.999999999Z")
+    expect extended.status() == 200
+      and extended.text_at("closes_at") == "9999-12-31T23:59:59.999999Z"
+
+    too_late = "9999-12-31T23:59:00-00:01"
+    for reply in [bo.puts(too_late), extend(sam.client, 2, too_late)] {
+      expect is_refused(reply, 400, "bad_deadline")
+    }
+  })
+}
+
 test "only a secretary with a full token extends a motion, and only one that exists" {
   with_server(() => {
     (ann, bo, _, sam) = set_up()
