@@ -3,6 +3,7 @@ import json
 import keys
 import sql
 import tasks
+import time
 import server/scenarios { Reply, anonymous, kill, start, wait }
 import server/test_db
 import ./database
@@ -34,7 +35,7 @@ fn set_up(open_for: Duration? = none) -> (Person, Person, Person, Person) {
   (ann, bo, cy, sam) =
     (enroll("ann"), enroll("bo", "board"), enroll("cy"), enroll("sam", "secretary"))
   _ = new_topic("Budget")
-  closes_at = if open_for is some(time) { "{Clock.now() + time}" } else { copy january }
+  closes_at = if open_for is some(span) { "{Clock.now() + span}" } else { copy january }
   expect bo.puts(closes_at).int_at("id") == motion
   (ann, bo, cy, sam)
 }
@@ -112,11 +113,11 @@ test "a new deadline has to be later than the present one, and within the year 9
   with_server(() => {
     (_, _, _, sam) = set_up()
     before = stored_rows()
-    for time in [
+    for closes_at in [
       "2099-01-01T00:00:00Z", "2098-12-31T00:00:00Z", "2020-01-01T00:00:00Z",
       "9999-12-31T23:59:59-01:00", "2099-01-01T05:30:00+05:30", "2099-01-01T00:00:00.0000001Z",
     ] {
-      expect is_refused(extend(sam.client, motion, time), 400, "bad_deadline")
+      expect is_refused(extend(sam.client, motion, closes_at), 400, "bad_deadline")
     }
 
     for body in [
@@ -128,8 +129,8 @@ test "a new deadline has to be later than the present one, and within the year 9
     }
 
     expect stored_rows() == before
-    for time in ["2099-01-01T00:00:00.000001Z", "9999-12-31T23:59:59.000Z"] {
-      expect extend(sam.client, motion, time).text_at("closes_at") == time
+    for closes_at in ["2099-01-01T00:00:00.000001Z", "9999-12-31T23:59:59.000Z"] {
+      expect extend(sam.client, motion, closes_at).text_at("closes_at") == closes_at
     }
   })
 }
@@ -148,6 +149,32 @@ test "a deadline may be in the last second of 9999, whether it's put or extended
     for reply in [bo.puts(too_late), extend(sam.client, 2, too_late)] {
       expect is_refused(reply, 400, "bad_deadline")
     }
+  })
+}
+
+// A gap from a microsecond to about 17 minutes is some number times a power of ten.
+type Digits = Int where 1 <= it <= 999
+type Power = Int where 0 <= it <= 6
+type HoursWest = Int where 1 <= it <= 23
+
+test "a deadline near the year 10000 is accepted exactly if it's before that, in UTC" (
+  digits: Digits,
+  power: Power,
+  west: HoursWest,
+) {
+  last_moment = time.parse("9999-12-31T23:59:59.999999Z") else panic("not a time")
+  (gap, zone) = (1us * digits * Int(10).pow(power), "-{west.zero_pad(2)}:00")
+  (in_time, late) = (last_moment - (gap - 1us), last_moment + gap)
+  with_server(() => {
+    (_, bo, _, sam) = set_up()
+    sent = "{late - 1h * west}".replace("Z", zone)
+    for reply in [bo.puts(sent), extend(sam.client, motion, sent)] {
+      expect is_refused(reply, 400, "bad_deadline")
+    }
+
+    expect bo.puts("{in_time - 1h * west}".replace("Z", zone)).status() == 201
+    expect extend(sam.client, motion, "{in_time}").status() == 200
+    expect deadline_of(motion) == in_time and deadline_of(2) == in_time
   })
 }
 
