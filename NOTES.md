@@ -92,6 +92,7 @@ The rest are the program's own:
   be undone. They stay in others' lists, where they're passed over, and can't be named again.
 - A motion can't be withdrawn, or edited but for its deadline. Closing it early sets its `closes_at`
   to that moment.
+- A deadline is kept to the microsecond, and anything finer is dropped.
 - An extension gets 404, 409 `closed` or 403 `recused` ahead of 400 `bad_deadline`.
 - A write that's still waiting for the database at the deadline is late, though it arrived in time.
   One that's being committed at the closing may be answered just after it, and counts if accepted.

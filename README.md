@@ -93,8 +93,8 @@ Recusing the admin, or anyone else who's off the roll, gets 404.
 
 An open motion can be extended as often as needed, and goes on as if it had been put with the later
 deadline, with the same roll and ballots. A time that isn't later than the present deadline, or is
-past the year 9999, gets 400 `bad_deadline`. Once the motion has closed, counted or not, the reply is
-409 `closed`.
+past the year 9999 in UTC, gets 400 `bad_deadline`. Once the motion has closed, counted or not, the
+reply is 409 `closed`.
 
 A new topic gets 409 `name_taken` if its name matches an existing one's, ignoring all spaces (U+0020)
 and the case of A to Z. Names are kept as they were sent, and twins from before this rule stay

@@ -65,8 +65,8 @@ pub fn must_be_open(caller: Caller, edit tx: Tx, id: Int) -> ignorable Motion {
 
 type Title = Text where 1 <= it.char_count() <= 200
 
-// The end of the year 9999. A time zone's offset can give a later time, which RFC 3339 can't write.
-const last_deadline = Moment.from_seconds(253_402_300_799)
+// A time zone's offset can give this time or a later one, which RFC 3339 can't write in UTC.
+const year_10000 = Moment.from_seconds(253_402_300_800)
 
 data NewMotion is Json {
   topic_id: Int,
@@ -83,7 +83,7 @@ fn put_motion(board: Board, edit tx: Tx, new: NewMotion) -> Created<Motion> {
 
   // The database's clock judges every deadline, so that all copies of the server agree.
   now = row.required(tx.one<Moment>("select now()"))
-  if new.closes_at <= now or new.closes_at > last_deadline {
+  if new.closes_at <= now or new.closes_at >= year_10000 {
     fail error.bad_request(
       "closes_at has to be between now and the year 9999",
       code: "bad_deadline",
@@ -125,7 +125,7 @@ fn extend(secretary: Secretary, edit tx: Tx, id: Int, new: NewDeadline) -> Motio
 
   present = must_be_open(secretary.caller, edit tx, id).closes_at
   motion = access.motion_for_secretary(secretary, edit tx, id)
-  if new.closes_at <= present or new.closes_at > last_deadline {
+  if new.closes_at <= present or new.closes_at >= year_10000 {
     fail error.bad_request(
       "closes_at has to be between the present deadline and the year 9999",
       code: "bad_deadline",
