@@ -5,10 +5,6 @@
 - **May a recused secretary remove someone who's off the roll, but recused from the same motion?**
   Leaving ends that recusal like any other, and rule 11 says that a recused secretary never changes
   another's. So they get 403 `recused`, though they may remove anyone else who's off the roll.
-- **May a recused secretary extend the motion?** The ticket says that any secretary may, but rule 11
-  says that a recused one never changes when it closes. The rule stands, so they get 403 `recused`.
-- **May a motion be extended once it has closed, but before it's counted?** The ticket only says that
-  a counted one can't. That would reopen it and break rule 4, so it gets 409 `closed` too.
 
 ## Rules that must always hold
 
@@ -62,11 +58,15 @@ The owner has decided these:
   never has a quorum. The service doesn't say whether a motion carried.
 - **When a motion closes.** At the deadline that it was put with or last extended to, or earlier if a
   secretary closes it. Nothing reopens it.
+- **Extensions.** A secretary who's recused from the motion gets 403 `recused`. Once it has closed,
+  even if it hasn't been counted, an extension gets 409 `closed`.
+- **A write that's still waiting for the database at the deadline is late,** though it arrived in time.
 - **What an open trace shows.** Until the count, only its caster sees a ballot. Otherwise a member
   could read every ballot, by naming each colleague as proxy in turn. After the count, a member sees
   the ballot that took their vote, and secretaries see them all. Who has voted isn't secret: even
   before the count, a trace shows that of those whom it reaches, and whom they named.
 - **There's no rate limit.** Each write with an `Idempotency-Key` keeps about 400 bytes for a day.
+- **`GET /healthz` doesn't ask the database,** so it says `ok` while that's down.
 - **Whoever has direct access to the database is trusted.**
 - **Promotion to secretary doesn't end a member's token or invitation.** So the admin should invite
   whoever they promote.
@@ -94,8 +94,7 @@ The rest are the program's own:
   to that moment.
 - A deadline is kept to the microsecond, and anything finer is dropped.
 - An extension gets 404, 409 `closed` or 403 `recused` ahead of 400 `bad_deadline`.
-- A write that's still waiting for the database at the deadline is late, though it arrived in time.
-  One that's being committed at the closing may be answered just after it, and counts if accepted.
+- A write that's being committed at the closing may be answered just after it, and counts if accepted.
 - The same goes for an extension and the old deadline. While one is being committed just after that,
   a read may show the motion as `closed`, but a write waits for it.
 - A request is judged by its sender's token and role as they are once all of it has arrived.
