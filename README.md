@@ -146,10 +146,9 @@ passes through every member, which is 11 MB.
 - A build from before there were extensions keeps to an extended deadline, but doesn't wait for an
   extension that's still being committed at the old one. So upgrade every copy before you use them.
 - Stop every copy of a build from before `already_enrolled` too, since it would let a secretary invite
-  anyone. It won't start again. Whoever holds a token or an invitation at that upgrade counts as having
-  had a full token. What they hold still works, even for a secretary who kept a copy.
-- The same goes for a build that can't recuse a secretary who's off the roll, since it would ignore
-  such a recusal.
+  anyone, and ignore a recusal that's off the roll. It won't start again. Whoever holds a token or an
+  invitation at that upgrade counts as having had a full token. What they hold still works, even for a
+  secretary who kept a copy.
 
 ## What's proved, and what's tested
 

@@ -53,7 +53,8 @@ def try_slow_commit(pool, topic):
     """It has passed every check in time, but nobody can see it until after the old deadline."""
     (flo, flos), (_, ann), (_, bo), (_, cy) = [enroll(name) for name in ("Flo", "Ann", "Bo", "Cy")]
     (dee, _), (eve, _) = [enroll(name) for name in ("Dee", "Eve")]
-    gus = call(ADMIN, "POST", "/members", {"name": "Gus"})["id"]  # Only a recusal stops Sam inviting him.
+    # Gus has never had a token, so only a recusal stops Sam from inviting him.
+    gus = call(ADMIN, "POST", "/members", {"name": "Gus"})["id"]
     sam, sams = enroll("Sam", "secretary")
 
     # This fires after the service's own triggers, and stands in for a slow disk.
