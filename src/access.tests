@@ -2,7 +2,7 @@ import keys
 import tasks
 import server/scenarios { Reply, fill_in_path, served_routes, wait }
 import server/test_db
-import ./scenes { Person, admin, enroll, is_forbidden, issue, new_motion, new_topic, with_server }
+import ./scenes { Person, admin, enroll, is_refused, issue, new_motion, new_topic, with_server }
 
 with scenarios
 with Keys, keys.KeyChecks = scenes.test_keys()
@@ -133,7 +133,7 @@ test "a token that someone else issued is refused by every route but its own exc
     for (method, pattern) in routes {
       for path in fill_in_path(pattern, ["1", "{tess.id}", "{ann}", "999"]) {
         if path == "/healthz" or "{method} {path}" == "POST /members/{ann}/token" { continue }
-        expect is_forbidden(invited.client.call(method, path, "\{}"), "invitation_only")
+        expect is_refused(invited.client.call(method, path, "\{}"), 403, "invitation_only")
       }
     }
 

@@ -3,8 +3,7 @@ import keys
 import tasks
 import server/scenarios { TestClient, kill, start, wait }
 import ./scenes {
-  admin, ask_for_token, enroll, is_forbidden, issue, new_member, stored_rows, with_server,
-  with_token,
+  admin, ask_for_token, enroll, is_refused, issue, new_member, stored_rows, with_server, with_token,
 }
 
 with scenarios
@@ -34,7 +33,7 @@ fn Member.is_invited_by(edit self, secretary: TestClient) {
   before = stored_rows()
   reply = ask_for_token(secretary, @id)
   if @role == :secretary or @has_had_full_token {
-    expect is_forbidden(reply, if @role == :secretary { none } else { "already_enrolled" })
+    expect is_refused(reply, 403, if @role == :secretary { none } else { "already_enrolled" })
     expect stored_rows() == before
   } else {
     expect reply.status() == 201
@@ -95,7 +94,7 @@ test "of a first exchange and a secretary's new invitation at once, just one suc
     )
 
     if exchanged.status() == 201 {
-      expect is_forbidden(invited, "already_enrolled")
+      expect is_refused(invited, 403, "already_enrolled")
       expect with_token("cy", exchanged.text_at("token")).get("/me").status() == 200
     } else {
       expect exchanged.status() == 401 and invited.status() == 201

@@ -9,8 +9,8 @@ import server/test_db
 import ./database
 import ./main
 import ./scenes {
-  Person, admin, deadline_of, enroll, extend, is_forbidden, new_topic, recuse, result_of,
-  stored_rows, with_server,
+  Person, admin, deadline_of, enroll, extend, is_refused, new_topic, recuse, result_of, stored_rows,
+  with_server,
 }
 
 with scenarios
@@ -41,10 +41,6 @@ fn set_up(open_for: Duration? = none) -> (Person, Person, Person, Person) {
 }
 
 fn shown() -> Reply { admin().get("/motions/{motion}") }
-
-fn is_refused(reply: Reply, status: Int, code: Str) -> Bool {
-  reply.status() == status and reply.text_at("code") == code
-}
 
 test "a secretary or the admin moves one motion's deadline, and nothing else" {
   with_server(() => {
@@ -96,8 +92,8 @@ test "an extended motion keeps its roll, follows new proxies, and can be closed 
     expect extend(sam.client, motion, "{put_at + 3s + 1h}").status() == 200
 
     wait(put_at + 5s - Clock.now())
-    expect is_forbidden(di.votes(motion, "no"), "not_on_roll")
-    expect is_forbidden(cy.votes(motion, "no"), "recused")
+    expect is_refused(di.votes(motion, "no"), 403, "not_on_roll")
+    expect is_refused(cy.votes(motion, "no"), 403, "recused")
     traced = ann.client.get("/motions/{motion}/trace")
     expect traced.text_at("fate") == "sealed" and traced.int_at("cast_by") == bo.id
 
@@ -189,7 +185,7 @@ test "only a secretary with a full token extends a motion, and only one that exi
     expect extend(anonymous(), motion, february).status() == 401
     expect extend(sam.client, 999, february).status() == 404
     invited = scenes.issue(admin(), sam.id)
-    expect is_forbidden(extend(invited.client, motion, february), "invitation_only")
+    expect is_refused(extend(invited.client, motion, february), 403, "invitation_only")
     expect shown().body == before
   })
 }
@@ -231,8 +227,8 @@ test "a recused secretary's limits last until the new deadline" {
     expect extend(admin(), motion, january).status() == 200
 
     wait(5s)
-    expect is_forbidden(extend(sam.client, motion, february), "recused")
-    expect is_forbidden(sam.client.delete("/members/{ann.id}"), "recused")
+    expect is_refused(extend(sam.client, motion, february), 403, "recused")
+    expect is_refused(sam.client.delete("/members/{ann.id}"), 403, "recused")
     expect admin().delete("/motions/{motion}/recusals/{sam.id}").status() == 204
     expect extend(sam.client, motion, february).status() == 200
   })

@@ -7,7 +7,7 @@ import server/test_db
 import ./database
 import ./main
 import ./scenes {
-  admin, ask_for_token, close, enroll, enroll_four, is_forbidden, issue, new_motion, new_topic,
+  admin, ask_for_token, close, enroll, enroll_four, is_refused, issue, new_motion, new_topic,
   recuse, three_on_a_roll, with_server, with_token,
 }
 
@@ -73,11 +73,11 @@ test "a token that a secretary issued only gets its member their own, once" {
     motion = new_motion(budget)
     invited = issue(tess.client, cy)
 
-    expect is_forbidden(invited.votes(motion, "yes"), "invitation_only")
-    expect is_forbidden(invited.client.get("/motions/{motion}/ballot"), "invitation_only")
-    expect is_forbidden(invited.client.get("/me"), "invitation_only")
-    expect is_forbidden(invited.names(budget, [tess.id]), "invitation_only")
-    expect is_forbidden(invited.client.post("/members/{bo.id}/token", ""), "invitation_only")
+    expect is_refused(invited.votes(motion, "yes"), 403, "invitation_only")
+    expect is_refused(invited.client.get("/motions/{motion}/ballot"), 403, "invitation_only")
+    expect is_refused(invited.client.get("/me"), 403, "invitation_only")
+    expect is_refused(invited.names(budget, [tess.id]), 403, "invitation_only")
+    expect is_refused(invited.client.post("/members/{bo.id}/token", ""), 403, "invitation_only")
 
     expect issue(invited.client, cy).votes(motion, "no").status() == 200
     expect invited.client.get("/motions/{motion}/ballot").status() == 401
@@ -92,7 +92,7 @@ test "the admin's invitation ends the last one, and has none of a secretary's po
     (first, second) = (issue(admin(), sam.id), issue(admin(), sam.id))
     expect sam.client.get("/me").status() == 401
     expect first.client.post("/members/{sam.id}/token", "").status() == 401
-    expect is_forbidden(second.client.post("{path}/close", ""), "invitation_only")
+    expect is_refused(second.client.post("{path}/close", ""), 403, "invitation_only")
     expect admin().get(path).text_at("stage") == "open"
 
     exchanged = issue(second.client, sam.id)
@@ -105,18 +105,18 @@ test "only the admin invites a member who is enrolled" {
     (ann, bo, sam, motion) = three_on_a_roll()
     _ = ann.votes(motion, "no")
     (ballot, before) = ("/motions/{motion}/ballot", scenes.stored_rows())
-    expect is_forbidden(ask_for_token(sam.client, ann.id), "already_enrolled")
+    expect is_refused(ask_for_token(sam.client, ann.id), 403, "already_enrolled")
     expect scenes.stored_rows() == before
     expect ann.client.get(ballot).text_at("choice") == "no"
 
     expect ask_for_token(ann.client, ann.id).status() == 201
     invited = issue(admin(), ann.id)
-    expect is_forbidden(ask_for_token(sam.client, ann.id), "already_enrolled")
+    expect is_refused(ask_for_token(sam.client, ann.id), 403, "already_enrolled")
     expect issue(invited.client, ann.id).client.get(ballot).text_at("choice") == "no"
 
-    expect is_forbidden(ask_for_token(sam.client, enroll("tess", "secretary").id), none)
+    expect is_refused(ask_for_token(sam.client, enroll("tess", "secretary").id), 403, none)
     _ = recuse(admin(), motion, sam.id)
-    expect is_forbidden(ask_for_token(sam.client, bo.id), "recused")
+    expect is_refused(ask_for_token(sam.client, bo.id), 403, "recused")
   })
 }
 
@@ -127,11 +127,11 @@ test "a secretary invites a newcomer as often as needed, until they're enrolled"
     (first, second) = (issue(sam.client, cy), issue(sam.client, cy))
     expect ask_for_token(first.client, cy).status() == 401
     expect issue(second.client, cy).client.get("/me").int_at("id") == cy
-    expect is_forbidden(ask_for_token(sam.client, cy), "already_enrolled")
+    expect is_refused(ask_for_token(sam.client, cy), 403, "already_enrolled")
 
     kill()
     start([])
-    expect is_forbidden(ask_for_token(sam.client, cy), "already_enrolled")
+    expect is_refused(ask_for_token(sam.client, cy), 403, "already_enrolled")
   })
 }
 
@@ -147,7 +147,7 @@ test "whoever holds a token or an invitation at the upgrade is enrolled, and it 
   test_db.run(main.main, before_enrollment, inserts: [accounts], () => {
     sam = with_token("sam", "sam")
     for id in [ann, cy] {
-      expect is_forbidden(ask_for_token(sam, id), "already_enrolled")
+      expect is_refused(ask_for_token(sam, id), 403, "already_enrolled")
     }
 
     expect ask_for_token(sam, di).status() == 201

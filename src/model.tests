@@ -320,7 +320,7 @@ fn World.issue(edit self, sender: Person, who: Who) {
   reply = sender.client.post("/members/{id}/token", "")
   expect reply.status() == @status_of_issue(sender, id)
   if reply.status() == 403 and @refusal(sender) is none {
-    expect scenes.is_forbidden(reply, @code_of_issue(sender, id))
+    expect scenes.is_refused(reply, 403, @code_of_issue(sender, id))
   }
 
   if reply.status() != 201 { return }

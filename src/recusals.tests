@@ -3,7 +3,7 @@ import tasks
 import server/scenarios { wait }
 import server/test_db
 import ./scenes {
-  admin, breaks, close, enroll, enroll_four, extend, is_forbidden, new_motion, new_topic, recuse,
+  admin, breaks, close, enroll, enroll_four, extend, is_refused, new_motion, new_topic, recuse,
   result_of, three_on_a_roll, with_server,
 }
 
@@ -75,7 +75,7 @@ test "nothing that a secretary does to a member, or for themselves, alters the m
       }
 
       expect if step == 6 {
-        is_forbidden(reply, "already_enrolled")
+        is_refused(reply, 403, "already_enrolled")
       } else {
         reply.status() is 200 | 204
       }
@@ -94,13 +94,13 @@ test "a recused secretary can't steer the motion" {
     _ = bo.votes(motion, "no")
     for person in [sam, tess] { _ = recuse(admin(), motion, person.id) }
 
-    expect is_forbidden(recuse(sam.client, motion, bo.id), "recused")
-    expect is_forbidden(sam.client.delete("/motions/{motion}/recusals/{tess.id}"), "recused")
-    expect is_forbidden(sam.client.post("/motions/{motion}/close", ""), "recused")
-    expect is_forbidden(extend(sam.client, motion, "2099-01-01T00:00:00Z"), "recused")
+    expect is_refused(recuse(sam.client, motion, bo.id), 403, "recused")
+    expect is_refused(sam.client.delete("/motions/{motion}/recusals/{tess.id}"), 403, "recused")
+    expect is_refused(sam.client.post("/motions/{motion}/close", ""), 403, "recused")
+    expect is_refused(extend(sam.client, motion, "2099-01-01T00:00:00Z"), 403, "recused")
     for person in [bo, tess] {
-      expect is_forbidden(sam.client.delete("/members/{person.id}"), "recused")
-      expect is_forbidden(sam.client.post("/members/{person.id}/token", ""), "recused")
+      expect is_refused(sam.client.delete("/members/{person.id}"), 403, "recused")
+      expect is_refused(sam.client.post("/members/{person.id}/token", ""), 403, "recused")
       expect person.client.get("/me").status() == 200
     }
 
@@ -140,7 +140,7 @@ test "what a secretary did before their recusal stands, and lifting it ends thei
     recusals = "/motions/{motion}/recusals"
     for person in [bo, sam] { expect recuse(sam.client, motion, person.id).status() == 204 }
     expect bo.client.get(recusals).int_at("items.size") == 2
-    expect is_forbidden(sam.client.delete("{recusals}/{bo.id}"), "recused")
+    expect is_refused(sam.client.delete("{recusals}/{bo.id}"), 403, "recused")
     expect tess.client.delete("{recusals}/{sam.id}").status() == 204
     expect sam.client.delete("{recusals}/{bo.id}").status() == 204
   })
@@ -194,12 +194,12 @@ test "a secretary who joined late is recused like any other, and no result shows
     listed = `[{"member_id":5,"reason":"Works for the bidder"}]`
     expect ann.client.get(recusals).json_at("items") == listed
 
-    expect is_forbidden(recuse(tess.client, motion, ann.id), "recused")
-    expect is_forbidden(tess.client.delete("/members/{bo.id}"), "recused")
-    expect is_forbidden(extend(tess.client, motion, "2099-02-01T00:00:00Z"), "recused")
-    expect is_forbidden(tess.client.post("/motions/{motion}/close", ""), "recused")
+    expect is_refused(recuse(tess.client, motion, ann.id), 403, "recused")
+    expect is_refused(tess.client.delete("/members/{bo.id}"), 403, "recused")
+    expect is_refused(extend(tess.client, motion, "2099-02-01T00:00:00Z"), 403, "recused")
+    expect is_refused(tess.client.post("/motions/{motion}/close", ""), 403, "recused")
     expect tess.client.delete("{recusals}/{tess.id}").status() == 403
-    expect is_forbidden(tess.votes(motion, "no"), "not_on_roll")
+    expect is_refused(tess.votes(motion, "no"), 403, "not_on_roll")
 
     expect sam.client.post("/motions/{motion}/close", "").status() == 200
     expect result_of(motion).body
@@ -209,8 +209,7 @@ test "a secretary who joined late is recused like any other, and no result shows
       == `[{"member_id":2,"fate":"yes","cast_by":2},{"member_id":3,"fate":"yes","cast_by":3},`
         + `{"member_id":4,"fate":"unused","cast_by":null}]`
     expect ann.client.get(recusals).json_at("items") == listed
-    lifted = sam.client.delete("{recusals}/{tess.id}")
-    expect lifted.status() == 409 and lifted.text_at("code") == "closed"
+    expect is_refused(sam.client.delete("{recusals}/{tess.id}"), 409, "closed")
   })
 }
 
@@ -225,7 +224,7 @@ test "of those who joined late only a secretary can be recused, and that outlast
       expect admin().put("/members/{tess.id}/role", role).status() == 200
     }
 
-    expect is_forbidden(tess.client.post("{path}/close", ""), "recused")
+    expect is_refused(tess.client.post("{path}/close", ""), 403, "recused")
     own = tess.client.post("/motions", scenes.motion_json(1)).int_at("id")
     expect tess.client.post("/motions/{own}/close", "").status() == 200
 

@@ -2,7 +2,7 @@
 import keys
 import tasks
 import server/scenarios { Reply, TestClient, served_routes, wait }
-import ./scenes { Person, admin, is_forbidden, issue, three_on_a_roll, with_server }
+import ./scenes { Person, admin, is_refused, issue, three_on_a_roll, with_server }
 
 with scenarios
 with Keys, keys.KeyChecks = scenes.test_keys()
@@ -27,7 +27,7 @@ test "an invitation can't guess at a ballot or a list by its key, and the member
     ]
 
     for reply in guesses {
-      expect is_forbidden(reply, "invitation_only") and reply.body == guesses[0].body
+      expect is_refused(reply, 403, "invitation_only") and reply.body == guesses[0].body
     }
 
     again = issue(invited.client, ann.id)
@@ -35,8 +35,7 @@ test "an invitation can't guess at a ballot or a list by its key, and the member
     repeat = again.under("ballot-8").votes(motion, "no")
     expect repeat.status() == 200 and repeat.text_at("choice") == "no"
     expect again.client.get("/motions/{motion}/ballot").text_at("choice") == "abstain"
-    reused = again.under("ballot-8").votes(motion, "yes")
-    expect reused.status() == 409 and reused.text_at("code") == "key_reused"
+    expect is_refused(again.under("ballot-8").votes(motion, "yes"), 409, "key_reused")
   })
 }
 
@@ -101,7 +100,7 @@ test "whatever a member has sent under a key, an invitation is told the same as 
     invited = issue(admin(), sam.id)
     for guess in writes {
       (used, unused) = (send(invited.client, guess, "used"), send(invited.client, guess, "unused"))
-      expect is_forbidden(used, "invitation_only") and used.body == unused.body
+      expect is_refused(used, 403, "invitation_only") and used.body == unused.body
       expect not used.contains("x-already-done") and not used.contains("x-key-conflict")
     }
 

@@ -119,7 +119,7 @@ fn with_uncounted_motion(scene: fn()) {
   })
 }
 
-fn is_refused(rule: Str, forged: Forged) -> Bool { break_together(rule, forged.statements()) }
+fn forgery_breaks(rule: Str, forged: Forged) -> Bool { break_together(rule, forged.statements()) }
 
 test "the database refuses totals that aren't those of the saved votes, or a wrong quorum" {
   with_uncounted_motion(() => {
@@ -130,19 +130,19 @@ test "the database refuses totals that aren't those of the saved votes, or a wro
     ]
 
     for totals in wrong_totals {
-      expect is_refused("result_totals_its_votes", Forged { totals })
+      expect forgery_breaks("result_totals_its_votes", Forged { totals })
     }
 
-    expect is_refused("result_totals_its_votes", Forged {
+    expect forgery_breaks("result_totals_its_votes", Forged {
       totals: "4, 3, 2, 1, 1, 0, 1, 2, true",
       split: "2, 2, 0",
     })
 
-    expect is_refused("result_follows_its_motion", Forged {
+    expect forgery_breaks("result_follows_its_motion", Forged {
       totals: "4, 3, 2, 1, 0, 1, 1, 3, true",
     })
 
-    expect is_refused("result_follows_its_motion", Forged {
+    expect forgery_breaks("result_follows_its_motion", Forged {
       totals: "4, 3, 2, 1, 0, 1, 1, 2, false",
     })
 
@@ -152,11 +152,11 @@ test "the database refuses totals that aren't those of the saved votes, or a wro
 
 test "the database refuses a split that doesn't add up, or that miscounts the direct votes" {
   with_uncounted_motion(() => {
-    expect is_refused("split_adds_up", Forged { split: "2, 1, 1" })
-    expect is_refused("split_adds_up", Forged { split: "2, 0, 0" })
+    expect forgery_breaks("split_adds_up", Forged { split: "2, 1, 1" })
+    expect forgery_breaks("split_adds_up", Forged { split: "2, 0, 0" })
     wrong_splits: List<Sql> = ["1, 2, 0", "3, 0, 0", "2, 2, -1", "2, -1, 2"]
     for split in wrong_splits {
-      expect is_refused("result_splits_its_votes", Forged { split })
+      expect forgery_breaks("result_splits_its_votes", Forged { split })
     }
   })
 }
@@ -177,12 +177,12 @@ test "the database refuses a count that's only partly saved" {
 test "the database refuses a vote that overrules a ballot or a recusal, or invents one" {
   with_uncounted_motion(() => {
     rule = "votes_agree_with_the_roll"
-    expect is_refused(rule, Forged { ann: "'no', 4", cy: "'yes', 2", split: "0, 3, 0" })
-    expect is_refused(rule, Forged { cy: "'unused', null", eve: "'no', 4", split: "1, 2, 0" })
-    expect is_refused(rule, Forged { dee: "'unused', null", eve: "'recused', null" })
-    expect is_refused(rule, Forged { bo: "'yes', 5" })
-    expect is_refused(rule, Forged { bo: "'yes', 4" })
-    expect is_refused(rule, Forged { bo: "'yes', 3", split: "3, 0, 0" })
+    expect forgery_breaks(rule, Forged { ann: "'no', 4", cy: "'yes', 2", split: "0, 3, 0" })
+    expect forgery_breaks(rule, Forged { cy: "'unused', null", eve: "'no', 4", split: "1, 2, 0" })
+    expect forgery_breaks(rule, Forged { dee: "'unused', null", eve: "'recused', null" })
+    expect forgery_breaks(rule, Forged { bo: "'yes', 5" })
+    expect forgery_breaks(rule, Forged { bo: "'yes', 4" })
+    expect forgery_breaks(rule, Forged { bo: "'yes', 3", split: "3, 0, 0" })
   })
 }
 

@@ -53,9 +53,9 @@ pub fn enroll_four() -> (Person, Person, Person, Person) {
   (enroll("sam", "secretary"), enroll("tess", "secretary"), enroll("ann"), enroll("bo"))
 }
 
-// A refusal that's only about roles has no code.
-pub fn is_forbidden(reply: Reply, code: Str?) -> Bool {
-  reply.status() == 403 and json.parse(reply.body).at("code").opt_text() == code
+// Some refusals have no code, such as one that's only about roles.
+pub fn is_refused(reply: Reply, status: Int, code: Str?) -> Bool {
+  reply.status() == status and json.parse(reply.body).at("code").opt_text() == code
 }
 
 pub fn new_topic(name: Str) -> Int {

@@ -7,7 +7,7 @@ import server/scenarios { Reply, wait }
 import server/test_db
 import ./database
 import ./main
-import ./scenes { admin, enroll, is_forbidden, new_topic, with_server }
+import ./scenes { admin, enroll, is_refused, new_topic, with_server }
 
 with scenarios
 with Keys, keys.KeyChecks = scenes.test_keys()
@@ -26,18 +26,17 @@ fn propose(name: Str) -> Reply {
   admin().post("/topics", json.object().put("name", name).finish())
 }
 
-fn is_taken(reply: Reply) -> Bool {
-  reply.status() == 409 and reply.text_at("code") == "name_taken"
-}
-
 test "a twin of a topic's name is taken, and a name is kept as it was sent" {
   with_server(() => {
     _ = new_topic("Budget")
-    for twin in ["budget", "Budget ", "BUD GET"] { expect is_taken(propose(twin)) }
+    for twin in ["budget", "Budget ", "BUD GET"] {
+      expect is_refused(propose(twin), 409, "name_taken")
+    }
+
     expect propose("Budgets").status() == 201
     added = propose("By Laws")
     expect added.status() == 201 and added.text_at("name") == "By Laws"
-    expect is_taken(propose("bylaws"))
+    expect is_refused(propose("bylaws"), 409, "name_taken")
   })
 }
 
@@ -53,7 +52,7 @@ fn expect_only_twins_are_refused(names: [Text]) {
     for name in names {
       (reply, plain) = (propose(name), name.replace(" ", "").lower_ascii())
       if seen.has(plain) {
-        expect is_taken(reply)
+        expect is_refused(reply, 409, "name_taken")
       } else {
         expect reply.status() == 201 and reply.text_at("name") == name
       }
@@ -83,7 +82,8 @@ test "of several twins that are sent at once, exactly one is added" {
       propose(twins[i])
     })
 
-    expect replies.count(reply => reply.status() == 201) == 1 and replies.count(is_taken) == 3
+    expect replies.count(reply => reply.status() == 201) == 1
+    expect replies.count(reply => is_refused(reply, 409, "name_taken")) == 3
   })
 }
 
@@ -100,7 +100,9 @@ test "twins from before the upgrade stay separate, and there can't be another" {
         + `{"id":4,"name":"Pay"}]`
     expect ann.client.get("/topics/1/proxies").json_at("proxies") == "[]"
     expect ann.client.get("/topics/2/proxies").json_at("proxies") == "[3]"
-    for name in ["BUDGET", "Budget", "budget", "pay"] { expect is_taken(propose(name)) }
+    for name in ["BUDGET", "Budget", "budget", "pay"] {
+      expect is_refused(propose(name), 409, "name_taken")
+    }
 
     for (topic, votes) in [(1, 1), (2, 2)] {
       motion = scenes.new_motion(topic)
@@ -172,16 +174,13 @@ test "a standing list has the limits and refusals of a topic's, and a bad one ch
     before = scenes.stored_rows()
 
     bad_lists: List<List<Int>> = [[ann.id], [di.id, di.id], [1], [leaver.id], [di.id, 99], [-1]]
-    for bad in bad_lists {
-      refusal = ann.names_standing(bad)
-      expect refusal.status() == 400 and refusal.text_at("code") == "bad_proxy"
-    }
+    for bad in bad_lists { expect is_refused(ann.names_standing(bad), 400, "bad_proxy") }
 
     expect ann.names_standing(others).status() == 400
     expect ann.client.put("/me/proxies", `{}`).status() == 400
     expect admin().put("/me/proxies", `{"proxies":[2]}`).status() == 403
-    expect is_forbidden(invited.client.get("/me/proxies"), "invitation_only")
-    expect is_forbidden(invited.names_standing([ann.id]), "invitation_only")
+    expect is_refused(invited.client.get("/me/proxies"), 403, "invitation_only")
+    expect is_refused(invited.names_standing([ann.id]), 403, "invitation_only")
     expect scenes.stored_rows() == before
   })
 }

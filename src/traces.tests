@@ -1,6 +1,6 @@
 import keys
 import server/scenarios { wait }
-import ./scenes { admin, close, enroll, new_motion, new_topic, recuse, with_server }
+import ./scenes { admin, close, enroll, is_refused, new_motion, new_topic, recuse, with_server }
 
 with scenarios
 with Keys, keys.KeyChecks = scenes.test_keys()
@@ -78,7 +78,7 @@ test "ballots stay sealed between the closing and the count" {
     expect ann.client.get("/motions/{motion}").text_at("stage") == "closed"
     expect ann.client.get("/motions/{motion}/trace").text_at("fate") == "sealed"
     for path in ["result", "votes", "votes/{bo.id}"] {
-      expect admin().get("/motions/{motion}/{path}").text_at("code") == "counting"
+      expect is_refused(admin().get("/motions/{motion}/{path}"), 409, "counting")
     }
 
     scenes.write(["alter table result drop constraint held_up"])
