@@ -3,13 +3,13 @@ import json
 import keys
 import sql
 import tasks
-import time
 import server/access_test { Customer }
 import server/request_search
 import server/scenarios { wait }
 import server/test_db
 import ./scenes {
-  Person, admin, enroll, extend, motion_json, new_motion, new_topic, recuse, result_of, with_server,
+  Person, admin, enroll, extend, motion_json, new_motion, new_topic, race_the_closing, recuse,
+  result_of, with_server,
 }
 
 with scenarios
@@ -21,18 +21,14 @@ test "a ballot that races the closing is counted exactly if it was accepted" {
     people = List.filled_by(4, i => enroll("member{i}"))
     motion = new_motion(new_topic("Budget"), open_for: 2s)
     (is_closed_early, gap) = (each(true, false), each(0ms, 2ms, 10ms))
-    closes_at =
-      time.parse(admin().get("/motions/{motion}").text_at("closes_at")) else panic("not a time")
-    if not is_closed_early { wait(closes_at - Clock.now() - 20ms) }
-
-    statuses = tasks.map_index(5, i => {
+    lead = if is_closed_early { gap * 4 } else { 20ms }
+    statuses = race_the_closing(motion, is_closed_early, lead, requests: 4, i => {
       wait(gap * i)
-      if i < 4 { return people[i].votes(motion, "yes").status() }
-      if is_closed_early { admin().post("/motions/{motion}/close", "").status() } else { 200 }
+      people[i].votes(motion, "yes")
     })
 
-    expect statuses[4] == 200 and statuses.all(status => status is 200 | 409)
-    expect result_of(motion).int_at("yes") == statuses[..4].count(status => status == 200)
+    expect statuses.all(status => status is 200 | 409)
+    expect result_of(motion).int_at("yes") == statuses.count(status => status == 200)
   })
 }
 
@@ -45,23 +41,15 @@ test "other changes that race the closing never fail, and leave the roll as it w
     for person in [ann, flo] { _ = person.votes(motion, "yes") }
     _ = recuse(admin(), motion, cy.id)
     (is_closed_early, lead) = (each(true, false), each(0ms, 3ms, 6ms, 12ms, 50ms))
-    closes_at =
-      time.parse(admin().get("/motions/{motion}").text_at("closes_at")) else panic("not a time")
-    if not is_closed_early { wait(closes_at - Clock.now() - lead) }
-
-    statuses = tasks.map_index(6, i => match i {
-      0 => ann.client.delete("/motions/{motion}/ballot").status()
-      1 => recuse(bo.client, motion, bo.id).status()
-      2 => admin().delete("/motions/{motion}/recusals/{cy.id}").status()
-      3 => dee.names(budget, [flo.id]).status()
-      4 => admin().delete("/members/{eve.id}").status()
-      else => {
-        wait(lead)
-        if is_closed_early { admin().post("/motions/{motion}/close", "").status() } else { 200 }
-      }
+    statuses = race_the_closing(motion, is_closed_early, lead, requests: 5, i => match i {
+      0 => ann.client.delete("/motions/{motion}/ballot")
+      1 => recuse(bo.client, motion, bo.id)
+      2 => admin().delete("/motions/{motion}/recusals/{cy.id}")
+      3 => dee.names(budget, [flo.id])
+      else => admin().delete("/members/{eve.id}")
     })
 
-    expect statuses[..3].all(status => status is 204 | 409) and statuses[3..] == [200, 204, 200]
+    expect statuses[..3].all(status => status is 204 | 409) and statuses[3..] == [200, 204]
     result = result_of(motion)
     fate_of_ann = if statuses[0] == 204 { "unused" } else { "yes" }
     expect ann.client.get("/motions/{motion}/trace").text_at("fate") == fate_of_ann
@@ -127,17 +115,12 @@ test "standing lists that race one motion's closing reach the others, and its fi
     motion = new_motion(new_topic("Budget"), open_for: 2s)
     for id in [motion, other] { _ = flo.votes(id, "yes") }
     (is_closed_early, lead) = (each(true, false), each(0ms, 3ms, 6ms, 12ms, 50ms))
-    closes_at =
-      time.parse(admin().get("/motions/{motion}").text_at("closes_at")) else panic("not a time")
-    if not is_closed_early { wait(closes_at - Clock.now() - lead) }
-
-    statuses = tasks.map_index(4, i => {
-      wait(if i < 3 { 3ms * i } else { lead })
-      if i < 3 { return people[i].names_standing([flo.id]).status() }
-      if is_closed_early { admin().post("/motions/{motion}/close", "").status() } else { 200 }
+    statuses = race_the_closing(motion, is_closed_early, lead, requests: 3, i => {
+      wait(3ms * i)
+      people[i].names_standing([flo.id])
     })
 
-    expect statuses == [200, 200, 200, 200]
+    expect statuses == [200, 200, 200]
     result = result_of(motion)
     fates = people.map(person => person.client.get("/motions/{motion}/trace").text_at("fate"))
     expect result.int_at("by_standing") == fates.count(fate => fate == "yes")

@@ -3,8 +3,8 @@ import tasks
 import server/scenarios { wait }
 import server/test_db
 import ./scenes {
-  admin, breaks, close, enroll, enroll_four, extend, is_refused, new_motion, new_topic, recuse,
-  result_of, three_on_a_roll, with_server,
+  admin, breaks, close, enroll, enroll_four, extend, is_refused, new_motion, new_topic,
+  race_the_closing, recuse, result_of, three_on_a_roll, with_server,
 }
 
 with scenarios
@@ -272,16 +272,12 @@ test "a recusal off the roll that races the closing is listed exactly if it was 
     (tess, uma) = (enroll("tess", "secretary"), enroll("uma", "secretary"))
     _ = recuse(admin(), motion, uma.id)
     (is_closed_early, lead) = (each(true, false), each(0ms, 10ms, 30ms, 60ms, 200ms))
-    if not is_closed_early { wait(scenes.deadline_of(motion) - Clock.now() - lead) }
-    (added, lifted, _) = tasks.all(
-      () => recuse(admin(), motion, tess.id).status(),
-      () => admin().delete("/motions/{motion}/recusals/{uma.id}").status(),
-      () => {
-        wait(lead)
-        if is_closed_early { _ = admin().post("/motions/{motion}/close", "") }
-      },
-    )
+    statuses = race_the_closing(motion, is_closed_early, lead, requests: 2, i => match i {
+      0 => recuse(admin(), motion, tess.id)
+      else => admin().delete("/motions/{motion}/recusals/{uma.id}")
+    })
 
+    (added, lifted) = (statuses[0], statuses[1])
     expect added is 204 | 409 and lifted is 204 | 409
     listed = admin().get("/motions/{motion}/recusals")
     expect listed.contains("\"member_id\":{tess.id}") == (added == 204)

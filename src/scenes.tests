@@ -3,9 +3,10 @@
 import json
 import keys { FakeKeys }
 import sql
+import tasks
 import time
 import server/db { Schema }
-import server/scenarios { Reply, TestClient, as_user, becomes_true }
+import server/scenarios { Reply, TestClient, as_user, becomes_true, wait }
 import server/test_db
 import ./database
 import ./main
@@ -150,4 +151,27 @@ pub fn result_of(motion: Int) -> Reply {
 pub fn close(motion: Int) -> Reply {
   expect admin().post("/motions/{motion}/close", "").status() == 200
   result_of(motion)
+}
+
+// Starts several requests at once, `lead` before the motion closes, and returns their statuses.
+// Either the admin closes it early, or its deadline does.
+pub fn race_the_closing(
+  motion: Int,
+  is_closed_early: Bool,
+  lead: Duration,
+  requests: Size,
+  send: concurrent fn(Int) -> Reply,
+) -> List<Int> {
+  if not is_closed_early { wait(deadline_of(motion) - Clock.now() - lead) }
+  (statuses, _) = tasks.all(
+    () => tasks.map_index(requests, i => send(i).status()),
+    () => {
+      wait(lead)
+      if is_closed_early {
+        expect admin().post("/motions/{motion}/close", "").status() == 200
+      }
+    },
+  )
+
+  statuses
 }
