@@ -3,21 +3,16 @@
 import contextlib
 import os
 import random
-import subprocess
 import sys
 import time
 
 sys.dont_write_bytecode = True
 sys.path.insert(0, os.path.join(os.path.dirname(__file__), "support"))
+from database import psql
 from service import ADMIN, all_votes, call, put_motion, result_of, send, server, token_for
 
 MEMBERS = range(2, 10_002)
 VOTER, TANGLE = MEMBERS[0], MEMBERS[1:]
-
-
-def psql(statement, rows=""):
-    command = ["psql", "-qX", os.environ["DATABASE_URL"], "-c", statement]
-    subprocess.run(command, input=rows, text=True, check=True)
 
 
 def proxies_of(member, rng):
@@ -36,10 +31,10 @@ def looping_proxies_of(member):
 def store(topic, named):
     """Each member's first ten are their topic proxies, and the rest are standing."""
     psql("truncate proxy, standing_proxy")
-    psql("copy proxy (member_id, topic_id, rank, proxy_id) from stdin", "".join(
+    psql("copy proxy (member_id, topic_id, rank, proxy_id) from stdin;\n" + "".join(
         f"{member}\t{topic}\t{rank}\t{proxy}\n"
         for member in named for rank, proxy in enumerate(named[member][:10], 1)))
-    psql("copy standing_proxy (member_id, rank, proxy_id) from stdin", "".join(
+    psql("copy standing_proxy (member_id, rank, proxy_id) from stdin;\n" + "".join(
         f"{member}\t{rank}\t{proxy}\n"
         for member in named for rank, proxy in enumerate(named[member][10:], 1)))
 

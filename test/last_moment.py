@@ -4,27 +4,15 @@
 Either it's refused and the motion closes as it would have, or it's accepted and no write is late.
 """
 import os
-import subprocess
 import sys
 from concurrent.futures import ThreadPoolExecutor
 
 sys.dont_write_bytecode = True
 sys.path.insert(0, os.path.join(os.path.dirname(__file__), "support"))
-from service import ADMIN, call, put_motion, result_of, send, server, token_for, wait_until
+from database import psql, sleepers
+from service import ADMIN, add_member, call, enroll, put_motion, result_of, send, server, wait_until
 
-PSQL = ["psql", "-qXAt", "-v", "ON_ERROR_STOP=1", os.environ["DATABASE_URL"]]
 LATER = {"closes_at": "2099-01-01T00:00:00.000Z"}
-SLEEPERS = """select count(*) from pg_stat_activity
-              where wait_event = 'PgSleep' and datname = current_database()"""
-
-
-def psql(script):
-    return subprocess.check_output(PSQL, input=script, text=True, timeout=120).strip()
-
-
-def enroll(name, role="member"):
-    member = call(ADMIN, "POST", "/members", {"name": name, "role": role})["id"]
-    return member, token_for(member)
 
 
 def has_passed(deadline):
@@ -40,7 +28,7 @@ def try_stalled_extension(pool, topic):
         select from motion where id = {motion} for share;
         select pg_sleep_until('{deadline}'::timestamptz + interval '2s');
         commit""")
-    wait_until(lambda: psql(SLEEPERS) == "1", 60)
+    wait_until(lambda: sleepers() == 1, 60)
     assert not has_passed(deadline), "the extension wasn't sent in time"
     status, answer = send(ADMIN, "POST", f"/motions/{motion}/extend", LATER)
     assert (status, answer.get("code")) == (409, "closed"), (status, answer)
@@ -54,7 +42,7 @@ def try_slow_commit(pool, topic):
     (flo, flos), (_, ann), (_, bo), (_, cy) = [enroll(name) for name in ("Flo", "Ann", "Bo", "Cy")]
     (dee, _), (eve, _) = [enroll(name) for name in ("Dee", "Eve")]
     # Gus has never had a token, so only a recusal stops Sam from inviting him.
-    gus = call(ADMIN, "POST", "/members", {"name": "Gus"})["id"]
+    gus = add_member("Gus")
     sam, sams = enroll("Sam", "secretary")
 
     # This fires after the service's own triggers, and stands in for a slow disk.

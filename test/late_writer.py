@@ -5,36 +5,24 @@ Its transaction began while the motion was open, so the deadline alone wouldn't 
 database has to refuse it at every isolation level, and accept the same change if it's in time.
 """
 import os
-import subprocess
 import sys
 
 sys.dont_write_bytecode = True
 sys.path.insert(0, os.path.join(os.path.dirname(__file__), "support"))
-from service import ADMIN, call, put_motion, result_of, server
+from database import begin, commit
+from service import ADMIN, add_member, call, put_motion, result_of, server
 
 LEVELS = ["read committed", "repeatable read", "serializable"]
 
 
 def begin_ballot(level, motion, member, choice):
-    """Returns a psql that has set the ballot, and hasn't committed."""
-    command = ["psql", "-X", "-v", "ON_ERROR_STOP=1", "-v", "VERBOSITY=verbose"]
-    psql = subprocess.Popen(command + [os.environ["DATABASE_URL"]], text=True,
-                            stdin=subprocess.PIPE, stdout=subprocess.PIPE, stderr=subprocess.PIPE)
-    print(f"""begin isolation level {level};
-              update seat set ballot = '{choice}'
-              where motion_id = {motion} and member_id = {member};""", file=psql.stdin, flush=True)
-    assert [psql.stdout.readline(), psql.stdout.readline()] == ["BEGIN\n", "UPDATE 1\n"]
-    return psql
-
-
-def commit(psql):
-    """Returns the database's error, or "" if there was none."""
-    return psql.communicate("commit;\n", timeout=60)[1]
+    seat = f"motion_id = {motion} and member_id = {member}"
+    return begin(f"update seat set ballot = '{choice}' where {seat}", level)
 
 
 with server():
     topic = call(ADMIN, "POST", "/topics", {"name": "Budget"})["id"]
-    members = {level: call(ADMIN, "POST", "/members", {"name": level})["id"] for level in LEVELS}
+    members = {level: add_member(level) for level in LEVELS}
     for is_closed_early in (False, True):
         motion = put_motion(topic, 3600 if is_closed_early else 10)
         for level, member in members.items():
@@ -45,8 +33,8 @@ with server():
         assert result_of(motion)["yes"] == 3
 
         # Only read committed sees the closing. The others conflict with it, which is error 40001.
-        for level, psql in late.items():
-            error = commit(psql)
+        for level, session in late.items():
+            error = commit(session)
             expected = "seat_changed_before_closing" if level == "read committed" else "40001"
             assert expected in error, (level, error)
             trace = call(ADMIN, "GET", f"/motions/{motion}/votes/{members[level]}")

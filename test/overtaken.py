@@ -4,18 +4,16 @@
 It mustn't take effect once the recusal has been answered, so the recusal has to wait for it. That
 goes for one who joined after the motion was put, too.
 """
-import contextlib
 import itertools
 import os
-import subprocess
 import sys
 from concurrent.futures import ThreadPoolExecutor
 
 sys.dont_write_bytecode = True
 sys.path.insert(0, os.path.join(os.path.dirname(__file__), "support"))
-from service import ADMIN, call, put_motion, result_of, send, server, token_for, wait_until
+from database import begin, waiting
+from service import ADMIN, add_member, call, enroll, put_motion, result_of, send, server, wait_until
 
-PSQL = ["psql", "-qXAt", "-v", "ON_ERROR_STOP=1", os.environ["DATABASE_URL"]]
 REASON = {"reason": "It's his own pay"}
 LATER = {"closes_at": "2099-01-01T00:00:00Z"}
 SEAT = "seat where motion_id = {motion} and member_id = {bo}"
@@ -31,31 +29,22 @@ CASES = [
 ]
 
 
-@contextlib.contextmanager
 def locked(row, strength="share"):
-    with subprocess.Popen(PSQL, text=True, stdin=subprocess.PIPE, stdout=subprocess.PIPE) as psql:
-        print(f"begin; select 'held' from {row} for {strength};", file=psql.stdin, flush=True)
-        assert psql.stdout.readline() == "held\n"
-        yield
-
-
-def waiting(statement="%"):
-    query = f"""select count(*) from pg_stat_activity where query like '{statement}'
-                and wait_event_type = 'Lock' and datname = current_database()"""
-    return int(subprocess.check_output(PSQL + ["-c", query], timeout=60))
+    """The row stays locked until the end of the `with`."""
+    return begin(f"select from {row} for {strength}")
 
 
 def motion_and_secretary(topic, is_on_roll):
     """Returns an open motion, and the secretary's id and token."""
     earlier = put_motion(topic, 3600)
-    sam = call(ADMIN, "POST", "/members", {"name": "Sam", "role": "secretary"})["id"]
-    return put_motion(topic, 3600) if is_on_roll else earlier, sam, token_for(sam)
+    sam, token = enroll("Sam", "secretary")
+    return put_motion(topic, 3600) if is_on_roll else earlier, sam, token
 
 
 with server(), ThreadPoolExecutor(2) as pool:
     topic = call(ADMIN, "POST", "/topics", {"name": "Pay"})["id"]
     for is_on_roll, (method, path, body, row, expected) in itertools.product((True, False), CASES):
-        bo = call(ADMIN, "POST", "/members", {"name": "Bo"})["id"]
+        bo = add_member("Bo")
         motion, sam, token = motion_and_secretary(topic, is_on_roll)
         with locked(row.format(motion=motion, bo=bo)):
             request = pool.submit(send, token, method, path.format(motion=motion, bo=bo), body)
@@ -72,7 +61,7 @@ with server(), ThreadPoolExecutor(2) as pool:
 
     # This one has begun, but waits for another motion ahead of its checks, and so has to be refused.
     for is_on_roll in (True, False):
-        bo = call(ADMIN, "POST", "/members", {"name": "Bo"})["id"]
+        bo = add_member("Bo")
         motion, sam, token = motion_and_secretary(topic, is_on_roll)
         overdue = put_motion(topic, 4)
         with locked(f"motion where id = {overdue} and stage = 'open'", "update"):

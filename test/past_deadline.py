@@ -5,13 +5,13 @@ However they change its roll, the result has to be the one that stood at the dea
 """
 import itertools
 import os
-import subprocess
 import sys
 from concurrent.futures import ThreadPoolExecutor
 
 sys.dont_write_bytecode = True
 sys.path.insert(0, os.path.join(os.path.dirname(__file__), "support"))
-from service import ADMIN, call, put_motion, result_of, send, server, token_for, wait_until
+from database import psql, sleepers, try_psql
+from service import ADMIN, call, enroll, put_motion, result_of, send, server, wait_until
 
 LEVELS = ["read committed", "repeatable read", "serializable"]
 SEAT = "motion_id = {motion} and member_id = {member}"
@@ -23,33 +23,19 @@ CHANGES = [
     "insert into seat (motion_id, member_id, proxies) values ({motion}, {joiner}, array[{voter}])",
     "insert into off_roll_recusal values ({motion}, {joiner}, 'Too late')",
 ]
-SLEEPERS = """select count(*) from pg_stat_activity
-              where wait_event = 'PgSleep' and datname = current_database()"""
-
-
-def psql(script):
-    """Returns what it printed, and its errors."""
-    command = ["psql", "-qXAt", "-v", "VERBOSITY=verbose", os.environ["DATABASE_URL"]]
-    done = subprocess.run(command, input=script, text=True, capture_output=True, timeout=120)
-    return done.stdout.split(), done.stderr
 
 
 def outlast(motion, level, before, after=""):
     """Runs a transaction from before the motion's deadline until after it. Returns its errors."""
-    printed, errors = psql(f"""
+    printed, errors = try_psql(f"""
         begin isolation level {level};
         select closes_at > now() from motion where id = {motion};
         {before};
         select pg_sleep_until(closes_at + interval '1s') from motion where id = {motion};
         {after};
         commit;""")
-    assert printed[0] == "t", "the transaction didn't begin in time"
+    assert printed.split()[0] == "t", "the transaction didn't begin in time"
     return errors
-
-
-def enroll(name):
-    member = call(ADMIN, "POST", "/members", {"name": name})["id"]
-    return member, token_for(member)
 
 
 def try_other_programs(topic, voter, token):
@@ -97,10 +83,10 @@ def try_reopening(topic):
     def attempt(case, motion):
         level, is_made_late = case
         change = f"update motion set closes_at = closes_at + interval '1h' where id = {motion}"
-        deadline = psql(f"select extract(epoch from closes_at) from motion where id = {motion}")[0][0]
+        deadline = psql(f"select extract(epoch from closes_at) from motion where id = {motion}")
         wait = f"select pg_sleep_until(to_timestamp({deadline} + 1))"
         steps = f"{wait}; {change}" if is_made_late else f"{change}; {wait}"
-        return psql(f"begin isolation level {level}; {steps}; commit;")[1]
+        return try_psql(f"begin isolation level {level}; {steps}; commit;")[1]
 
     with ThreadPoolExecutor(len(cases)) as pool:
         errors = list(pool.map(attempt, cases, motions))
@@ -114,13 +100,13 @@ def try_stalled_requests(topic, voter, token):
         _, eve = enroll("Eve")
         motion = put_motion(topic, 8)
         call(token, "PUT", f"/motions/{motion}/ballot", {"choice": "yes"})
-        seats = int(psql(f"select count(*) from seat where motion_id = {motion}")[0][0])
+        seats = int(psql(f"select count(*) from seat where motion_id = {motion}"))
 
         # The lock on the motion keeps the server from marking it as closed.
         holder = pool.submit(outlast, motion, "read committed", f"""
             select from motion where id = {motion} for share;
             select from seat where motion_id = {motion} for update""")
-        wait_until(lambda: psql(SLEEPERS)[0] == ["1"], 60)
+        wait_until(lambda: sleepers() == 1, 60)
         replies = pool.map(lambda request: send(*request)[0], [
             (ann, "PUT", f"/motions/{motion}/ballot", {"choice": "no"}),
             (bo, "PUT", f"/topics/{topic}/proxies", {"proxies": [voter]}),

@@ -13,14 +13,9 @@ from concurrent.futures import ThreadPoolExecutor
 
 sys.dont_write_bytecode = True
 sys.path.insert(0, os.path.join(os.path.dirname(__file__), "support"))
-from service import ADMIN, PORT, all_votes, call, put_motion, result_of, send, server, token_for
+from service import ADMIN, PORT, all_votes, call, enroll, put_motion, result_of, send, server
 
 PORTS = [PORT, PORT + 1]
-
-
-def enroll(name):
-    member = call(ADMIN, "POST", "/members", {"name": name})["id"]
-    return member, token_for(member)
 
 
 def vote_until_closed(member, token, everyone, topic, motion):

@@ -54,10 +54,21 @@ def server(port=PORT):
         process.wait()
 
 
+def add_member(name, role="member"):
+    """Returns the id of a member who has never had a token."""
+    return call(ADMIN, "POST", "/members", {"name": name, "role": role})["id"]
+
+
 def token_for(member):
     """Has the admin invite a member, and exchanges the invitation for their own token."""
     invitation = call(ADMIN, "POST", f"/members/{member}/token")["token"]
     return call(invitation, "POST", f"/members/{member}/token")["token"]
+
+
+def enroll(name, role="member"):
+    """Returns a new member's id and token."""
+    member = add_member(name, role)
+    return member, token_for(member)
 
 
 def put_motion(topic, seconds):
