@@ -1,5 +1,5 @@
 // Shows the way that one member's vote went, and why each better-ranked proxy was passed over.
-part secrecy, standing
+part traces/secrecy_proofs, traces/standing_proofs
 
 import error
 import json { Json }
