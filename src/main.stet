@@ -14,6 +14,7 @@ import ./counting
 import ./database
 import ./members
 import ./motions
+import ./proxies
 import ./recusals
 import ./results
 import ./topics
@@ -26,6 +27,7 @@ claim never uses access.votes_for_count except [counting.save]
 fn add_routes(edit router: http.Router<access.Bearer>) {
   members.add_routes(edit router)
   topics.add_routes(edit router)
+  proxies.add_routes(edit router)
   motions.add_routes(edit router)
   ballots.add_routes(edit router)
   recusals.add_routes(edit router)

@@ -1,29 +1,27 @@
-// Topics, and the ranked proxies that each member names: for one topic, or standing for them all.
+// Topics. The board adds them, and each motion is put under one.
 import error
 import json { Json }
 import sql { Row }
 import server/db { Page, Tx }
 import server/http { Created }
 import server/owned
-import server/row
 import server/row_ids { Id }
 import server/verbs { Verbs }
 import ./access { Board, Caller, Topics }
-import ./lists { Lists }
 
 pub fn add_routes(edit router: http.Router<access.Bearer>) {
   router.query("GET /topics", list_topics)
   router.change("POST /topics", add_topic)
-  router.query("GET /topics/:id/proxies", show_proxies)
-  router.change("PUT /topics/:id/proxies", set_proxies)
-  router.query("GET /me/proxies", show_standing)
-  router.change("PUT /me/proxies", set_standing)
 }
 
 data Topic is Json, Row { id: Id<Topics>, name: Text }
 
 fn list_topics(caller: Caller, edit tx: Tx, paging: owned.Wanted<1_000>) -> Page<Topic> {
   tx.page<Topic>(access.topics(caller), "id", paging.page())
+}
+
+pub fn must_exist(caller: Caller, edit tx: Tx, id: Int) {
+  _ = error.found(tx.find<Topic>(access.topics(caller), id))
 }
 
 type Name = Text where 1 <= it.char_count() <= 200
@@ -38,95 +36,4 @@ fn add_topic(board: Board, edit tx: Tx, new: NewTopic) -> Created<Topic> {
       """)
       else fail error.conflict("there's a topic of that name already", code: "name_taken")
   )
-}
-
-// Members' ids, with the first choice first.
-type Ranking = List<Int> where it.size <= 10
-data Named is Json { proxies: Ranking }
-
-fn must_be_theirs_to_name(caller: Caller, edit tx: Tx, proxies: Ranking) {
-  if not caller.account.is_member { fail error.forbidden("only a member has a vote to pass on") }
-
-  // An id that's repeated is only found once, so this refuses that too.
-  found = row.required(tx.one<Int>("""
-    select count(*) from {access.accounts(caller)}
-    where id = any({proxies}) and id <> {caller.id} and is_member
-    """))
-  if found != proxies.size {
-    fail error.bad_request("each proxy has to be another member, named once", code: "bad_proxy")
-  }
-}
-
-data ForTopic is Json { proxies: List<Int>, use_standing: Bool, in_effect: List<Int> }
-
-fn for_topic(lists: Lists) -> ForTopic {
-  ForTopic {
-    proxies: lists.proxies,
-    use_standing: lists.use_standing,
-    in_effect: lists.in_effect(),
-  }
-}
-
-fn show_proxies(caller: Caller, edit tx: Tx, id: Int) -> ForTopic {
-  _ = error.found(tx.find<Topic>(access.topics(caller), id))
-  for_topic(access.own_lists(caller, edit tx, id))
-}
-
-// If `use_standing` is left out, it stays as it was.
-data NamedForTopic { proxies: Ranking, use_standing: Bool? }
-NamedForTopic is Json { null_is_none = false }
-
-data Proxy is Row { member_id: Int, topic_id: Int, rank: Int, proxy_id: Int }
-
-// Replaces the caller's whole list for the topic, so an empty one withdraws it.
-fn set_proxies(caller: Caller, edit tx: Tx, id: Int, named: NamedForTopic) -> ForTopic {
-  _ = error.found(tx.find<Topic>(access.topics(caller), id))
-  must_be_theirs_to_name(caller, edit tx, named.proxies)
-
-  own = access.own_proxies(caller)
-  tx.execute("delete from {own} where topic_id = {id}")
-  _ = tx.insert_all(own, List.filled_by(named.proxies.size, at => {
-    Proxy { member_id: caller.id, topic_id: id, rank: at + 1, proxy_id: named.proxies[at] }
-  }))
-
-  match named.use_standing {
-    some(true) => tx.execute("delete from {access.own_opt_outs(caller)} where topic_id = {id}")
-    some(false) => tx.execute("""
-      insert into {access.own_opt_outs(caller)} (member_id, topic_id) values ({caller.id}, {id})
-      on conflict (topic_id, member_id) do nothing
-      """)
-    none => {}
-  }
-
-  // Open motions follow the change, and closed ones keep the lists that they closed with.
-  access.wait_for_extensions(edit tx)
-  latest = access.own_lists(caller, edit tx, id)
-  tx.execute("""
-    update {access.own_open_seats(caller)}
-    set proxies = {latest.proxies}::bigint[], use_standing = {latest.use_standing}
-    where motion_id in (select motion.id from {access.motions(caller)} where motion.topic_id = {id})
-    """)
-
-  for_topic(latest)
-}
-
-fn show_standing(caller: Caller, edit tx: Tx) -> Named {
-  own = access.own_standing_proxies(caller)
-  Named { proxies: tx.all<Int>("select proxy_id from {own} order by rank") }
-}
-
-data StandingProxy is Row { member_id: Int, rank: Int, proxy_id: Int }
-
-fn set_standing(caller: Caller, edit tx: Tx, named: Named) -> Named {
-  must_be_theirs_to_name(caller, edit tx, named.proxies)
-
-  own = access.own_standing_proxies(caller)
-  tx.execute("delete from {own}")
-  _ = tx.insert_all(own, List.filled_by(named.proxies.size, at => {
-    StandingProxy { member_id: caller.id, rank: at + 1, proxy_id: named.proxies[at] }
-  }))
-
-  access.wait_for_extensions(edit tx)
-  tx.execute("update {access.own_open_seats(caller)} set standing = {named.proxies}::bigint[]")
-  named
 }

@@ -1,4 +1,4 @@
-// Standing proxies, from the lists that members give to the results and the traces.
+// Topic and standing proxies, from the lists that members give to the results and the traces.
 import json
 import keys
 import server/scenarios { Reply }
@@ -6,11 +6,88 @@ import server/test_db
 import ./database
 import ./main
 import ./scenes {
-  Person, admin, close, enroll, new_motion, new_topic, recuse, result_of, with_server,
+  Person, admin, close, enroll, is_refused, new_motion, new_topic, recuse, result_of, with_server,
 }
 
 with scenarios
 with Keys, keys.KeyChecks = scenes.test_keys()
+
+// ## Naming proxies
+
+test "each member has their own ranking for each topic" {
+  with_server(() => {
+    (ann, bo, cy) = (enroll("ann"), enroll("bo"), enroll("cy"))
+    (topic, other_topic) = (new_topic("Budget"), new_topic("Licenses"))
+    expect ann.names(topic, [bo.id]).status() == 200
+    expect ann.names(topic, [cy.id, bo.id]).status() == 200
+    expect ann.names(other_topic, [bo.id]).status() == 200
+    expect ann.names(other_topic, []).status() == 200
+    expect bo.names(topic, [ann.id]).status() == 200
+
+    expect ann.client.get("/topics/{topic}/proxies").json_at("proxies") == "[{cy.id},{bo.id}]"
+    expect ann.client.get("/topics/{other_topic}/proxies").json_at("proxies") == "[]"
+    expect cy.client.get("/topics/{topic}/proxies").json_at("proxies") == "[]"
+  })
+}
+
+test "a proxy is another member, named once, and a bad list changes nothing" {
+  with_server(() => {
+    (ann, bo, topic) = (enroll("ann"), enroll("bo"), new_topic("Budget"))
+    expect ann.names(topic, [bo.id]).status() == 200
+    for bad in [ann.id, bo.id, 1, 99, -1] { expect ann.names(topic, [bo.id, bad]).status() == 400 }
+
+    expect ann.names(99, [bo.id]).status() == 404
+    expect admin().put("/topics/{topic}/proxies", `{"proxies":[]}`).status() == 403
+    expect ann.client.get("/topics/{topic}/proxies").json_at("proxies") == "[{bo.id}]"
+  })
+}
+
+test "a member may name ten proxies" {
+  with_server(() => {
+    (ann, topic) = (enroll("ann"), new_topic("Budget"))
+    others = List.filled_by(11, i => enroll("other{i}").id)
+    expect ann.names(topic, others).status() == 400
+    expect ann.names(topic, others[..10]).status() == 200
+  })
+}
+
+test "each member has one standing list, which starts empty, and is replaced or withdrawn whole" {
+  with_server(() => {
+    (ann, bo, cy) = (enroll("ann"), enroll("bo"), enroll("cy"))
+    expect ann.client.get("/me/proxies").body == `{"proxies":[]}`
+    expect ann.names_standing([bo.id]).body == `{"proxies":[3]}`
+    expect bo.names_standing([ann.id]).status() == 200
+    expect ann.names_standing([cy.id, bo.id]).status() == 200
+    expect ann.client.get("/me/proxies").body == `{"proxies":[4,3]}`
+
+    expect ann.names_standing([]).status() == 200
+    expect ann.client.get("/me/proxies").body == `{"proxies":[]}`
+    expect bo.client.get("/me/proxies").body == `{"proxies":[2]}`
+  })
+}
+
+test "a standing list has the limits and refusals of a topic's, and a bad one changes nothing" {
+  with_server(() => {
+    (ann, di) = (enroll("ann"), enroll("di"))
+    others = List.filled_by(11, i => enroll("other{i}").id)
+    expect ann.names_standing(others[..10]).status() == 200
+    (invited, leaver) = (scenes.issue(admin(), di.id), enroll("leaver"))
+    _ = admin().delete("/members/{leaver.id}")
+    before = scenes.stored_rows()
+
+    bad_lists: List<List<Int>> = [[ann.id], [di.id, di.id], [1], [leaver.id], [di.id, 99], [-1]]
+    for bad in bad_lists { expect is_refused(ann.names_standing(bad), 400, "bad_proxy") }
+
+    expect ann.names_standing(others).status() == 400
+    expect ann.client.put("/me/proxies", `{}`).status() == 400
+    expect admin().put("/me/proxies", `{"proxies":[2]}`).status() == 403
+    expect is_refused(invited.client.get("/me/proxies"), 403, "invitation_only")
+    expect is_refused(invited.names_standing([ann.id]), 403, "invitation_only")
+    expect scenes.stored_rows() == before
+  })
+}
+
+// ## Where the lists send a vote
 
 const budget = 1
 const bylaws = 2
