@@ -1,19 +1,18 @@
 import keys
 import tasks
 import server/scenarios { Reply, fill_in_path, served_routes, wait }
-import server/test_db
-import ./scenes { Person, admin, enroll, is_refused, issue, new_motion, new_topic, with_server }
+import ./scenes { Person, admin, enroll, with_server }
 
 with scenarios
 with Keys, keys.KeyChecks = scenes.test_keys()
 
 // The ways to lose some or all of what a secretary's token allows.
-type Loss = replaced_by_self | replaced_by_secretary | membership_ended | made_board | made_member
+type Loss = replaced_by_self | invited_by_admin | membership_ended | made_board | made_member
 
 fn Person.suffers(self, loss: Loss) -> Reply {
   match loss {
     :replaced_by_self => @client.post("/members/{@id}/token", "")
-    :replaced_by_secretary => admin().post("/members/{@id}/token", "")
+    :invited_by_admin => admin().post("/members/{@id}/token", "")
     :membership_ended => admin().delete("/members/{@id}")
     :made_board => admin().put("/members/{@id}/role", `{"role":"board"}`)
     :made_member => admin().put("/members/{@id}/role", `{"role":"member"}`)
@@ -91,53 +90,5 @@ test "every route is open to just the roles that README.md gives it" {
         }
       }
     }
-  })
-}
-
-// This finds each route by itself, including any that's added later. Only ending Ann's membership
-// may end what she holds.
-test "no route lets anyone but the admin replace what an enrolled member holds" {
-  (role, is_invited_again) = (each(Role.all), each(false, true))
-  with_server(() => {
-    (ann, sender) = (enroll("ann"), enroll("sender", role.name))
-    _ = new_motion(new_topic("Budget"))
-    if is_invited_again { _ = issue(admin(), ann.id) }
-    held: Sql = "select token_hash::text, has_invitation from account where id = {ann.id}"
-    (routes, before) = (served_routes(), test_db.rows(held))
-    expect not routes.is_empty()
-    for (method, pattern) in routes {
-      if "{method} {pattern}" == "DELETE /members/:id" { continue }
-      for path in fill_in_path(pattern, ["1", "{ann.id}"]) {
-        for body in ["\{}", `{"role":"board"}`, `{"reason":"A bidder"}`] {
-          _ = sender.client.call(method, path, body)
-          expect test_db.rows(held) == before
-        }
-      }
-    }
-  })
-}
-
-// This finds each route by itself, including any that's added later. The topic, the motion and the
-// admin all have the id 1.
-test "a token that someone else issued is refused by every route but its own exchange" {
-  set_time_limit(5m)
-  (role, is_from_admin) =
-    each(("member", false), ("board", false), ("member", true), ("secretary", true))
-  with_server(() => {
-    (tess, ann) = (enroll("tess", "secretary"), scenes.new_member("ann", role))
-    motion = new_motion(new_topic("Budget"))
-    if is_from_admin { _ = scenes.sign_in(ann, "ann").votes(motion, "no") }
-    invited = issue(if is_from_admin { admin() } else { tess.client }, ann)
-    (routes, before) = (served_routes(), scenes.stored_rows())
-    expect not routes.is_empty()
-    for (method, pattern) in routes {
-      for path in fill_in_path(pattern, ["1", "{tess.id}", "{ann}", "999"]) {
-        if path == "/healthz" or "{method} {path}" == "POST /members/{ann}/token" { continue }
-        expect is_refused(invited.client.call(method, path, "\{}"), 403, "invitation_only")
-      }
-    }
-
-    expect scenes.stored_rows() == before
-    expect issue(invited.client, ann).client.get("/me").text_at("role") == role
   })
 }

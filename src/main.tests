@@ -8,8 +8,8 @@ import server/request_search
 import server/scenarios { wait }
 import server/test_db
 import ./scenes {
-  Person, admin, enroll, extend, motion_json, new_motion, new_topic, race_the_closing, recuse,
-  result_of, with_server,
+  admin, enroll, extend, motion_json, new_motion, new_topic, race_the_closing, recuse, result_of,
+  with_server,
 }
 
 with scenarios

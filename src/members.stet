@@ -18,7 +18,7 @@ pub fn add_routes(edit router: http.Router<access.Bearer>) {
   router.change("DELETE /members/:id", end_membership)
 
   // A token is never stored, so a retry can't be sent the same one. It gets a new one.
-  router.change("POST /members/:id/token", replace_token, key: :ignored)
+  router.change("POST /members/:id/token", issue_token, key: :ignored)
 }
 
 // A count's time can grow with the square of the membership.
@@ -57,8 +57,9 @@ fn end_membership(secretary: Secretary, edit tx: Tx, id: Int) {
   access.end_membership(secretary, edit tx, id)
 }
 
-// A secretary could redeem a first invitation and take over the account, so this is logged.
-fn replace_token(holder: TokenHolder, edit tx: Tx, id: Int) -> http.Response {
+// Gives a full token for oneself, or an invitation for someone else. A secretary could redeem a
+// first invitation and take over the account, so this is logged.
+fn issue_token(holder: TokenHolder, edit tx: Tx, id: Int) -> http.Response {
   allowed = access.may_issue(holder, id)
   token = auth.new_token()
   allowed.issue(edit tx, token.hash)

@@ -1,7 +1,7 @@
 // Compares the server with a plain model of the spec, which calls none of the server's code.
 import json
 import keys
-import server/scenarios { TestClient, move_clock }
+import server/scenarios { move_clock }
 import ./scenes { Person, admin, new_motion, new_topic, recuse, result_of, with_server }
 
 with scenarios
