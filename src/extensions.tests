@@ -1,9 +1,7 @@
 // A secretary moves a motion's deadline.
-import json
 import keys
 import sql
 import tasks
-import time
 import server/scenarios { Reply, anonymous, kill, start, wait }
 import server/test_db
 import ./database
@@ -21,22 +19,13 @@ const motion = 1
 const january: Str = "2099-01-01T00:00:00.000Z"
 const february: Str = "2099-02-01T00:00:00.000Z"
 
-fn Person.puts(self, closes_at: Str) -> Reply {
-  body = json.object()
-    .put("topic_id", budget)
-    .put("title", "Adopt the budget")
-    .put("quorum_percent", 50)
-    .put("closes_at", closes_at)
-  @client.post("/motions", body.finish())
-}
-
 // Returns Ann, Bo, Cy and Sam. Bo puts the motion, which closes in January 2099 by default.
 fn set_up(open_for: Duration? = none) -> (Person, Person, Person, Person) {
   (ann, bo, cy, sam) =
     (enroll("ann"), enroll("bo", "board"), enroll("cy"), enroll("sam", "secretary"))
   _ = new_topic("Budget")
   closes_at = if open_for is some(span) { "{Clock.now() + span}" } else { copy january }
-  expect bo.puts(closes_at).int_at("id") == motion
+  expect bo.puts(budget, closes_at).int_at("id") == motion
   (ann, bo, cy, sam)
 }
 
@@ -46,7 +35,7 @@ test "a secretary or the admin moves one motion's deadline, and nothing else" {
   with_server(() => {
     (ann, bo, _, sam) = set_up()
     _ = ann.votes(motion, "yes")
-    (before, other, rows) = (shown().body, bo.puts(january).body, stored_rows())
+    (before, other, rows) = (shown().body, bo.puts(budget, january).body, stored_rows())
     extended = extend(sam.client, motion, "2099-02-01T05:30:00+05:30")
     expect extended.status() == 200 and extended.text_at("closes_at") == february
     expect extended.body == before.replace(january, february)
@@ -131,49 +120,6 @@ test "a new deadline has to be later than the present one, and within the year 9
   })
 }
 
-test "a deadline may be in the last second of 9999, whether it's put or extended to" {
-  with_server(() => {
-    (_, bo, _, sam) = set_up()
-    put = bo.puts("9999-12-31T23:59:59.999Z")
-    expect put.status() == 201
-    expect admin().get("/motions/2").text_at("closes_at") == "9999-12-31T23:59:59.999Z"
-    extended = extend(sam.client, motion, "9999-12-31T23:59:59.999999999Z")
-    expect extended.status() == 200
-      and extended.text_at("closes_at") == "9999-12-31T23:59:59.999999Z"
-
-    too_late = "9999-12-31T23:59:00-00:01"
-    for reply in [bo.puts(too_late), extend(sam.client, 2, too_late)] {
-      expect is_refused(reply, 400, "bad_deadline")
-    }
-  })
-}
-
-// A gap from a microsecond to about 17 minutes is some number times a power of ten.
-type Digits = Int where 1 <= it <= 999
-type Power = Int where 0 <= it <= 6
-type HoursWest = Int where 1 <= it <= 23
-
-test "a deadline near the year 10000 is accepted exactly if it's before that, in UTC" (
-  digits: Digits,
-  power: Power,
-  west: HoursWest,
-) {
-  last_moment = time.parse("9999-12-31T23:59:59.999999Z") else panic("not a time")
-  (gap, zone) = (1us * digits * Int(10).pow(power), "-{west.zero_pad(2)}:00")
-  (in_time, late) = (last_moment - (gap - 1us), last_moment + gap)
-  with_server(() => {
-    (_, bo, _, sam) = set_up()
-    sent = "{late - 1h * west}".replace("Z", zone)
-    for reply in [bo.puts(sent), extend(sam.client, motion, sent)] {
-      expect is_refused(reply, 400, "bad_deadline")
-    }
-
-    expect bo.puts("{in_time - 1h * west}".replace("Z", zone)).status() == 201
-    expect extend(sam.client, motion, "{in_time}").status() == 200
-    expect deadline_of(motion) == in_time and deadline_of(2) == in_time
-  })
-}
-
 test "only a secretary with a full token extends a motion, and only one that exists" {
   with_server(() => {
     (ann, bo, _, sam) = set_up()
@@ -201,7 +147,7 @@ test "a motion that has been counted can't be extended" {
   })
 }
 
-test "nor can one that has closed, and is still to be counted" {
+test "a motion that has closed, and is still to be counted, can't be extended" {
   with_server(() => {
     (_, _, _, sam) = set_up(open_for: 1h)
     scenes.hold_back_the_count()

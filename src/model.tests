@@ -593,7 +593,7 @@ const late_secretaries: List<Action> = [
   :by(:admin, :join(:secretary)),
 ]
 
-test "so does a secretary who joined after the motions were put, and has been recused" (
+test "a secretary who joined late and was recused gets just as far as the model lets her" (
   duties: Duties,
 ) {
   set_time_limit(10m)

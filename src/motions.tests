@@ -1,7 +1,10 @@
 import keys
+import time
 import server/scenarios { kill, start, wait }
 import server/test_db
-import ./scenes { admin, breaks, enroll, motion_json, new_motion, new_topic, with_server }
+import ./scenes {
+  admin, breaks, deadline_of, enroll, is_refused, motion_json, new_motion, new_topic, with_server,
+}
 
 with scenarios
 with Keys, keys.KeyChecks = scenes.test_keys()
@@ -38,6 +41,51 @@ test "a deadline may be as late as the year 9999" {
     body = `{"topic_id":1,"title":"Later","quorum_percent":50,"closes_at":"9999-12-31T23:59:59Z"}`
     expect admin().post("/motions", body).text_at("closes_at") == "9999-12-31T23:59:59.000Z"
     expect admin().post("/motions", body.replace("59Z", "59-01:00")).status() == 400
+  })
+}
+
+test "a deadline may be in the last second of 9999, whether it's put or extended to" {
+  with_server(() => {
+    (bo, sam, budget) = (enroll("bo", "board"), enroll("sam", "secretary"), new_topic("Budget"))
+    motion = new_motion(budget)
+    put = bo.puts(budget, "9999-12-31T23:59:59.999Z")
+    expect put.status() == 201
+    expect admin().get("/motions/2").text_at("closes_at") == "9999-12-31T23:59:59.999Z"
+    extended = scenes.extend(sam.client, motion, "9999-12-31T23:59:59.999999999Z")
+    expect extended.status() == 200
+      and extended.text_at("closes_at") == "9999-12-31T23:59:59.999999Z"
+
+    too_late = "9999-12-31T23:59:00-00:01"
+    for reply in [bo.puts(budget, too_late), scenes.extend(sam.client, 2, too_late)] {
+      expect is_refused(reply, 400, "bad_deadline")
+    }
+  })
+}
+
+// A gap from a microsecond to about 17 minutes is some number times a power of ten.
+type Digits = Int where 1 <= it <= 999
+type Power = Int where 0 <= it <= 6
+type HoursWest = Int where 1 <= it <= 23
+
+test "a deadline near the year 10000 is accepted exactly if it's before that, in UTC" (
+  digits: Digits,
+  power: Power,
+  west: HoursWest,
+) {
+  last_moment = time.parse("9999-12-31T23:59:59.999999Z") else panic("not a time")
+  (gap, zone) = (1us * digits * Int(10).pow(power), "-{west.zero_pad(2)}:00")
+  (in_time, late) = (last_moment - (gap - 1us), last_moment + gap)
+  with_server(() => {
+    (bo, sam, budget) = (enroll("bo", "board"), enroll("sam", "secretary"), new_topic("Budget"))
+    motion = new_motion(budget)
+    sent = "{late - 1h * west}".replace("Z", zone)
+    for reply in [bo.puts(budget, sent), scenes.extend(sam.client, motion, sent)] {
+      expect is_refused(reply, 400, "bad_deadline")
+    }
+
+    expect bo.puts(budget, "{in_time - 1h * west}".replace("Z", zone)).status() == 201
+    expect scenes.extend(sam.client, motion, "{in_time}").status() == 200
+    expect deadline_of(motion) == in_time and deadline_of(2) == in_time
   })
 }
 

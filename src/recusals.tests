@@ -3,7 +3,7 @@ import tasks
 import server/scenarios { wait }
 import server/test_db
 import ./scenes {
-  admin, breaks, close, enroll, enroll_four, extend, is_refused, new_motion, new_topic,
+  Person, admin, breaks, close, enroll, enroll_four, extend, is_refused, new_motion, new_topic,
   race_the_closing, recuse, result_of, three_on_a_roll, with_server,
 }
 
@@ -53,6 +53,13 @@ test "a member who's off the roll has no recusal, and none can change after the 
   })
 }
 
+// The ballot and the topic proxies on a member's only seat.
+fn choices_of(member: Person) -> Text? {
+  test_db.rows(
+    "select ballot || ' ' || proxies::text from seat where member_id = {member.id}"
+  )[0][0]
+}
+
 test "nothing that a secretary does to a member, or for themselves, alters the member's choices" {
   with_server(() => {
     (ann, bo, cy) = (enroll("ann", "secretary"), enroll("bo"), enroll("cy"))
@@ -60,29 +67,28 @@ test "nothing that a secretary does to a member, or for themselves, alters the m
     motion = new_motion(budget)
     _ = bo.names(budget, [cy.id, ann.id])
     _ = bo.votes(motion, "no")
+    chosen = "no \{{cy.id},{ann.id}}"
 
-    for step in 0..9 {
-      reply = match step {
-        0 => ann.votes(motion, "yes")
-        1 => ann.client.delete("/motions/{motion}/ballot")
-        2 => ann.names(budget, [bo.id])
-        3 => recuse(ann.client, motion, bo.id)
-        4 => ann.client.delete("/motions/{motion}/recusals/{bo.id}")
-        5 => ann.client.put("/members/{bo.id}/role", `{"role":"board"}`)
-        6 => ann.client.post("/members/{bo.id}/token", "")
-        7 => ann.client.delete("/members/{cy.id}")
-        else => ann.client.post("/motions/{motion}/close", "")
-      }
+    expect ann.votes(motion, "yes").status() == 200
+    expect choices_of(bo) == chosen
+    expect ann.client.delete("/motions/{motion}/ballot").status() == 204
+    expect choices_of(bo) == chosen
+    expect ann.names(budget, [bo.id]).status() == 200
+    expect choices_of(bo) == chosen
 
-      expect if step == 6 {
-        is_refused(reply, 403, "already_enrolled")
-      } else {
-        reply.status() is 200 | 204
-      }
+    expect recuse(ann.client, motion, bo.id).status() == 204
+    expect choices_of(bo) == chosen
+    expect ann.client.delete("/motions/{motion}/recusals/{bo.id}").status() == 204
+    expect choices_of(bo) == chosen
+    expect ann.client.put("/members/{bo.id}/role", `{"role":"board"}`).status() == 200
+    expect choices_of(bo) == chosen
+    expect is_refused(scenes.ask_for_token(ann.client, bo.id), 403, "already_enrolled")
+    expect choices_of(bo) == chosen
 
-      seat = test_db.rows("select ballot, proxies from seat where member_id = {bo.id}")[0]
-      expect seat[0] == "no" and seat[1] == "\{{cy.id},{ann.id}}"
-    }
+    expect ann.client.delete("/members/{cy.id}").status() == 204
+    expect choices_of(bo) == chosen
+    expect ann.client.post("/motions/{motion}/close", "").status() == 200
+    expect choices_of(bo) == chosen
   })
 }
 

@@ -84,7 +84,7 @@ fn send(client: TestClient, write: (Text, Text, Text), key: Str) -> Reply {
   client.with_header("idempotency-key", key).call(method, path, body)
 }
 
-test "the tests below have every route that takes a key" {
+test "the tests of idempotency keys have every route that takes one" {
   with_server(() => {
     routes = served_routes().map(((method, pattern)) => "{method} {pattern}")
     expect routes.filter(route => not route.starts_with("GET ")).sorted()

@@ -73,13 +73,21 @@ pub fn Person.names_standing(self, proxies: [Int]) -> Reply {
   @client.put("/me/proxies", json.object().put("proxies", proxies).finish())
 }
 
-pub fn motion_json(topic: Int, quorum_percent: Int = 50, open_for: Duration = 1h) -> Text {
+fn motion_until(closes_at: Str, topic: Int, quorum_percent: Int) -> Text {
   json.object()
     .put("topic_id", topic)
     .put("title", "Adopt the budget")
     .put("quorum_percent", quorum_percent)
-    .put("closes_at", Clock.now() + open_for)
+    .put("closes_at", closes_at)
     .finish()
+}
+
+pub fn motion_json(topic: Int, quorum_percent: Int = 50, open_for: Duration = 1h) -> Text {
+  motion_until("{Clock.now() + open_for}", topic, quorum_percent)
+}
+
+pub fn Person.puts(self, topic: Int, closes_at: Str) -> Reply {
+  @client.post("/motions", motion_until(closes_at, topic, quorum_percent: 50))
 }
 
 pub fn new_motion(topic: Int, quorum_percent: Int = 50, open_for: Duration = 1h) -> Int {

@@ -68,7 +68,7 @@ test "a name is taken exactly if it matches an earlier one but for spaces and th
   expect_only_twins_are_refused(spellings.map(parts => parts.map(at => copy pieces[at]).join("")))
 }
 
-test "that goes for every printable ASCII character, and for the longest names" {
+test "only twins are refused among all printable ASCII characters, and among the longest names" {
   names = List.filled_by(95, i => "{Char(u8(32 + i))}")
   longest = ["😀".repeat(200), "😀".repeat(199), " " + "😀".repeat(199)]
   expect_only_twins_are_refused(names + ["\u{212a}", "\u{130}"] + longest)
