@@ -155,6 +155,26 @@ test "a retry doesn't put a motion twice, even if a reply is lost" {
   })
 }
 
+test "a name or a title has up to 200 characters, and a recusal's reason from 1 to 1,000" {
+  with_server(() => {
+    (ann, _, sam, motion) = scenes.three_on_a_roll()
+    for (size, status) in [(200, 201), (201, 400)] {
+      name = "é".repeat(size)
+      for path in ["/members", "/topics"] {
+        expect sam.client.post(path, json.object().put("name", name).finish()).status() == status
+      }
+
+      titled = motion_json(1).replace("Adopt the budget", name)
+      expect sam.client.post("/motions", titled).status() == status
+    }
+
+    for (size, status) in [(1_000, 204), (1_001, 400), (0, 400)] {
+      body = json.object().put("reason", "é".repeat(size)).finish()
+      expect sam.client.put("/motions/{motion}/recusals/{ann.id}", body).status() == status
+    }
+  })
+}
+
 // Finds those of `members` who have lost their seat, their yes or their lists on this motion. A
 // secretary may end a membership, so it allows for that.
 fn tampered_with(members: [Int], motion: Int, proxy: Int) -> Sql {

@@ -35,6 +35,25 @@ test "a motion needs a topic, a percentage and a deadline that's still to come" 
   })
 }
 
+test "a bad deadline is refused in its route's own words, and only after the other checks" {
+  with_server(() => {
+    (_, _, sam, motion) = scenes.three_on_a_roll()
+    past = "2020-01-01T00:00:00Z"
+    expect is_refused(sam.puts(99, past), 400, "bad_topic")
+    (put, extended) = (sam.puts(1, past), scenes.extend(sam.client, motion, past))
+    for reply in [put, extended] { expect is_refused(reply, 400, "bad_deadline") }
+    expect put.text_at("error") == "closes_at has to be between now and the year 9999"
+    expect extended.text_at("error")
+      == "closes_at has to be between the present deadline and the year 9999"
+
+    _ = scenes.recuse(sam.client, motion, sam.id)
+    expect is_refused(scenes.extend(sam.client, motion, past), 403, "recused")
+    _ = scenes.close(motion)
+    expect is_refused(scenes.extend(sam.client, motion, past), 409, "closed")
+    expect is_refused(sam.client.delete("/motions/{motion}/recusals/{sam.id}"), 403, none)
+  })
+}
+
 test "a deadline may be as late as the year 9999" {
   with_server(() => {
     _ = new_topic("Budget")

@@ -87,6 +87,21 @@ test "a standing list has the limits and refusals of a topic's, and a bad one ch
   })
 }
 
+test "a proxy who has left stays in a topic's list, and has to be dropped when it's next sent" {
+  with_server(() => {
+    (ann, bo, sam, _) = scenes.three_on_a_roll()
+    _ = ann.names(budget, [bo.id, sam.id])
+    expect sam.client.delete("/members/{bo.id}").status() == 204
+    expect ann.client.get("/members/{bo.id}").json_at("is_member") == "false"
+    expect sam.client.put("/members/{bo.id}/role", `{"role":"board"}`).status() == 404
+
+    expect is_refused(ann.names(budget, [bo.id, sam.id], use_standing: false), 400, "bad_proxy")
+    expect reads(ann, budget) == `{"proxies":[3,4],"use_standing":true,"in_effect":[3,4]}`
+    named = ann.names(budget, [sam.id], use_standing: false)
+    expect named.status() == 200 and named.json_at("in_effect") == "[{sam.id}]"
+  })
+}
+
 // ## Where the lists send a vote
 
 const budget = 1

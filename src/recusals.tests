@@ -40,6 +40,26 @@ test "only another secretary lifts a recusal, and the member's ballot is still t
   })
 }
 
+test "a recused member can read and withdraw their ballot, and then their proxy has their vote" {
+  with_server(() => {
+    (ann, bo, sam, motion) = three_on_a_roll()
+    ballot = "/motions/{motion}/ballot"
+    _ = ann.names(1, [bo.id])
+    _ = ann.votes(motion, "yes")
+    _ = bo.votes(motion, "no")
+    expect recuse(sam.client, motion, ann.id).status() == 204
+    expect ann.client.get(ballot).text_at("choice") == "yes"
+    expect is_refused(ann.votes(motion, "no"), 403, "recused")
+    expect ann.client.delete(ballot).status() == 204 and ann.client.get(ballot).status() == 404
+
+    expect sam.client.delete("/motions/{motion}/recusals/{ann.id}").status() == 204
+    expect sam.client.post("/motions/{motion}/close", "").status() == 200
+    expect result_of(motion).body
+      == `{"eligible":3,"counted":2,"yes":0,"no":2,"abstaining":0,"unused":1,"recused":0,`
+        + `"quorum_needed":2,"has_quorum":true,"direct":1,"by_topic":1,"by_standing":0}`
+  })
+}
+
 test "a member who's off the roll has no recusal, and none can change after the deadline" {
   with_server(() => {
     (ann, bo) = (enroll("ann"), enroll("bo"))
@@ -237,6 +257,27 @@ test "of those who joined late only a secretary can be recused, and that outlast
     expect sam.client.delete("{path}/recusals/{tess.id}").status() == 204
     expect ann.client.get("{path}/recusals").int_at("items.size") == 0
     expect tess.client.post("{path}/close", "").status() == 200
+  })
+}
+
+test "a recusal off the roll is out of a recused secretary's reach, and can be lifted after a demotion" {
+  with_server(() => {
+    (ann, _, sam, motion) = three_on_a_roll()
+    (tess, cy, recusals) = (enroll("tess", "secretary"), enroll("cy"), "/motions/{motion}/recusals")
+    for person in [sam, tess] { expect recuse(admin(), motion, person.id).status() == 204 }
+    expect is_refused(sam.client.delete("/members/{tess.id}"), 403, "recused")
+    expect sam.client.delete("/members/{cy.id}").status() == 204
+
+    expect admin().put("/members/{tess.id}/role", `{"role":"member"}`).status() == 200
+    expect recuse(admin(), motion, tess.id).status() == 404
+    expect ann.client.get(recusals).json_at("items")
+      == `[{"member_id":4,"reason":"Works for the bidder"},`
+        + `{"member_id":5,"reason":"Works for the bidder"}]`
+    for status in [204, 404] {
+      expect admin().delete("{recusals}/{tess.id}").status() == status
+    }
+
+    expect admin().delete("{recusals}/{ann.id}").status() == 204
   })
 }
 

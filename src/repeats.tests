@@ -2,7 +2,7 @@
 import keys
 import tasks
 import server/scenarios { Reply, TestClient, served_routes, wait }
-import ./scenes { Person, admin, is_refused, issue, three_on_a_roll, with_server }
+import ./scenes { Person, admin, extend, is_refused, issue, three_on_a_roll, with_server }
 
 with scenarios
 with Keys, keys.KeyChecks = scenes.test_keys()
@@ -52,6 +52,25 @@ test "a token that's replaced while its guess is half sent isn't told whether it
     )
 
     expect guess.status() == 401
+  })
+}
+
+test "an extension or a closing that's repeated under its key gets its first reply" {
+  with_server(() => {
+    (_, _, sam, motion) = three_on_a_roll()
+    (february, close) = ("2099-02-01T00:00:00Z", "/motions/{motion}/close")
+    extended = extend(sam.under("e").client, motion, february)
+    extended_again = extend(sam.under("e").client, motion, february)
+    expect extended.status() == 200 and extended_again.status() == 200
+    expect extended_again.body == extended.body
+    expect is_refused(extend(sam.client, motion, february), 400, "bad_deadline")
+
+    closed = sam.under("c").client.post(close, "")
+    expect closed.status() == 200 and closed.text_at("stage") == "closed"
+    _ = scenes.result_of(motion)
+    closed_again = sam.under("c").client.post(close, "")
+    expect closed_again.status() == 200 and closed_again.body == closed.body
+    expect is_refused(sam.client.post(close, ""), 409, "closed")
   })
 }
 
