@@ -16,3 +16,4 @@ import server/tables
 import server/verbs
 import ./lists { Lists }
 import ./roll { Seat }
+import ./tally { Percent }

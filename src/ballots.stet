@@ -37,13 +37,11 @@ fn cast(caller: Caller, edit tx: Tx, id: Int, ballot: Ballot) -> Ballot {
 fn withdraw(caller: Caller, edit tx: Tx, id: Int) { set_ballot(caller, edit tx, id, none) }
 
 fn set_ballot(caller: Caller, edit tx: Tx, motion_id: Int, choice: Choice?) {
-  motions.must_be_open(caller, edit tx, motion_id)
+  open = access.must_be_open(caller, edit tx, motion_id)
   seat = own_seat(caller, edit tx, motion_id)
   if seat.recusal is not none and choice is not none {
     fail error.forbidden("you're recused from this motion", code: "recused")
   }
 
-  tx.must_change(
-    "update {access.own_open_seats(caller)} set ballot = {choice} where motion_id = {motion_id}"
-  )
+  tx.must_change("update {open.own_seat(caller)} set ballot = {choice}")
 }

@@ -6,8 +6,7 @@ import tasks
 import server/db { Tx }
 import server/jobs
 import server/jobs_sql
-import ./access
-import ./motions { Motion }
+import ./access { Motion }
 import ./outcomes { Outcome, ResultRow, Sealed, VoteRow }
 
 pub fn run() {

@@ -6,9 +6,8 @@ import server/db { Page, Tx }
 import server/http { Created }
 import server/owned
 import server/row
-import server/row_ids { Id }
 import server/verbs { Verbs }
-import ./access { Board, Caller, Motions, Secretary }
+import ./access { Board, Caller, Motion, Secretary }
 import ./tally { Percent }
 
 pub fn add_routes(edit router: http.Router<access.Bearer>) {
@@ -19,48 +18,12 @@ pub fn add_routes(edit router: http.Router<access.Bearer>) {
   router.change("POST /motions/:id/extend", extend)
 }
 
-pub type Stage = open | closed | counted
-pub Stage is Json
-pub Stage is Row
-
-pub data Motion is Json, Row {
-  id: Id<Motions>,
-  topic_id: Int,
-  title: Text,
-  text: Text,
-  put_by: Int,
-  quorum_percent: Percent,
-  closes_at: Moment,
-  stage: Stage,
-}
-
-// A motion is closed from its deadline, even before its row says so.
-fn as_of_now(caller: Caller) -> sql.Rows<Motion> {
-  """
-    select id, topic_id, title, text, put_by, quorum_percent, closes_at,
-      case when stage = 'open' and closes_at <= now() then 'closed' else stage end as stage
-    from {access.motions(caller)}
-    """
-}
-
 fn list_motions(caller: Caller, edit tx: Tx, paging: owned.Wanted<100>) -> Page<Motion> {
-  tx.page<Motion>(as_of_now(caller), "id desc", paging.page())
+  tx.page<Motion>(access.motions_as_of_now(caller), "id desc", paging.page())
 }
 
 pub fn show_motion(caller: Caller, edit tx: Tx, id: Int) -> Motion {
-  error.found(tx.find<Motion>(as_of_now(caller), id))
-}
-
-pub fn must_be_open(caller: Caller, edit tx: Tx, id: Int) -> ignorable Motion {
-  claim if succeeds {
-    result.stage == :open
-      and any show_motion(_, _, read_id) returned found { read_id == id and found == result }
-  }
-
-  motion = show_motion(caller, edit tx, id)
-  if motion.stage == :open { return motion }
-  access.wait_for_extensions(edit tx)
-  fail error.conflict("the motion has closed", code: "closed")
+  access.find_motion(caller, edit tx, id)
 }
 
 type Title = Text where 1 <= it.char_count() <= 200
@@ -104,37 +67,28 @@ fn put_motion(board: Board, edit tx: Tx, new: NewMotion) -> Created<Motion> {
 }
 
 fn close_early(secretary: Secretary, edit tx: Tx, id: Int) -> Motion {
-  must_be_open(secretary.caller, edit tx, id)
-  motion = access.motion_for_secretary(secretary, edit tx, id)
-  row.required(
-    tx.execute_one<Motion>("update {motion} set stage = 'closed', closes_at = now() returning *")
-  )
+  open = access.must_be_open(secretary.caller, edit tx, id)
+  access.may_move_closing(secretary, edit tx, open).close_now(edit tx)
 }
 
 data NewDeadline is Json { closes_at: Moment }
 
-// The count and the rules on seats read the deadline from the motion's row, so nothing else
-// changes.
 fn extend(secretary: Secretary, edit tx: Tx, id: Int, new: NewDeadline) -> Motion {
   // An extension never reopens a motion, or brings its deadline forward.
   claim if succeeds {
-    any must_be_open(_, _, read_id) returned found {
-      read_id == id and found.stage == :open and found.closes_at < new.closes_at
+    any access.must_be_open(_, _, read_id) returned found {
+      read_id == id and found.motion.stage == :open and found.motion.closes_at < new.closes_at
     }
   }
 
-  present = must_be_open(secretary.caller, edit tx, id).closes_at
-  motion = access.motion_for_secretary(secretary, edit tx, id)
-  if new.closes_at <= present or new.closes_at >= year_10000 {
+  open = access.must_be_open(secretary.caller, edit tx, id)
+  allowed = access.may_move_closing(secretary, edit tx, open)
+  if new.closes_at <= open.motion.closes_at or new.closes_at >= year_10000 {
     fail error.bad_request(
       "closes_at has to be between the present deadline and the year 9999",
       code: "bad_deadline",
     )
   }
 
-  // `access.wait_for_extensions` waits for this lock. The update's own is too weak.
-  _ = tx.one<Int>("select id from {motion} for update")
-  row.required(
-    tx.execute_one<Motion>("update {motion} set closes_at = {new.closes_at} returning *")
-  )
+  allowed.extend(edit tx, new.closes_at)
 }

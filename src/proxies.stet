@@ -76,10 +76,10 @@ fn set_proxies(caller: Caller, edit tx: Tx, id: Int, named: NamedForTopic) -> Fo
   }
 
   // Open motions follow the change, and closed ones keep the lists that they closed with.
-  access.wait_for_extensions(edit tx)
+  seats = access.own_open_seats(caller, edit tx)
   latest = access.own_lists(caller, edit tx, id)
   tx.execute("""
-    update {access.own_open_seats(caller)}
+    update {seats}
     set proxies = {latest.proxies}::bigint[], use_standing = {latest.use_standing}
     where motion_id in (select motion.id from {access.motions(caller)} where motion.topic_id = {id})
     """)
@@ -103,7 +103,7 @@ fn set_standing(caller: Caller, edit tx: Tx, named: Named) -> Named {
     StandingProxy { member_id: caller.id, rank: at + 1, proxy_id: named.proxies[at] }
   }))
 
-  access.wait_for_extensions(edit tx)
-  tx.execute("update {access.own_open_seats(caller)} set standing = {named.proxies}::bigint[]")
+  seats = access.own_open_seats(caller, edit tx)
+  tx.execute("update {seats} set standing = {named.proxies}::bigint[]")
   named
 }

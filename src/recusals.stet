@@ -23,12 +23,12 @@ data NewRecusal is Json { reason: Reason }
 
 fn add_recusal(caller: Caller, edit tx: Tx, id: Int, member_id: Int, new: NewRecusal) {
   allowed = access.may_recuse(caller, member_id)
-  motions.must_be_open(caller, edit tx, id)
-  allowed.recuse(edit tx, id, new.reason)
+  open = access.must_be_open(caller, edit tx, id)
+  allowed.recuse(edit tx, open, new.reason)
 }
 
 fn lift_recusal(secretary: Secretary, edit tx: Tx, id: Int, member_id: Int) {
   allowed = access.may_lift(secretary, member_id)
-  motions.must_be_open(secretary.caller, edit tx, id)
-  allowed.lift(edit tx, id)
+  open = access.must_be_open(secretary.caller, edit tx, id)
+  allowed.lift(edit tx, open)
 }

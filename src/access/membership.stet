@@ -37,15 +37,15 @@ pub fn MayGive.set_role(self, edit tx: Tx, member_id: Int) -> Account {
 // The account stays, since closed motions refer to it. Others' lists of proxies may still name it,
 // and a count passes over it.
 pub fn end_membership(secretary: Secretary, edit tx: Tx, member_id: Int) {
-  wait_for_extensions(edit tx)
+  open = all_open_motions(edit tx)
   if member_id != secretary.caller.id {
-    must_not_be_recused(edit tx, secretary.caller.id, changed_by_leaving(member_id))
+    must_not_be_recused(edit tx, secretary.caller.id, open.only(changed_by_leaving(member_id)))
   }
 
   tx.must_change("""
     update {Accounts.rows()} set is_member = false, token_hash = null, has_invitation = false
     where id = {member_id} and is_member
     """)
-  tx.execute("delete from {open_seats()} where member_id = {member_id}")
-  tx.execute("delete from {open_off_roll_recusals()} where member_id = {member_id}")
+  tx.execute("delete from {open.seats()} where member_id = {member_id}")
+  tx.execute("delete from {open.off_roll_recusals()} where member_id = {member_id}")
 }

@@ -21,14 +21,12 @@ pub fn may_recuse(caller: Caller, member_id: Int) -> MayRecuse {
 
 // The first reason stands, so that a member can't reword a secretary's. A ballot is kept, though it
 // no longer counts, so that a recusal made by mistake can be lifted with nothing lost.
-pub fn MayRecuse.recuse(self, edit tx: Tx, motion_id: Int, reason: Str) {
-  if @member_id != @caller_id {
-    must_not_be_recused(edit tx, @caller_id, one_motion(motion_id))
-  }
+pub fn MayRecuse.recuse(self, edit tx: Tx, open: OpenMotion, reason: Str) {
+  if @member_id != @caller_id { must_not_be_recused(edit tx, @caller_id, open.alone()) }
 
   seated = tx.execute_one<Int>("""
-    update {open_seats()} set recusal = coalesce(recusal, {reason})
-    where motion_id = {motion_id} and member_id = {@member_id} returning member_id
+    update {open.alone().seats()} set recusal = coalesce(recusal, {reason})
+    where member_id = {@member_id} returning member_id
     """)
   if seated is not none { return }
 
@@ -37,7 +35,7 @@ pub fn MayRecuse.recuse(self, edit tx: Tx, motion_id: Int, reason: Str) {
   tx.must_change("update {secretaries()} set role = role where id = {@member_id}")
   tx.execute("""
     insert into {OffRollRecusals.rows()} (motion_id, member_id, reason)
-    values ({motion_id}, {@member_id}, {reason}) on conflict (motion_id, member_id) do nothing
+    values ({open.motion.id}, {@member_id}, {reason}) on conflict (motion_id, member_id) do nothing
     """)
 }
 
@@ -51,15 +49,15 @@ pub fn may_lift(secretary: Secretary, member_id: Int) -> MayLift {
 }
 
 // It's 404 for someone who neither has a recusal nor could be given one.
-pub fn MayLift.lift(self, edit tx: Tx, motion_id: Int) {
-  must_not_be_recused(edit tx, @caller_id, one_motion(motion_id))
+pub fn MayLift.lift(self, edit tx: Tx, open: OpenMotion) {
+  must_not_be_recused(edit tx, @caller_id, open.alone())
   found = tx.execute_one<Int>("""
-    update {open_seats()} set recusal = null
-    where motion_id = {motion_id} and member_id = {@member_id} returning member_id
+    update {open.alone().seats()} set recusal = null
+    where member_id = {@member_id} returning member_id
     """)
     else tx.execute_one<Int>("""
-      delete from {open_off_roll_recusals()}
-      where motion_id = {motion_id} and member_id = {@member_id} returning member_id
+      delete from {open.alone().off_roll_recusals()}
+      where member_id = {@member_id} returning member_id
       """)
   if found is none { _ = error.found(tx.find<Account>(secretaries(), @member_id)) }
 }
@@ -75,11 +73,9 @@ pub fn recusals(_: Caller, motion_id: Int) -> sql.Rows<Recusal> {
     """
 }
 
-fn open_off_roll_recusals() -> sql.Writable<OffRollRecusals, sql.Everyone> {
-  OffRollRecusals.rows().where("motion_id in (select motion.id from {open_motions()})")
+fn OpenMotions.off_roll_recusals(self) -> sql.Writable<OffRollRecusals, sql.Everyone> {
+  OffRollRecusals.rows().where("motion_id in (select motion.id from {@rows})")
 }
-
-fn one_motion(id: Int) -> sql.Where<Motions> { "motion.id = {id}" }
 
 fn motions_with(member_id: Int) -> sql.Where<Motions> {
   """
@@ -95,19 +91,18 @@ fn changed_by_leaving(member_id: Int) -> sql.Where<Motions> {
     """
 }
 
-// Refuses a secretary who's recused from any of these motions that's open. Their account and their
+// Refuses a secretary who's recused from any of these motions. Their account and their
 // seats stay locked until the commit. Otherwise a slow request could take effect after their
 // recusal had been answered.
-fn must_not_be_recused(edit tx: Tx, secretary_id: Int, affected: sql.Where<Motions>) {
-  motions = open_motions().where(affected)
+fn must_not_be_recused(edit tx: Tx, secretary_id: Int, affected: OpenMotions) {
   off_roll = tx.all<Bool>("""
     select exists (select 1 from {OffRollRecusals.rows()}
-      where member_id = {secretary_id} and motion_id in (select motion.id from {motions}))
+      where member_id = {secretary_id} and motion_id in (select motion.id from {affected.rows}))
     from {Accounts.rows()} where id = {secretary_id} for share
     """)
   on_roll = tx.all<Bool>("""
     select recusal is not null from {Seats.rows()}
-    where member_id = {secretary_id} and motion_id in (select motion.id from {motions}) for share
+    where member_id = {secretary_id} and motion_id in (select motion.id from {affected.rows}) for share
     """)
   if off_roll.has(true) or on_roll.has(true) {
     fail error.forbidden("you're recused from a motion that this would affect", code: "recused")
