@@ -39,13 +39,12 @@ pub fn MayGive.set_role(self, edit tx: Tx, member_id: Int) -> Account {
 pub fn end_membership(secretary: Secretary, edit tx: Tx, member_id: Int) {
   open = all_open_motions(edit tx)
   if member_id != secretary.caller.id {
-    must_not_be_recused(edit tx, secretary.caller.id, open.only(changed_by_leaving(member_id)))
+    must_not_be_recused(edit tx, secretary.caller.id, open.only(has_seat_or_recusal(member_id)))
   }
 
   tx.must_change("""
     update {Accounts.rows()} set is_member = false, token_hash = null, has_invitation = false
     where id = {member_id} and is_member
     """)
-  tx.execute("delete from {open.seats()} where member_id = {member_id}")
-  tx.execute("delete from {open.off_roll_recusals()} where member_id = {member_id}")
+  remove_seats_and_recusals(edit tx, open, member_id)
 }

@@ -94,6 +94,14 @@ pub fn own_seats(caller: Caller) -> sql.Rows<Seats> {
   Seats.rows().where("member_id = {caller.id}").read_only()
 }
 
+// The motions that have this member on their rolls.
+fn has_seat(member_id: Int) -> sql.Where<Motions> {
+  """
+    exists (select 1 from {Seats.rows()} theirs
+      where theirs.motion_id = motion.id and theirs.member_id = {member_id})
+    """
+}
+
 // Gives each current member a seat on a new motion, with a copy of their lists for its topic.
 pub fn take_roll(_: Board, edit tx: Tx, motion_id: Int, topic_id: Int) {
   tx.execute("""
@@ -102,9 +110,6 @@ pub fn take_roll(_: Board, edit tx: Tx, motion_id: Int, topic_id: Int) {
     from {lists_for(topic_id)} lists where lists.is_member
     """)
 }
-
-pub type OffRollRecusals {}
-OffRollRecusals is tables.Shared { name = "off_roll_recusal" }
 
 pub type Results {}
 Results is tables.Shared { name = "result" }

@@ -29,7 +29,7 @@ data Invitee is Row { id: Int, role: Role, is_enrolled: Bool }
 pub fn MayIssue.issue(self, edit tx: Tx, token_hash: [u8; 32]) {
   members = Accounts.rows().where("is_member")
   if @is_invitation {
-    affected = all_open_motions(edit tx).only(motions_with(@member_id))
+    affected = all_open_motions(edit tx).only(has_seat(@member_id))
     must_not_be_recused(edit tx, @issuer_id, affected)
     invited = error.found(tx.find<Invitee>(members, @member_id))
     must_be_theirs_to_hand_out(invited.role, @issuer_id)
