@@ -24,14 +24,24 @@ pub fn sign_in(request: http.SignInRequest, admin_token: keys.Key) -> auth.SignI
     return auth.by_proof_lookup_with_id(proof, _ => :found(admin, 0), Bearer.key_owner)
   }
 
-  auth.by_hash_with_id(request.bearer(), hash => find_bearer(request, hash), Bearer.key_owner)
+  auth.by_hash_with_id(request.bearer(), hash => look_up(request, hash), Bearer.key_owner)
 }
 
-fn find_bearer(request: http.SignInRequest, token_hash: [u8; 32]) -> auth.LookupResult<Bearer> {
-  owner = Accounts.whole().find_by_token<TokenOwner>("token_hash", token_hash) else return :unknown
-
-  // A token that's replaced before the body arrives mustn't reach its member's keys either. This
-  // has the server read the body, and sign the request in again.
-  if request.header("idempotency-key") is not none and request.with_body() is none { return :down }
-  :found(Bearer { id: owner.id, token_hash, is_invitation: owner.has_invitation }, 0)
+fn look_up(request: http.SignInRequest, token_hash: [u8; 32]) -> auth.LookupResult<Bearer> {
+  bearer = find_bearer(token_hash) else return :unknown
+  if must_wait_for_body(request) { ask_again_with_body } else { :found(bearer, 0) }
 }
+
+fn find_bearer(token_hash: [u8; 32]) -> Bearer? {
+  owner = try Accounts.whole().find_by_token<TokenOwner>("token_hash", token_hash)
+  Bearer { id: owner.id, token_hash, is_invitation: owner.has_invitation }
+}
+
+// A token that's replaced before the body arrives mustn't reach its member's idempotency keys.
+fn must_wait_for_body(request: http.SignInRequest) -> Bool {
+  request.header("idempotency-key") is not none and request.with_body() is none
+}
+
+// Nothing is down. After `with_body` has returned none, this is the answer that has the server
+// library read the body, and sign the request in again.
+const ask_again_with_body: auth.LookupResult<Bearer> = :down
