@@ -6,7 +6,7 @@ import server/db { Tx }
 import server/http
 import server/row
 import server/verbs { Verbs }
-import ./access { Caller }
+import ./access { Caller, Seats }
 import ./lists { Lists }
 import ./topics
 
@@ -34,6 +34,37 @@ fn must_be_theirs_to_name(caller: Caller, edit tx: Tx, proxies: Ranking) {
   }
 }
 
+// Checks the caller's new list, and stores it in place of the rows in `stored`. So an empty one
+// withdraws the list. `row_for` is given each rank, from 1, and the proxy who has it.
+fn replace_list<T: sql.Named, R: Row>(
+  caller: Caller,
+  edit tx: Tx,
+  stored: sql.Writable<T, sql.Everyone>,
+  proxies: Ranking,
+  row_for: fn(Int, Int) -> R,
+) {
+  must_be_theirs_to_name(caller, edit tx, proxies)
+  tx.execute("delete from {stored}")
+  _ = tx.insert_all(stored, List.filled_by(proxies.size, at => row_for(at + 1, proxies[at])))
+}
+
+// Open motions follow a change of lists, and closed ones keep those that they closed with.
+fn copy_to_open_seats(
+  caller: Caller,
+  edit tx: Tx,
+  lists: sql.Assign<Seats, sql.Everyone>,
+  topic_id: Int?,
+) {
+  var seats = access.own_open_seats(caller, edit tx)
+  if topic_id is some(id) {
+    seats = seats.where(
+      "motion_id in (select motion.id from {access.motions(caller)} where motion.topic_id = {id})"
+    )
+  }
+
+  tx.execute("update {seats} set {lists}")
+}
+
 data ForTopic is Json { proxies: List<Int>, use_standing: Bool, in_effect: List<Int> }
 
 fn for_topic(lists: Lists) -> ForTopic {
@@ -55,16 +86,12 @@ NamedForTopic is Json { null_is_none = false }
 
 data Proxy is Row { member_id: Int, topic_id: Int, rank: Int, proxy_id: Int }
 
-// Replaces the caller's whole list for the topic, so an empty one withdraws it.
 fn set_proxies(caller: Caller, edit tx: Tx, id: Int, named: NamedForTopic) -> ForTopic {
   topics.must_exist(caller, edit tx, id)
-  must_be_theirs_to_name(caller, edit tx, named.proxies)
-
-  own = access.own_proxies(caller)
-  tx.execute("delete from {own} where topic_id = {id}")
-  _ = tx.insert_all(own, List.filled_by(named.proxies.size, at => {
-    Proxy { member_id: caller.id, topic_id: id, rank: at + 1, proxy_id: named.proxies[at] }
-  }))
+  stored = access.own_proxies(caller).where("topic_id = {id}")
+  replace_list(caller, edit tx, stored, named.proxies, (rank, proxy_id) => {
+    Proxy { member_id: caller.id, topic_id: id, rank, proxy_id }
+  })
 
   match named.use_standing {
     some(true) => tx.execute("delete from {access.own_opt_outs(caller)} where topic_id = {id}")
@@ -75,15 +102,10 @@ fn set_proxies(caller: Caller, edit tx: Tx, id: Int, named: NamedForTopic) -> Fo
     none => {}
   }
 
-  // Open motions follow the change, and closed ones keep the lists that they closed with.
-  seats = access.own_open_seats(caller, edit tx)
   latest = access.own_lists(caller, edit tx, id)
-  tx.execute("""
-    update {seats}
-    set proxies = {latest.proxies}::bigint[], use_standing = {latest.use_standing}
-    where motion_id in (select motion.id from {access.motions(caller)} where motion.topic_id = {id})
-    """)
-
+  lists: sql.Assign<Seats, sql.Everyone> =
+    "proxies = {latest.proxies}::bigint[], use_standing = {latest.use_standing}"
+  copy_to_open_seats(caller, edit tx, lists, topic_id: id)
   for_topic(latest)
 }
 
@@ -95,15 +117,11 @@ fn show_standing(caller: Caller, edit tx: Tx) -> Named {
 data StandingProxy is Row { member_id: Int, rank: Int, proxy_id: Int }
 
 fn set_standing(caller: Caller, edit tx: Tx, named: Named) -> Named {
-  must_be_theirs_to_name(caller, edit tx, named.proxies)
+  stored = access.own_standing_proxies(caller)
+  replace_list(caller, edit tx, stored, named.proxies, (rank, proxy_id) => {
+    StandingProxy { member_id: caller.id, rank, proxy_id }
+  })
 
-  own = access.own_standing_proxies(caller)
-  tx.execute("delete from {own}")
-  _ = tx.insert_all(own, List.filled_by(named.proxies.size, at => {
-    StandingProxy { member_id: caller.id, rank: at + 1, proxy_id: named.proxies[at] }
-  }))
-
-  seats = access.own_open_seats(caller, edit tx)
-  tx.execute("update {seats} set standing = {named.proxies}::bigint[]")
+  copy_to_open_seats(caller, edit tx, "standing = {named.proxies}::bigint[]", topic_id: none)
   named
 }
