@@ -20,7 +20,7 @@ data OwnSeat is Row { ballot: Choice?, recusal: Text? }
 
 fn own_seat(caller: Caller, edit tx: Tx, motion_id: Int) -> OwnSeat {
   tx.one<OwnSeat>("select * from {access.own_seats(caller)} where motion_id = {motion_id}")
-    else fail error.forbidden("you aren't on this motion's roll", code: "not_on_roll")
+    else fail motions.not_on_roll()
 }
 
 fn show_ballot(caller: Caller, edit tx: Tx, id: Int) -> Ballot {

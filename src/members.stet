@@ -8,6 +8,7 @@ import server/owned
 import server/row
 import server/verbs { Verbs }
 import ./access { Account, Caller, Role, Secretary, TokenHolder }
+import ./names { Name }
 
 pub fn add_routes(edit router: http.Router<access.Bearer>) {
   router.query("GET /me", show_self)
@@ -34,7 +35,6 @@ fn show_member(caller: Caller, edit tx: Tx, id: Int) -> Account {
   error.found(tx.find<Account>(access.accounts(caller), id))
 }
 
-type Name = Text where 1 <= it.char_count() <= 200
 data NewMember is Json { name: Name, role: Role = :member }
 
 fn add_member(secretary: Secretary, edit tx: Tx, new: NewMember) -> Created<Account> {

@@ -8,6 +8,7 @@ import server/owned
 import server/row
 import server/verbs { Verbs }
 import ./access { Board, Caller, Motion, Secretary }
+import ./names { Name }
 import ./tally { Percent }
 
 pub fn add_routes(edit router: http.Router<access.Bearer>) {
@@ -26,14 +27,28 @@ pub fn show_motion(caller: Caller, edit tx: Tx, id: Int) -> Motion {
   access.find_motion(caller, edit tx, id)
 }
 
-type Title = Text where 1 <= it.char_count() <= 200
+pub fn not_on_roll() -> error.Error {
+  error.forbidden("you aren't on this motion's roll", code: "not_on_roll")
+}
 
 // A time zone's offset can give this time or a later one, which RFC 3339 can't write in UTC.
 const year_10000 = Moment.from_seconds(253_402_300_800)
 
+// `called` is what the refusal calls the time that the deadline has to come `after`.
+fn must_be_good_deadline(closes_at: Moment, after: Moment, called: Literal) {
+  claim succeeds == (after < closes_at and closes_at < year_10000)
+
+  if closes_at <= after or closes_at >= year_10000 {
+    fail error.bad_request(
+      "closes_at has to be between {called} and the year 9999",
+      code: "bad_deadline",
+    )
+  }
+}
+
 data NewMotion is Json {
   topic_id: Int,
-  title: Title,
+  title: Name,
   text: Text = "",
   quorum_percent: Percent,
   closes_at: Moment,
@@ -46,12 +61,7 @@ fn put_motion(board: Board, edit tx: Tx, new: NewMotion) -> Created<Motion> {
 
   // The database's clock judges every deadline, so that all copies of the server agree.
   now = row.required(tx.one<Moment>("select now()"))
-  if new.closes_at <= now or new.closes_at >= year_10000 {
-    fail error.bad_request(
-      "closes_at has to be between now and the year 9999",
-      code: "bad_deadline",
-    )
-  }
+  must_be_good_deadline(new.closes_at, after: now, called: "now")
 
   motion = row.required(tx.execute_one<Motion>("""
     insert into {access.motions_for_board(board)}
@@ -83,12 +93,6 @@ fn extend(secretary: Secretary, edit tx: Tx, id: Int, new: NewDeadline) -> Motio
 
   open = access.must_be_open(secretary.caller, edit tx, id)
   allowed = access.may_move_closing(secretary, edit tx, open)
-  if new.closes_at <= open.motion.closes_at or new.closes_at >= year_10000 {
-    fail error.bad_request(
-      "closes_at has to be between the present deadline and the year 9999",
-      code: "bad_deadline",
-    )
-  }
-
+  must_be_good_deadline(new.closes_at, after: open.motion.closes_at, called: "the present deadline")
   allowed.extend(edit tx, new.closes_at)
 }

@@ -8,6 +8,7 @@ import server/owned
 import server/row_ids { Id }
 import server/verbs { Verbs }
 import ./access { Board, Caller, Topics }
+import ./names { Name }
 
 pub fn add_routes(edit router: http.Router<access.Bearer>) {
   router.query("GET /topics", list_topics)
@@ -24,7 +25,6 @@ pub fn must_exist(caller: Caller, edit tx: Tx, id: Int) {
   _ = error.found(tx.find<Topic>(access.topics(caller), id))
 }
 
-type Name = Text where 1 <= it.char_count() <= 200
 data NewTopic is Json { name: Name }
 
 // The database's index says which names count as the same.

@@ -25,8 +25,8 @@ pub fn add_routes(edit router: http.Router<access.Bearer>) {
 // Before the count, this is where the vote would go if the motion closed now.
 fn trace_own_vote(caller: Caller, edit tx: Tx, id: Int) -> Trace {
   is_final = motions.show_motion(caller, edit tx, id).stage == :counted
-  traced = trace_of(access.whole_roll(edit tx, id), caller.id, is_final)
-    else fail error.forbidden("you aren't on this motion's roll", code: "not_on_roll")
+  traced =
+    trace_of(access.whole_roll(edit tx, id), caller.id, is_final) else fail motions.not_on_roll()
   if is_final {
     must_be_as_saved(edit tx, access.own_votes(caller), id, caller.id, traced)
   }
