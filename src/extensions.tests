@@ -273,8 +273,7 @@ const old_rows: Sql = """
   """
 
 test "a motion that was open before the upgrade can be extended, and that outlasts a restart" {
-  before_extensions = database.Migrations.steps[..38]
-  test_db.run(main.main, before_extensions, inserts: [old_rows], () => {
+  test_db.run(main.main, database.before_extensions, inserts: [old_rows], () => {
     (ann, sam) = (scenes.sign_in(2, "ann"), scenes.sign_in(5, "sam"))
     expect extend(sam.client, motion, february).status() == 200
     kill()

@@ -3,7 +3,6 @@
 import keys
 import sql
 import tasks
-import server/db { Schema }
 import server/scenarios { TestClient, fill_in_path, kill, served_routes, start, wait }
 import server/test_db
 import ./access
@@ -269,8 +268,7 @@ test "whoever holds a token or an invitation at the upgrade is enrolled, and it 
       ('cy', 'member', true, sha256('cy'), true), ('di', 'member', true, null, false)
     """
   (ann, cy, di) = (2, 4, 5)
-  before_enrollment = database.Migrations.steps[..41]
-  test_db.run(main.main, before_enrollment, inserts: [accounts], () => {
+  test_db.run(main.main, database.before_enrollment, inserts: [accounts], () => {
     sam = with_token("sam", "sam")
     for id in [ann, cy] {
       expect is_refused(ask_for_token(sam, id), 403, "already_enrolled")
@@ -289,8 +287,7 @@ test "a token that was issued before there were invitations is still a full toke
     insert into account (name, role, is_member, token_hash) values ('ann', 'member', true,
       decode('493d31121412ed4a50ea715bcf4ed0bf128ac05d3eb7527cf38347c70f1b9b6f', 'hex'))
     """
-  before_invitations = database.Migrations.steps[..31]
-  test_db.run(main.main, before_invitations, inserts: [account], () => {
+  test_db.run(main.main, database.before_invitations, inserts: [account], () => {
     expect ann.votes(new_motion(new_topic("Budget")), "no").status() == 200
   })
 }

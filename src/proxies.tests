@@ -326,8 +326,7 @@ const old_rows: List<Sql> = [
 ]
 
 test "a motion that was counted before there were standing lists gains their figures" {
-  before_standing_lists = database.Migrations.steps[..32]
-  test_db.run(main.main, before_standing_lists, inserts: old_rows, () => {
+  test_db.run(main.main, database.before_standing_lists, inserts: old_rows, () => {
     (ann, di) = (scenes.sign_in(2, "ann"), scenes.sign_in(5, "di"))
     expect di.names_standing([3]).status() == 200
     expect minutes(close(on_bylaws)) == "yes 2, unused 2, direct 1, by_standing 1, a quorum"

@@ -2,7 +2,6 @@ import json
 import keys
 import sql
 import tasks
-import server/db { Schema }
 import server/scenarios { Reply, wait }
 import server/test_db
 import ./database
@@ -93,7 +92,7 @@ test "twins from before the upgrade stay separate, and there can't be another" {
     insert into topic (name) values ('Budget'), ('budget'), ('Bud get'), ('Pay');
     insert into proxy (member_id, topic_id, rank, proxy_id) values (2, 2, 1, 3)
     """
-  test_db.run(main.main, database.Migrations.steps[..41], inserts: [old_rows], () => {
+  test_db.run(main.main, database.before_enrollment, inserts: [old_rows], () => {
     (ann, bo) = (scenes.sign_in(2, "ann"), scenes.sign_in(3, "bo"))
     expect ann.client.get("/topics").json_at("items")
       == `[{"id":1,"name":"Budget"},{"id":2,"name":"budget"},{"id":3,"name":"Bud get"},`
