@@ -1,4 +1,5 @@
 // The steps that have made the database, in order, grouped by the feature that brought them.
+// To see what's in force today, read schema.sql.
 import server/db
 import server/db_rules
 import server/idempotency_sql
@@ -7,7 +8,7 @@ import server/jobs_sql
 pub type Migrations {}
 
 // At startup the server runs any of these that it hasn't run before. To change a table, add a step
-// at the end, and never edit one that has run.
+// at the end, and bring schema.sql up to date. Never edit a step that has run.
 pub Migrations is db.Schema {
   steps = voting
     + invitations
