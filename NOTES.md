@@ -29,26 +29,15 @@ No question about the spec is open.
 
 These are the ones that neither SPEC.md nor README.md gives. The owner has decided the first group.
 
-- **Who is eligible.** Those who were members when the motion was put, less those who leave before
-  it closes and those who are recused from it. So a recusal lowers the base of the quorum.
-- **A list in effect holds for every vote that its member carries.** So my first proxy's standing
-  proxies are tried before my own second proxy.
-- **Motions counted before there were standing lists** show `direct`, `by_topic` and `by_standing`
-  too. Their proxies are all topic proxies.
 - **Loops.** Each vote is followed by itself, in rank order, and never returns to someone it has
   passed. If Ann and Bo name each other first, Ann's vote goes through Bo to Bo's backup, and Bo's
   through Ann to Ann's. Ann's own backup only gets her vote if Bo has no way to a ballot.
-- **The quorum.** A percentage of the eligible members, set for each motion and rounded up. Counted
-  and abstaining votes make it up, whether they're direct or by proxy. A motion on which nobody votes
-  never has a quorum. The service doesn't say whether a motion carried.
-- **A write that's still waiting for the database at the deadline is late,** though it arrived in time.
 - **What a trace gives away.** Until the count, only its caster sees a ballot. Otherwise a member
   could read every ballot, by naming each colleague as proxy in turn. After the count, a member sees
   the ballot that took their vote, and secretaries see them all. Who has voted isn't secret: even
   before the count, a trace shows that of those whom it reaches, and whom they named.
 - **A write with an `Idempotency-Key` keeps its reply for a day.** That's usually a few hundred bytes,
   but a long motion has kept 60 KB.
-- **`GET /healthz` doesn't ask the database,** so it says `ok` while that's down.
 - **An invitation outlasts its issuer's recusal, demotion or removal.** They can still redeem it,
   until its member does.
 - **A secretary may demote or remove another.** Once demoted, the other can be invited like any
@@ -63,14 +52,13 @@ The rest are the program's own:
 - A proxy is another current member, named once in a list, and needn't agree to it. Changing
   `use_standing` names the topic's proxies afresh, so any who have left have to be dropped.
 - A proxy's abstention is a ballot, so no backup is tried after it.
-- Someone who joins after a motion is put neither votes on it nor carries votes.
 - A recused member's earlier ballot is set aside, and counts again if the recusal is lifted. They can
   still read it or withdraw it.
 - Recusing someone again keeps the first reason.
 - Lifting a recusal that isn't there gets 204 for anyone who could be recused, and 404 for others.
   Lifting one's own gets 403, even on a closed motion.
-- Someone who leaves loses their token, and their place, ballot and recusal on open motions. It can't
-  be undone. They stay in others' lists, where they're passed over, and can't be named again.
+- Someone who leaves loses their token, and their ballot and recusal on open motions. It can't be
+  undone. They can still be looked up by id, and stay in others' lists, but can't be named again.
 - Closing a motion early sets its `closes_at` to that moment.
 - A deadline is kept to the microsecond, and anything finer is dropped.
 - An extension gets 404, 409 `closed` or 403 `recused` ahead of 400 `bad_deadline`.
